@@ -1,0 +1,45 @@
+// One car: the cells that it covers, and the four of them that its wheels touch.
+import ./road { Cell, Lane, lane_pitch, lane_width }
+
+pub table Model | length: Int {
+  compact       | 5
+  sedan         | 6
+  taxi          | 6
+  van           | 8
+}
+
+// Cars are followed from well before the visible street, so that queues can form out of sight.
+pub const entry = -32
+
+pub type Position = Int where entry <= it <= road.length
+pub type Offset = Int where -lane_pitch <= it <= lane_pitch
+
+pub data Car {
+  model: Model = :sedan,
+  tail: Position,
+  // The lane that it's in, or that it's moving into.
+  lane: Lane,
+  // How many rows it is below that lane. This is 0 unless it's changing lanes.
+  offset: Offset = 0,
+}
+
+pub fn Car.nose(self) -> Int { @tail + @model.length - 1 }
+pub fn Car.top(self) -> Int { road.top_row(@lane) + @offset }
+pub fn Car.bottom(self) -> Int { @top() + lane_width - 1 }
+pub fn Car.is_merging(self) -> Bool { @offset != 0 }
+
+pub fn Car.covers(self, cell: Cell) -> Bool {
+  @tail <= cell.x <= @nose() and @top() <= cell.y <= @bottom()
+}
+
+// The wheels are on the car's two sides, one cell in from each end.
+pub fn Car.has_wheel_on(self, cell: Cell) -> Bool {
+  claim if result { @covers(cell) }
+
+  // A car that keeps to its lane straddles the lane's two middle rows, and misses the other lanes.
+  claim if result and not @is_merging() {
+    cell.y == road.top_row(@lane) or cell.y == road.top_row(@lane) + 3
+  }
+
+  (cell.x == @tail + 1 or cell.x == @nose() - 1) and (cell.y == @top() or cell.y == @bottom())
+}
