@@ -1,0 +1,18 @@
+test "a picture is a rectangle of whole tiles that fits in a lane" {
+  picture = each(Picture.all)
+  expect 2 <= picture.height() <= 4 and picture.art().size == picture.height() * 2
+  expect picture.art().all(line => line.size == picture.width() * 2)
+}
+
+test "the pieces hold every pixel of the picture, and no asphalt" {
+  picture = each(Picture.all)
+  pixels = picture.art().sum(line => line.bytes.count(pixel => pixel != '.'))
+  expect picture.pieces().size * 4 == pixels
+  expect picture.pieces().all(piece => not piece.glaze.has('.'))
+}
+
+test "a piece knows its place in the picture" {
+  expect Picture.heart.pieces().size == 14
+  expect Picture.heart.pieces()[0] == Piece { column: 0, row: 0, glaze: ['w', 'r', 'r', 'p'] }
+  expect Picture.heart.pieces()[12] == Piece { column: 1, row: 3, glaze: ['w', 'r', 'w', 'w'] }
+}
