@@ -14,6 +14,9 @@ pub const entry = -32
 pub type Position = Int where entry <= it <= road.length
 pub type Offset = Int where -lane_pitch <= it <= lane_pitch
 
+// The ticks that a car takes to move one cell, so a higher pace is slower.
+pub type Pace = Int where 2 <= it <= 6
+
 pub data Car {
   model: Model = :sedan,
   tail: Position,
@@ -21,6 +24,9 @@ pub data Car {
   lane: Lane,
   // How many rows it is below that lane. This is 0 unless it's changing lanes.
   offset: Offset = 0,
+  pace: Pace = 2,
+  ticks_waited: Int = 0,
+  is_braking: Bool = false,
 }
 
 pub fn Car.nose(self) -> Int { @tail + @model.length - 1 }
@@ -42,4 +48,22 @@ pub fn Car.has_wheel_on(self, cell: Cell) -> Bool {
   }
 
   (cell.x == @tail + 1 or cell.x == @nose() - 1) and (cell.y == @top() or cell.y == @bottom())
+}
+
+// A car that's changing lanes holds both of them until it has finished.
+pub fn Car.holds(self, lane: Lane) -> Bool {
+  lane == @lane or (@offset < 0 and lane == @lane - 1) or (@offset > 0 and lane == @lane + 1)
+}
+
+// Returns whether it holds any of that lane from column `first` to column `last`.
+pub fn Car.is_in(self, lane: Lane, first: Int, last: Int) -> Bool {
+  @holds(lane) and @tail <= last and first <= @nose()
+}
+
+pub fn Car.shares_lane(self, other: Car) -> Bool {
+  (@holds(0) and other.holds(0)) or (@holds(1) and other.holds(1)) or (@holds(2) and other.holds(2))
+}
+
+pub spec fn are_apart(a: Car, b: Car) -> Bool {
+  not a.shares_lane(b) or a.nose() < b.tail or b.nose() < a.tail
 }
