@@ -1,4 +1,5 @@
 // One car: the cells that it covers, and the four of them that its wheels touch.
+import ./cone { Cone }
 import ./road { Cell, Lane, lane_pitch, lane_width }
 
 pub table Model | length: Int {
@@ -63,6 +64,8 @@ pub fn Car.is_in(self, lane: Lane, first: Int, last: Int) -> Bool {
 pub fn Car.shares_lane(self, other: Car) -> Bool {
   (@holds(0) and other.holds(0)) or (@holds(1) and other.holds(1)) or (@holds(2) and other.holds(2))
 }
+
+pub fn Car.is_on(self, cone: Cone) -> Bool { @is_in(cone.lane, cone.cell.x, cone.cell.x) }
 
 pub spec fn are_apart(a: Car, b: Car) -> Bool {
   not a.shares_lane(b) or a.nose() < b.tail or b.nose() < a.tail

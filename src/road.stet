@@ -19,6 +19,11 @@ pub type Column = Int where 0 <= it < length
 pub type Row = Int where 0 <= it <= curb_row
 pub data Cell { x: Column, y: Row }
 
+// Returns whether two cells are the same, or meet at a side or a corner.
+pub fn Cell.is_near(self, other: Cell) -> Bool {
+  (@x - other.x).abs() <= 1 and (@y - other.y).abs() <= 1
+}
+
 pub type Lane = Int where 0 <= it <= 2
 
 pub const fast_lane: Lane = 0

@@ -1,10 +1,24 @@
-// All the cars on the road. Only this module can add or move one.
+// All the cars and cones on the road. Only this module can add or move one.
 import ./car { Car, Model, are_apart, entry }
+import ./cone { Cone, max_cones }
 import ./driver
 import ./road { Cell, Lane }
 
-pub type Traffic { pub readonly cars: List<Car> = [] }
+pub type Traffic { pub readonly cars: List<Car> = [], pub readonly cones: List<Cone> = [] }
   claim are_all_apart(@cars)
+  claim are_off_cones(@cars, @cones)
+  claim @cones.size <= 3
+  claim is_open(0, @cones) or is_open(1, @cones) or is_open(2, @cones)
+
+spec fn is_open(lane: Lane, cones: [Cone]) -> Bool {
+  every cone in cones { cone.lane != lane }
+}
+
+spec fn are_off_cones(cars: [Car], cones: [Cone]) -> Bool {
+  every car in cars {
+    every cone in cones { not car.is_on(cone) }
+  }
+}
 
 spec fn are_all_apart(cars: [Car]) -> Bool {
   every i in 0..cars.size {
@@ -16,6 +30,10 @@ pub proof fn cars_never_collide(traffic: Traffic, i: Size, j: Size, cell: Cell) 
   require i < j < traffic.cars.size
 
   claim not (traffic.cars[i].covers(cell) and traffic.cars[j].covers(cell))
+}
+
+pub proof fn no_cone_is_run_over(traffic: Traffic) {
+  claim every cone in traffic.cones { not traffic.covers(cone.cell) }
 }
 
 pub fn Traffic.new() -> Traffic { Traffic {} }
@@ -30,12 +48,37 @@ pub fn Traffic.admit(edit self, model: Model, lane: Lane) -> Bool {
 
 // Drivers take turns, so each one sees what those before them have done, and no two take one gap.
 pub fn Traffic.tick(edit self) {
+  claim @cones == old @cones
+
   for _ in 0..@cars.size {
-    invariant are_all_apart(@cars)
+    invariant are_all_apart(@cars) and are_off_cones(@cars, @cones)
 
     car = @cars.remove(0)
-    if car.tail < road.length { @cars.push(driver.drive(car, @cars)) }
+    if car.tail < road.length { @cars.push(driver.drive(car, @cars, @cones)) }
   }
 }
 
 pub fn Traffic.covers(self, cell: Cell) -> Bool { @cars.any(car => car.covers(cell)) }
+
+pub type CannotCone = none_left | not_in_lane | last_open_lane | in_the_way
+
+pub fn Traffic.place_cone(edit self, cell: Cell) {
+  claim @cars == old @cars
+  claim if fails { @cones == old @cones } else { @cones.size == (old @cones).size + 1 }
+
+  if @cones.size == max_cones { fail CannotCone.none_left }
+  cone = Cone.at(cell) else fail CannotCone.not_in_lane
+  if road.lanes.all(lane => lane == cone.lane or @cones.any(other => other.lane == lane)) {
+    fail CannotCone.last_open_lane
+  }
+
+  if @cars.any(car => car.is_on(cone)) { fail CannotCone.in_the_way }
+  @cones.push(cone)
+}
+
+// Picks up a cone that's in this cell or beside it, and returns false if there's none.
+pub fn Traffic.lift_cone(edit self, cell: Cell) -> Bool {
+  index = @cones.find_where(cone => cone.cell.is_near(cell)) else return false
+  _ = @cones.remove(index)
+  true
+}

@@ -27,3 +27,39 @@ test "a car is let in only where there's room" {
   run(edit traffic, 30)
   expect traffic.admit(:sedan, 1)
 }
+
+test "there are three cones, and one that's lifted can be used again" {
+  var traffic = Traffic.new()
+  for x in [5, 15, 25] { traffic.place_cone(Cell { x: road.Column(x), y: 2 }) }
+  expect traffic.place_cone(Cell { x: 35, y: 2 }) fails :none_left
+  expect not traffic.lift_cone(Cell { x: 17, y: 2 })
+  expect traffic.lift_cone(Cell { x: 16, y: 3 })
+  traffic.place_cone(Cell { x: 35, y: 2 })
+  expect traffic.cones.map(cone => cone.cell.x) == [5, 25, 35]
+}
+
+test "the last open lane can't be closed" {
+  var traffic = Traffic.new()
+  traffic.place_cone(Cell { x: 5, y: 2 })
+  traffic.place_cone(Cell { x: 35, y: 12 })
+  expect traffic.place_cone(Cell { x: 20, y: 7 }) fails :last_open_lane
+  traffic.place_cone(Cell { x: 20, y: 12 })
+}
+
+test "a cone can't go outside the lanes, or where a car is or is merging" {
+  var traffic = Traffic { cars: [Car { tail: 10, lane: 1, offset: -5 }] }
+  expect traffic.place_cone(Cell { x: 3, y: each(0, 5, 10, 15, 16) }) fails :not_in_lane
+  expect traffic.place_cone(Cell { x: 15, y: each(2, 9) }) fails :in_the_way
+}
+
+test "cars queue behind a cone, and go on when it's lifted" {
+  var traffic = Traffic { cars: [Car { tail: 0, lane: 0 }, Car { tail: 10, lane: 0 }] }
+  traffic.place_cone(Cell { x: 30, y: 2 })
+  traffic.place_cone(Cell { x: 0, y: 7 })
+  traffic.place_cone(Cell { x: 20, y: 7 })
+  run(edit traffic, 200)
+  expect traffic.cars.map(car => car.nose()) == [18, 25]
+  expect traffic.lift_cone(Cell { x: 30, y: 2 })
+  run(edit traffic, 200)
+  expect traffic.cars.is_empty()
+}
