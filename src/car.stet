@@ -28,6 +28,10 @@ pub data Car {
   pace: Pace = 2,
   ticks_waited: Int = 0,
   is_braking: Bool = false,
+  // The lane that a cone first turned it out of, which it will go back to.
+  home: Lane? = none,
+  // The lane that it's waiting or starting to move into.
+  signal: Lane? = none,
 }
 
 pub fn Car.nose(self) -> Int { @tail + @model.length - 1 }

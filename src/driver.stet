@@ -12,6 +12,13 @@ const cone_gap = 4
 // With this many free cells ahead, nobody needs to slow down.
 const open_road = 5
 
+// They notice a cone from this many cells away.
+const sight = 18
+
+// A gap has to be longer than the car, by this many cells at each end.
+const gap_behind = 3
+const gap_ahead = 2
+
 table cruising_pace(lane: Lane) -> Pace {
   0    => 2
   1    => 3
@@ -31,7 +38,15 @@ pub fn drive(car: Car, others: [Car], cones: [Cone]) -> Car {
   require car.tail < road.length
 
   // It never skips a cell, so its wheels can't jump over a tile.
-  claim 0 <= result.tail - car.tail <= 1 and result.model == car.model
+  claim 0 <= result.tail - car.tail <= 1 and -1 <= result.top() - car.top() <= 1
+  claim result.model == car.model
+
+  // It takes up a new lane only where that has a real gap.
+  claim every lane: Lane {
+    if result.holds(lane) and not car.holds(lane) { is_real_gap(car, lane, others, cones) }
+  }
+
+  // It doesn't run into a car or a cone, or get into a cone's shelter.
   claim every other in others {
     if are_apart(car, other) { are_apart(result, other) }
   }
@@ -40,8 +55,76 @@ pub fn drive(car: Car, others: [Car], cones: [Cone]) -> Car {
     if not car.is_on(cone) { not result.is_on(cone) }
   }
 
+  claim every cone in cones {
+    if not is_in_shelter(car, cone) { not is_in_shelter(result, cone) }
+  }
+
   if car.ticks_waited < car.pace - 1 { return Car { ..car, ticks_waited: car.ticks_waited + 1 } }
-  roll(car, room_ahead(car, others, cones))
+  steered = steer(car, others, cones)
+  roll(steered, room_ahead(steered, others, cones))
+}
+
+spec fn is_real_gap(car: Car, lane: Lane, others: [Car], cones: [Cone]) -> Bool {
+  is_clear_of_cars = every other in others {
+    not other.holds(lane) or other.nose() + 3 < car.tail or car.nose() + 2 < other.tail
+  }
+
+  is_clear_of_cones = every cone in cones {
+    cone.lane != lane or cone.cell.x + 8 < car.tail or car.nose() + 2 < cone.cell.x
+  }
+
+  is_clear_of_cars and is_clear_of_cones
+}
+
+spec fn is_in_shelter(car: Car, cone: Cone) -> Bool {
+  car.is_in(cone.lane, cone.cell.x, cone.cell.x + 8)
+}
+
+// Goes on with a change of lane, or begins one. A change can always be finished, since the car has
+// held both lanes from its start.
+fn steer(car: Car, others: [Car], cones: [Cone]) -> Car {
+  if car.is_merging() { return Car { ..car, offset: car.offset - car.offset.sign() } }
+
+  wanted = neighbors(car.lane).filter(lane => wants(car, lane, cones))
+  lane = wanted.first_where(next => has_gap(car, next, others, cones))
+    else return Car { ..car, signal: wanted.first() }
+
+  Car {
+    ..car,
+    lane,
+    offset: (car.lane - lane) * road.lane_pitch,
+    home: car.home else car.lane,
+    signal: lane,
+  }
+}
+
+// A driver who has the choice passes on the fast side.
+fn neighbors(lane: Lane) -> List<Lane> {
+  if lane == road.middle_lane { [road.fast_lane, road.slow_lane] } else { [road.middle_lane] }
+}
+
+// A driver who sees a cone ahead heads for an open lane, even across one that's closed further on.
+// Any other heads for home, once the way there is open.
+fn wants(car: Car, next: Lane, cones: [Cone]) -> Bool {
+  is_blocked = cones.any(cone => cone.lane == car.lane and 0 < cone.cell.x - car.nose() <= sight)
+  if is_blocked {
+    road.lanes.any(lane => leads_to(car.lane, next, lane) and looks_open(car, lane, cones))
+  } else {
+    car.home is some(home) and leads_to(car.lane, next, home) and looks_open(car, next, cones)
+  }
+}
+
+fn leads_to(from: Lane, next: Lane, goal: Lane) -> Bool { next - from == (goal - from).sign() }
+
+fn looks_open(car: Car, lane: Lane, cones: [Cone]) -> Bool {
+  not cones.any(cone => cone.shelters(lane, car.tail, car.nose() + sight))
+}
+
+fn has_gap(car: Car, lane: Lane, others: [Car], cones: [Cone]) -> Bool {
+  claim result == is_real_gap(car, lane, others, cones)
+
+  not others.any(other => other.is_in(lane, car.tail - gap_behind, car.nose() + gap_ahead))
+    and not cones.any(cone => cone.shelters(lane, car.tail, car.nose() + gap_ahead))
 }
 
 // Brakes as hard as it has to, but picks up speed a step at a time.
@@ -73,9 +156,10 @@ fn room_ahead(car: Car, others: [Car], cones: [Cone]) -> Int {
     }
   }
 
+  short_of_cone = if car.is_merging() { 0 } else { cone_gap }
   for cone in cones {
     if car.holds(cone.lane) and cone.cell.x > car.nose() {
-      room = min(room, cone.cell.x - car.nose() - 1 - cone_gap)
+      room = min(room, cone.cell.x - car.nose() - 1 - short_of_cone)
     }
   }
 

@@ -9,6 +9,9 @@ fn cone(x: road.Column, lane: Lane) -> Cone {
   Cone { cell: road.Cell { x, y: road.top_row(lane) }, lane }
 }
 
+// A lane with no gap in it.
+fn jam(lane: Lane) -> List<Car> { List.filled_by(7, i => Car { tail: i * 8 - 10, lane }) }
+
 test "a driver slows down and stops a cell behind a stopped car" {
   start = Car { tail: 0, lane: 0 }
   stopped = [Car { tail: 20, lane: 0 }]
@@ -28,12 +31,58 @@ test "a driver pulls away gradually" {
   expect [6, 11, 15, 18, 20, 22].map(ticks => after(ticks, stopped, []).tail) == [1, 2, 3, 4, 5, 6]
 }
 
-test "a driver stops short of a cone, or at once if it's put down closer than that" {
+test "a driver with no gap stops short of a cone, or at once if it's closer than that" {
   start = Car { tail: 0, lane: 0 }
-  expect after(200, start, [], [cone(30, 0), cone(30, 1)]).nose() == 25
-  expect after(200, start, [], [cone(6, 0), cone(6, 1)]).nose() == 5
+  expect after(200, start, jam(1), [cone(30, 0)]).nose() == 25
+  expect after(200, start, jam(1), [cone(6, 0)]).nose() == 5
 }
 
 test "a cone that's behind a driver, or in another lane, doesn't slow them" {
   expect after(40, Car { tail: 5, lane: 0 }, [], [cone(4, 0), cone(20, 1)]).tail == 25
+}
+
+// Lists the lanes that a driver takes on the way down the street, each with where their nose was.
+fn route(start: Car, others: [Car], cones: [Cone]) -> List<(Lane, Int)> {
+  var car = start, changes = List<(Lane, Int)>()
+  for _ in 0..400 {
+    if car.tail == road.length { break }
+    next = drive(car, others, cones)
+    if next.lane != car.lane { changes.push((next.lane, car.nose())) }
+    car = next
+  }
+
+  changes
+}
+
+test "a driver goes around a cone, and comes back after its shelter" {
+  expect route(Car { tail: -20, lane: 2 }, [], [cone(20, 2)]) == [(1, 2), (2, 34)]
+}
+
+test "a driver passes on the fast side, or on the slow side if that has the only gap" {
+  start = Car { tail: -5, lane: 1 }
+  expect route(start, [], [cone(20, 1)]) == [(0, 2), (1, 34)]
+  expect route(start, jam(0), [cone(20, 1)]) == [(2, 2), (1, 34)]
+  expect route(start, [], [cone(20, 1), cone(20, 0)]) == [(2, 2), (1, 34)]
+}
+
+test "a driver crosses a closed lane to reach the open one" {
+  changes = route(Car { tail: -20, lane: 0 }, [], [cone(15, 0), cone(15, 1)])
+  expect changes.map(change => change.0) == [1, 2, 1, 0]
+}
+
+test "a second cone keeps a driver out of the lane for longer" {
+  expect route(Car { tail: -20, lane: 2 }, [], [cone(10, 2), cone(25, 2)]) == [(1, -8), (2, 39)]
+}
+
+test "a gap that's one cell too short at either end isn't taken" {
+  waiting = Car { tail: 20, lane: 0 }
+  (behind, ahead) = each((11, 28), (12, 28), (11, 27))
+  car = after(
+    2,
+    waiting,
+    [Car { tail: behind, lane: 1 }, Car { tail: ahead, lane: 1 }],
+    [cone(30, 0)],
+  )
+  expect car.is_merging() == (ahead - behind == 17)
+  expect car.signal == road.middle_lane
 }

@@ -55,11 +55,43 @@ test "a cone can't go outside the lanes, or where a car is or is merging" {
 test "cars queue behind a cone, and go on when it's lifted" {
   var traffic = Traffic { cars: [Car { tail: 0, lane: 0 }, Car { tail: 10, lane: 0 }] }
   traffic.place_cone(Cell { x: 30, y: 2 })
-  traffic.place_cone(Cell { x: 0, y: 7 })
-  traffic.place_cone(Cell { x: 20, y: 7 })
+
+  // These two shelter all of the lane beside the queue, so there's no way around.
+  traffic.place_cone(Cell { x: 9, y: 7 })
+  traffic.place_cone(Cell { x: 18, y: 7 })
   run(edit traffic, 200)
   expect traffic.cars.map(car => car.nose()) == [18, 25]
   expect traffic.lift_cone(Cell { x: 30, y: 2 })
   run(edit traffic, 200)
+  expect traffic.cars.is_empty()
+}
+
+test "two drivers who want the same gap in the same tick don't both take it" {
+  var traffic = Traffic { cars: [Car { tail: 10, lane: 0 }, Car { tail: 10, lane: 2 }] }
+  traffic.place_cone(Cell { x: 25, y: 2 })
+  traffic.place_cone(Cell { x: 25, y: 12 })
+  run(edit traffic, 2)
+  expect traffic.cars.map(car => car.lane) == [1, 2]
+  run(edit traffic, 300)
+  expect traffic.cars.is_empty()
+}
+
+test "wherever the cones are, cars in a lane that has none get through" (cells: List<Cell>) {
+  var traffic = Traffic.new()
+  for cell in cells {
+    traffic.place_cone(cell) catch _ {}
+  }
+
+  for _ in 0..4 {
+    for lane in road.lanes { _ = traffic.admit(:van, lane) }
+    run(edit traffic, 45)
+  }
+
+  run(edit traffic, 1200)
+  expect traffic.cars.all(car => traffic.cones.any(cone => cone.lane == car.lane))
+
+  // Nobody is left stranded once the cones have gone.
+  for cone in copy traffic.cones { _ = traffic.lift_cone(cone.cell) }
+  run(edit traffic, 800)
   expect traffic.cars.is_empty()
 }
