@@ -9,6 +9,8 @@ pub table Model | length: Int {
   van           | 8
 }
 
+pub type Paint = brick | teal | slate | cream | plum
+
 // Cars are followed from well before the visible street, so that queues can form out of sight.
 pub const entry = -32
 
@@ -20,6 +22,7 @@ pub type Pace = Int where 2 <= it <= 6
 
 pub data Car {
   model: Model = :sedan,
+  paint: Paint = :brick,
   tail: Position,
   // The lane that it's in, or that it's moving into.
   lane: Lane,

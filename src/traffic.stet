@@ -1,5 +1,5 @@
 // All the cars and cones on the road. Only this module can add or move one.
-import ./car { Car, Model, are_apart, entry }
+import ./car { Car, Model, Paint, are_apart, entry }
 import ./cone { Cone, max_cones }
 import ./driver
 import ./road { Cell, Lane }
@@ -39,8 +39,10 @@ pub proof fn no_cone_is_run_over(traffic: Traffic) {
 pub fn Traffic.new() -> Traffic { Traffic {} }
 
 // Lets a car onto the road, and returns false if a queue reaches back to the entry.
-pub fn Traffic.admit(edit self, model: Model, lane: Lane) -> Bool {
-  car = Car { model, tail: entry, lane }
+pub fn Traffic.admit(edit self, model: Model, paint: Paint, lane: Lane) -> Bool {
+  claim @cones == old @cones
+
+  car = Car { model, paint, tail: entry, lane }
   if @cars.any(other => other.is_in(lane, car.tail, car.nose() + 1)) { return false }
   @cars.push(car)
   true

@@ -12,7 +12,7 @@ test "the fast lane is twice as fast as the slow one" {
 
 test "a car crosses the street and leaves" {
   var traffic = Traffic.new()
-  expect traffic.admit(:van, 0)
+  expect traffic.admit(:van, :teal, 0)
   run(edit traffic, 80)
   expect traffic.covers(Cell { x: 8, y: 1 }) and not traffic.covers(Cell { x: 7, y: 1 })
   run(edit traffic, 65)
@@ -21,11 +21,11 @@ test "a car crosses the street and leaves" {
 
 test "a car is let in only where there's room" {
   var traffic = Traffic.new()
-  expect traffic.admit(:sedan, 1)
-  expect not traffic.admit(:sedan, 1)
-  expect traffic.admit(:sedan, 2)
+  expect traffic.admit(:sedan, :teal, 1)
+  expect not traffic.admit(:sedan, :teal, 1)
+  expect traffic.admit(:sedan, :teal, 2)
   run(edit traffic, 30)
-  expect traffic.admit(:sedan, 1)
+  expect traffic.admit(:sedan, :teal, 1)
 }
 
 test "there are three cones, and one that's lifted can be used again" {
@@ -83,7 +83,7 @@ test "wherever the cones are, cars in a lane that has none get through" (cells: 
   }
 
   for _ in 0..4 {
-    for lane in road.lanes { _ = traffic.admit(:van, lane) }
+    for lane in road.lanes { _ = traffic.admit(:van, :teal, lane) }
     run(edit traffic, 45)
   }
 

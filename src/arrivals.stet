@@ -1,0 +1,34 @@
+// Decides when cars come, and what they are.
+import random { Rng }
+import ./car { Model, Paint }
+import ./road
+import ./traffic { Traffic }
+
+// The shortest and longest wait between two cars in a lane, in ticks. The longest is about as long
+// as a wide picture takes to set, so it's a gamble to tile one without a cone.
+pub table Flow | shortest_wait: Int | longest_wait: Int {
+  steady       | 50                 | 130
+  rush_hour    | 35                 | 85
+}
+
+const models: [Model; 8] = [:compact, :compact, :sedan, :sedan, :sedan, :taxi, :taxi, :van]
+
+// `waits` has the ticks until each lane's next car.
+pub type Arrivals { rng: Rng, waits: [Int; 3] }
+
+pub fn Arrivals.new(take rng: Rng) -> Arrivals {
+  waits = [rng.below(60), rng.below(60), rng.below(60)]
+  Arrivals { rng, waits }
+}
+
+pub fn Arrivals.tick(edit self, edit traffic: Traffic, flow: Flow) {
+  claim traffic.cones == old traffic.cones
+
+  for lane in road.lanes {
+    if @waits[lane] > 0 {
+      @waits[lane] -= 1
+    } else if traffic.admit(models[@rng.below(8)], Paint.all[@rng.below(Paint.all.size)], lane) {
+      @waits[lane] = @rng.between(flow.shortest_wait, flow.longest_wait)
+    }
+  }
+}
