@@ -100,7 +100,7 @@ pub fn Potholes.tick(edit self, cars: [Car]) -> Size {
   ruined
 }
 
-spec fn is_ticked(before: Spot, after: Spot, cars: [Car]) -> Bool {
+pub spec fn is_ticked(before: Spot, after: Spot, cars: [Car]) -> Bool {
   is_touched = any car in cars { car.has_wheel_on(before.cell) }
   after == Spot { ..before, tile: before.tile.after_tick(is_touched) }
 }

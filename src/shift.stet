@@ -1,0 +1,99 @@
+// One shift of work. It puts the artist, the traffic and the potholes together, and knows nothing
+// about the screen or the real time.
+import random
+import ./arrivals { Arrivals }
+import ./artist { Artist, Direction }
+import ./potholes { CannotLay, Potholes, is_ticked }
+import ./traffic { CannotCone, Traffic }
+
+// The traffic gets this head start, so that the street isn't empty at first.
+const warm_up_ticks = 200
+
+pub type Action = step(Direction) | lay_tile | use_cone
+
+// Something to tell the player.
+pub type Notice =
+  | out_of_tiles
+  | cannot_lay(CannotLay)
+  | cannot_cone(CannotCone)
+  | near_miss
+  | tile_ruined
+
+pub type Shift {
+  pub readonly potholes: Potholes,
+  pub readonly traffic: Traffic,
+  pub readonly artist: Artist = Artist.new(),
+  pub readonly ticks: Size = 0,
+  pub readonly tiles_ruined: Size = 0,
+  pub readonly near_misses: Size = 0,
+  arrivals: Arrivals,
+}
+
+// The same seed gives the same potholes, and the same cars until a cone disturbs them.
+pub fn Shift.new(seed: u64) -> Shift {
+  var rng = random.new(seed)
+  potholes = Potholes.scattered(edit rng)
+  var arrivals = Arrivals.new(rng), traffic = Traffic.new()
+  for _ in 0..warm_up_ticks {
+    arrivals.tick(edit traffic, :steady)
+    traffic.tick()
+  }
+
+  Shift { potholes, traffic, arrivals }
+}
+
+pub fn Shift.act(edit self, action: Action) -> Notice? {
+  // Nothing that the player does can harm a tile or hurry it. A new one goes underfoot, and comes
+  // out of what they carry.
+  claim @potholes.spots.size == (old @potholes).spots.size
+  claim every i in 0..@potholes.spots.size {
+    spec before = (old @potholes).spots[i]
+    @potholes.spots[i] == before
+      or (before.tile is :bare | :ruined
+        and @potholes.spots[i].tile == :wet(before.picture.setting_ticks)
+        and before.cell == @artist.cell
+        and @artist.tiles == (old @artist).tiles - 1)
+  }
+
+  if @artist.is_dazed() { return none }
+  match action {
+    :step(direction) => {
+      if @artist.cell_toward(direction) is some(cell) and not @traffic.covers(cell) {
+        @artist.move_to(cell)
+      }
+    }
+    :lay_tile => {
+      if @artist.tiles == 0 { return :out_of_tiles }
+      @potholes.lay(@artist.cell) catch reason { return :cannot_lay(reason) }
+      @artist.use_tile()
+    }
+    :use_cone => if not @traffic.lift_cone(@artist.cell) {
+      @traffic.place_cone(@artist.cell) catch reason { return :cannot_cone(reason) }
+    }
+  }
+
+  none
+}
+
+pub fn Shift.tick(edit self) -> Notice? {
+  // Every tile gets one tick, under the wheels of the cars as they're next shown.
+  claim @potholes.spots.size == (old @potholes).spots.size
+  claim every i in 0..@potholes.spots.size {
+    is_ticked((old @potholes).spots[i], @potholes.spots[i], @traffic.cars)
+  }
+
+  @ticks += 1
+  @arrivals.tick(edit @traffic, :steady)
+  @traffic.tick()
+  ruined = @potholes.tick(@traffic.cars)
+  @tiles_ruined += ruined
+
+  @artist.tick()
+  if @traffic.covers(@artist.cell) {
+    @artist.dive_for_curb()
+    @near_misses += 1
+    return :near_miss
+  }
+
+  if ruined > 0 { :tile_ruined } else { none }
+}

@@ -1,0 +1,106 @@
+import ./potholes { Hole }
+import ./road { Cell, Column, Row, curb_row }
+
+// A street that's empty at first, with a heart in the slow lane from column 20 to 23.
+fn heart_shift() -> Shift {
+  Shift {
+    potholes: Potholes.new([Hole { picture: :heart, lane: 2, corner: Cell { x: 20, y: 11 } }]),
+    traffic: Traffic.new(),
+    arrivals: Arrivals.new(random.new(1)),
+  }
+}
+
+fn Shift.act_at(edit self, x: Column, y: Row, action: Action) -> Notice? {
+  @artist.move_to(Cell { x, y })
+  @act(action)
+}
+
+fn Shift.run(edit self, ticks: Int) -> List<Notice> {
+  var notices = List<Notice>()
+  for _ in 0..ticks {
+    if @tick() is some(notice) { notices.push(notice) }
+  }
+
+  notices
+}
+
+// Tiles the whole heart in no time, with a trip to the curb for each tile.
+fn Shift.tile_heart(edit self) {
+  for spot in copy @potholes.spots {
+    expect @act_at(spot.cell.x, spot.cell.y, :lay_tile) is none
+    @artist.move_to(Cell { x: 20, y: curb_row })
+  }
+}
+
+test "the artist walks a cell at a time, and stays on the street" {
+  var shift = heart_shift()
+  for direction in [Direction.down, :up, :up, :right] { _ = shift.act(:step(direction)) }
+  expect shift.artist.cell == Cell { x: 5, y: 14 }
+  for _ in 0..30 {
+    _ = shift.act(:step(:up))
+    _ = shift.act(:step(:left))
+  }
+
+  expect shift.artist.cell == Cell { x: 0, y: 0 }
+}
+
+test "the artist lays eight tiles, and then has to go back to the curb" {
+  var shift = heart_shift()
+  for x in 20..24 {
+    for y in 11..13 { expect shift.act_at(x, y, :lay_tile) is none }
+  }
+
+  expect shift.act_at(20, 13, :lay_tile) == some(:out_of_tiles)
+  _ = shift.act_at(20, 14, :step(:down))
+  expect shift.artist.tiles == 0
+  _ = shift.act(:step(:down))
+  expect shift.artist.tiles == 8
+}
+
+test "a tile that can't be laid is kept" {
+  var shift = heart_shift()
+  expect shift.act_at(20, 11, :lay_tile) is none
+  expect shift.act(:lay_tile) == some(:cannot_lay(:already_tiled))
+  expect shift.act_at(19, 11, :lay_tile) == some(:cannot_lay(:no_hole))
+  expect shift.artist.tiles == 7
+}
+
+test "one key puts a cone down and picks it up" {
+  var shift = heart_shift()
+  expect shift.act(:use_cone) == some(:cannot_cone(:not_in_lane))
+  expect shift.act_at(18, 12, :use_cone) is none and shift.traffic.cones.size == 1
+  expect shift.act(:use_cone) is none and shift.traffic.cones.is_empty()
+}
+
+test "a cone saves a picture that the traffic would have spoiled" {
+  var shift = heart_shift()
+  has_cone = each(true, false)
+  if has_cone { _ = shift.act_at(18, 12, :use_cone) }
+  _ = shift.run(250)
+  shift.tile_heart()
+  notices = shift.run(140)
+  expect shift.potholes.surviving(:heart) == if has_cone { 14 } else { 8 }
+  expect shift.tiles_ruined == if has_cone { 0 } else { 6 }
+  expect notices.has(:tile_ruined) == not has_cone
+}
+
+test "a car sends the artist diving for the curb, where they're dazed for three seconds" {
+  var shift = heart_shift()
+  shift.artist.move_to(Cell { x: 10, y: 2 })
+  while shift.tick() != some(:near_miss) {}
+  expect shift.artist.cell == Cell { x: 10, y: curb_row } and shift.near_misses == 1
+  _ = shift.run(59)
+  _ = shift.act(:step(:left))
+  expect shift.artist.cell.x == 10
+  _ = shift.run(1)
+  _ = shift.act(:step(:left))
+  expect shift.artist.cell.x == 9
+}
+
+test "the artist can't walk into the side of a car" {
+  var shift = heart_shift()
+  shift.artist.move_to(Cell { x: 10, y: 15 })
+  while not shift.traffic.covers(Cell { x: 10, y: 14 }) { _ = shift.tick() }
+  _ = shift.act(:step(:up))
+  expect shift.artist.cell.y == 15 and shift.near_misses == 0
+}
