@@ -6,6 +6,8 @@ import ./artist { Artist, Direction }
 import ./potholes { CannotLay, Potholes, is_ticked }
 import ./traffic { CannotCone, Traffic }
 
+pub const ticks_per_second = 20
+
 // The traffic gets this head start, so that the street isn't empty at first.
 const warm_up_ticks = 200
 

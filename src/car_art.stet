@@ -1,0 +1,58 @@
+// Draws a car from above. Each cell of the street is two pixels by two.
+import extra/tui { Color, Frame }
+import ./car { Car, Model, Paint }
+import ./palette
+import ./road
+
+// The half of each model that's on the driver's left: Body, Roof, Window, Tire, Headlight, tail
+// Light and Indicator. The other half is its mirror image.
+table left_half(model: Model) -> [Str; 4] {
+  :compact => ["..TT..TT..", "IBTTBBTTBI", "LWRRRWWBBH", "BWRRRWWBBB"]
+  :sedan   => ["..TT....TT..", "IBTTBBBBTTBI", "LBWRRRWWBBBH", "BBWRRRWWBBBB"]
+  :taxi    => ["..TT....TT..", "IBTTBBBBTTBI", "LBWRRRWWBBBH", "BBWRHRWWBBBB"]
+  :van     => ["..TT........TT..", "IBTTBBBBBBBBTTBI", "LRRRRRRRRRRBWWBH", "BRRRRRRRRRRBWWBB"]
+}
+
+// The colors of the body and the roof. They're muted, so that the mosaics stand out.
+table paint_colors(model: Model, paint: Paint) -> (u8, u8) {
+  :taxi | _      => (178, 220)
+  _     | :brick => (131, 167)
+  _     | :teal  => (30, 73)
+  _     | :slate => (61, 104)
+  _     | :cream => (144, 187)
+  _     | :plum  => (96, 139)
+}
+
+// `is_lit` says whether indicators are in the bright half of their blink.
+pub fn draw(edit frame: Frame, car: Car, is_lit: Bool) {
+  for row in 0..road.lane_width {
+    for x in 0..car.model.length * 2 {
+      upper = pixel(car, x, row * 2, is_lit)
+      lower = pixel(car, x, row * 2 + 1, is_lit)
+      palette.put_pixels(edit frame, car.tail * 2 + x, car.top() + row, upper, lower)
+    }
+  }
+}
+
+fn pixel(car: Car, x: Int, y: Int, is_lit: Bool) -> Color {
+  (body, roof) = paint_colors(car.model, car.paint)
+  match left_half(car.model)[min(y, 7 - y)][x] {
+    'B' => :numbered(body)
+    'R' => :numbered(roof)
+    'W' => :numbered(17)
+    'T' => palette.black
+    'H' => palette.white
+    'L' => if car.is_braking { palette.red } else { :numbered(52) }
+    'I' => if is_lit and is_signaling(car, to_left: y < 4) {
+      palette.yellow
+    } else {
+      :numbered(body)
+    }
+    else => palette.asphalt
+  }
+}
+
+fn is_signaling(car: Car, to_left: Bool) -> Bool {
+  car.signal is some(lane)
+    and (road.top_row(lane) - car.top()).sign() == if to_left { -1 } else { 1 }
+}

@@ -1,0 +1,106 @@
+// Draws the street. A cell is two columns of the terminal, which makes it roughly square.
+import extra/tui { Color, Frame, Style }
+import ./artist { Artist }
+import ./car_art
+import ./cone { Cone }
+import ./palette
+import ./potholes { Potholes, Spot }
+import ./road { Cell, Column, Row, curb_row }
+import ./shift { Shift, ticks_per_second }
+
+pub const columns = road.length * 2
+
+// The sidewalk takes one row below the curb.
+pub const rows = curb_row + 2
+
+pub fn busy_street(shift: Shift) -> Frame {
+  var frame = bare_street(shift.traffic.cones)
+  draw_tile_stacks(edit frame)
+  for spot in shift.potholes.spots { draw_spot(edit frame, spot) }
+  for cone in shift.traffic.cones {
+    put(edit frame, cone.cell, "▟▙", palette.orange, surface(cone.cell.y))
+  }
+
+  is_lit = shift.ticks / 5 % 2 == 0
+  for car in shift.traffic.cars { car_art.draw(edit frame, car, is_lit) }
+  draw_artist(edit frame, shift.artist, shift.traffic.cones)
+  frame
+}
+
+fn put(edit frame: Frame, cell: Cell, text: Str, color: Color, background: Color) {
+  frame.put(cell.x * 2, cell.y, text, Style { color, background })
+}
+
+fn bare_street(cones: [Cone]) -> Frame {
+  var frame = Frame.new((columns, rows))
+  for y in 0..=curb_row {
+    for x in 0..road.length {
+      cell = Cell { x, y }
+      (text, color) = marking(cell, cones)
+      put(edit frame, cell, text, color, surface(y))
+    }
+  }
+
+  frame.put(0, curb_row + 1, " ".repeat(columns), Style { background: palette.concrete })
+  frame
+}
+
+// Worn tracks show where the wheels will run.
+fn surface(y: Row) -> Color {
+  if y == curb_row { return palette.concrete }
+  lane = road.lane_at(y) else return palette.asphalt
+  if y - road.top_row(lane) is 0 | 3 { palette.wheel_track } else { palette.asphalt }
+}
+
+fn marking(cell: Cell, cones: [Cone]) -> (Str, Color) {
+  if road.lane_at(cell.y) is some(lane) {
+    is_sheltered = cones.any(cone => cone.shelters(lane, cell.x, cell.x))
+    return (if is_sheltered { " ·" } else { "  " }, palette.orange)
+  }
+
+  match cell.y {
+    0 => ("══", :numbered(178))
+    5 | 10 => (if cell.x % 4 < 2 { "━━" } else { "  " }, :numbered(252))
+    15 => ("──", :numbered(252))
+    else => ("▔▔", palette.white)
+  }
+}
+
+fn draw_tile_stacks(edit frame: Frame) {
+  for left in 3..columns by 11 {
+    for index, letter in "rygb".bytes {
+      style = Style { color: palette.glaze(letter), background: palette.concrete }
+      frame.put(left + index, curb_row + 1, "■", style)
+    }
+  }
+}
+
+// A wet tile shows the seconds until it sets, and only then its part of the picture.
+fn draw_spot(edit frame: Frame, spot: Spot) {
+  match spot.tile {
+    :bare => put(edit frame, spot.cell, "░░", :numbered(94), palette.pit)
+    :ruined => put(edit frame, spot.cell, "××", palette.red, palette.pit)
+    :wet(left) => {
+      put(
+        edit frame,
+        spot.cell,
+        "~{left.ceil_div(ticks_per_second)}",
+        :numbered(24),
+        :numbered(152),
+      )
+    }
+    :permanent => for side in 0..2 {
+      (upper, lower) = (palette.glaze(spot.glaze[side]), palette.glaze(spot.glaze[side + 2]))
+      palette.put_pixels(edit frame, spot.cell.x * 2 + side, spot.cell.y, upper, lower)
+    }
+  }
+}
+
+// The artist shows how many tiles they carry, and turns orange while they hide a cone.
+fn draw_artist(edit frame: Frame, artist: Artist, cones: [Cone]) {
+  is_on_cone = cones.any(cone => cone.cell == artist.cell)
+  vest = if is_on_cone { palette.orange } else { Color.numbered(118) }
+  text: Text = if artist.is_dazed() { "@*" } else { "@{artist.tiles}" }
+  style = Style { color: palette.black, background: vest, bold: true }
+  frame.put(artist.cell.x * 2, artist.cell.y, text, style)
+}
