@@ -1,0 +1,76 @@
+// What each screen shows. They're all the same size.
+import extra/tui { Frame, Style }
+import ./app { App }
+import ./artist { max_tiles }
+import ./cone { max_cones }
+import ./palette
+import ./shift { Notice, Shift }
+import ./street_art
+
+pub const columns = street_art.columns
+pub const rows = 24
+
+const street_row = 2
+const message_row = 21
+const help_row = 23
+
+pub fn at_work(app: App) -> Frame {
+  var frame = Frame.new((columns, rows))
+  draw_supplies(edit frame, app.shift)
+  frame.put_frame(0, street_row, street_art.busy_street(app.shift))
+  if app.notice is some(notice) {
+    put_centered(edit frame, message_row, notice_text(notice), Style { color: :red, bold: true })
+  } else {
+    put_centered(edit frame, message_row, advice(app.shift), Style {})
+  }
+
+  put_help(edit frame, "arrows or wasd: move   space: lay a tile   c: cone   q: quit")
+  frame
+}
+
+fn put_centered(edit frame: Frame, row: Int, text: Str, style: Style) {
+  frame.put((frame.columns - text.char_count()) / 2, row, text, style)
+}
+
+fn put_help(edit frame: Frame, text: Str) {
+  put_centered(edit frame, help_row, text, Style { dim: true })
+}
+
+fn draw_supplies(edit frame: Frame, shift: Shift) {
+  tiles = shift.artist.tiles
+  frame.put(1, 0, "Tiles", Style {})
+  frame.put(7, 0, "■".repeat(tiles) + "·".repeat(max_tiles - tiles), Style { color: :cyan })
+
+  placed = shift.traffic.cones.size
+  frame.put(18, 0, "Cones", Style {})
+  frame.put(24, 0, "▲".repeat(max_cones - placed) + "·".repeat(placed), Style {
+    color: palette.orange,
+  })
+}
+
+table notice_text(notice: Notice) -> Str {
+  :out_of_tiles                 => "You're out of tiles. Go back to the curb for more."
+  :cannot_lay(:no_hole)         => "Stand in a pothole to lay a tile."
+  :cannot_lay(:already_tiled)   => "There's a tile here already."
+  :cannot_cone(:none_left)      => "All three cones are out. Stand by one and press c to lift it."
+  :cannot_cone(:not_in_lane)    => "A cone has to go inside a lane."
+  :cannot_cone(:last_open_lane) => "The road stays open! One lane has to be free of cones."
+  :cannot_cone(:in_the_way)     => "A car is already using that part of the lane."
+  :near_miss                    => "HONK! You dive for the curb, and need a moment."
+  :tile_ruined                  => "Crunch! A wheel went through wet work."
+}
+
+// Describes what's underfoot.
+fn advice(shift: Shift) -> Text {
+  spot = shift.potholes.spot_at(shift.artist.cell)
+    else return "Wheels run on the dark tracks. A cone keeps cars off the dots behind it."
+
+  picture = spot.picture
+  state: Text = match spot.tile {
+    :bare | :ruined => "a tile here sets in {picture.setting_ticks} undisturbed ticks"
+    :wet(left) => "this tile sets in {left.with_noun("tick", "ticks")}"
+    :permanent => "this tile is permanent"
+  }
+
+  "The {picture.name} ({shift.potholes.surviving(picture)} of {shift.potholes.size_of(picture)} set): {state}."
+}
