@@ -117,3 +117,7 @@ pub fn Potholes.size_of(self, picture: Picture) -> Size {
 pub fn Potholes.is_whole(self, picture: Picture) -> Bool {
   @surviving(picture) == @size_of(picture)
 }
+
+pub fn Potholes.has_wet_tiles(self) -> Bool { @spots.any(spot => spot.tile is :wet(_)) }
+
+pub fn Potholes.are_all_mended(self) -> Bool { @spots.all(spot => spot.tile is :permanent) }

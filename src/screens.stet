@@ -17,6 +17,7 @@ const help_row = 23
 pub fn at_work(app: App) -> Frame {
   var frame = Frame.new((columns, rows))
   draw_supplies(edit frame, app.shift)
+  draw_clock(edit frame, app.shift)
   frame.put_frame(0, street_row, street_art.busy_street(app.shift))
   if app.notice is some(notice) {
     put_centered(edit frame, message_row, notice_text(notice), Style { color: :red, bold: true })
@@ -48,6 +49,13 @@ fn draw_supplies(edit frame: Frame, shift: Shift) {
   })
 }
 
+fn draw_clock(edit frame: Frame, shift: Shift) {
+  seconds = shift.seconds_left()
+  style = Style { color: if shift.flow() is :rush_hour { :red } else { :usual }, bold: true }
+  frame.put(75, 0, "{seconds / 60}:{(seconds % 60).zero_pad(2)}", style)
+  if shift.flow() is :rush_hour { frame.put(64, 0, "Rush hour", style) }
+}
+
 table notice_text(notice: Notice) -> Str {
   :out_of_tiles                 => "You're out of tiles. Go back to the curb for more."
   :cannot_lay(:no_hole)         => "Stand in a pothole to lay a tile."
@@ -62,6 +70,8 @@ table notice_text(notice: Notice) -> Str {
 
 // Describes what's underfoot.
 fn advice(shift: Shift) -> Text {
+  if shift.phase is not :working { return "The cones are packed. Will the last tiles survive?" }
+
   spot = shift.potholes.spot_at(shift.artist.cell)
     else return "Wheels run on the dark tracks. A cone keeps cars off the dots behind it."
 

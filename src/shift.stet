@@ -1,15 +1,20 @@
 // One shift of work. It puts the artist, the traffic and the potholes together, and knows nothing
 // about the screen or the real time.
 import random
-import ./arrivals { Arrivals }
+import ./arrivals { Arrivals, Flow }
 import ./artist { Artist, Direction }
 import ./potholes { CannotLay, Potholes, is_ticked }
 import ./traffic { CannotCone, Traffic }
 
 pub const ticks_per_second = 20
+const shift_ticks = 240 * ticks_per_second
+const rush_hour_ticks = 60 * ticks_per_second
 
 // The traffic gets this head start, so that the street isn't empty at first.
 const warm_up_ticks = 200
+
+// After the artist has packed up, the traffic runs on until the last wet tile is set or ruined.
+pub type Phase = working | packed_up | over
 
 pub type Action = step(Direction) | lay_tile | use_cone
 
@@ -25,10 +30,26 @@ pub type Shift {
   pub readonly potholes: Potholes,
   pub readonly traffic: Traffic,
   pub readonly artist: Artist = Artist.new(),
+  pub readonly phase: Phase = :working,
   pub readonly ticks: Size = 0,
   pub readonly tiles_ruined: Size = 0,
   pub readonly near_misses: Size = 0,
   arrivals: Arrivals,
+}
+  claim if @phase is :working { @ticks < shift_ticks }
+  claim if @phase is :over { not @potholes.has_wet_tiles() }
+
+pub fn Shift.seconds_left(self) -> Int {
+  if @phase is :working { (shift_ticks - @ticks).ceil_div(ticks_per_second) } else { 0 }
+}
+
+// Only an artist who mends the whole street has time to spare.
+pub fn Shift.seconds_to_spare(self) -> Int {
+  if @potholes.are_all_mended() { max(shift_ticks - @ticks, 0) / ticks_per_second } else { 0 }
+}
+
+pub fn Shift.flow(self) -> Flow {
+  if @ticks < shift_ticks - rush_hour_ticks { :steady } else { :rush_hour }
 }
 
 // The same seed gives the same potholes, and the same cars until a cone disturbs them.
@@ -57,7 +78,7 @@ pub fn Shift.act(edit self, action: Action) -> Notice? {
         and @artist.tiles == (old @artist).tiles - 1)
   }
 
-  if @artist.is_dazed() { return none }
+  if @phase is not :working or @artist.is_dazed() { return none }
   match action {
     :step(direction) => {
       if @artist.cell_toward(direction) is some(cell) and not @traffic.covers(cell) {
@@ -77,6 +98,14 @@ pub fn Shift.act(edit self, action: Action) -> Notice? {
   none
 }
 
+// Ends the work, whether or not time is up.
+pub fn Shift.pack_up(edit self) {
+  if @phase is not :working { return }
+  @phase = :packed_up
+  @traffic.lift_all_cones()
+  @artist.return_to_curb()
+}
+
 pub fn Shift.tick(edit self) -> Notice? {
   // Every tile gets one tick, under the wheels of the cars as they're next shown.
   claim @potholes.spots.size == (old @potholes).spots.size
@@ -84,11 +113,17 @@ pub fn Shift.tick(edit self) -> Notice? {
     is_ticked((old @potholes).spots[i], @potholes.spots[i], @traffic.cars)
   }
 
+  if @phase is :over { return none }
+  if @ticks + 1 == shift_ticks { @pack_up() }
+  flow = @flow()
   @ticks += 1
-  @arrivals.tick(edit @traffic, :steady)
+  @arrivals.tick(edit @traffic, flow)
   @traffic.tick()
   ruined = @potholes.tick(@traffic.cars)
   @tiles_ruined += ruined
+  if @potholes.are_all_mended() or (@phase is :packed_up and not @potholes.has_wet_tiles()) {
+    @phase = :over
+  }
 
   @artist.tick()
   if @traffic.covers(@artist.cell) {

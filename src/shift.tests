@@ -104,3 +104,45 @@ test "the artist can't walk into the side of a car" {
   _ = shift.act(:step(:up))
   expect shift.artist.cell.y == 15 and shift.near_misses == 0
 }
+
+test "a shift lasts four minutes, and the last is rush hour" {
+  var shift = heart_shift()
+  expect shift.seconds_left() == 240
+  _ = shift.run(3599)
+  expect shift.flow() is :steady
+  _ = shift.run(1)
+  expect shift.flow() is :rush_hour and shift.seconds_left() == 60
+  _ = shift.run(1199)
+  expect shift.phase is :working and shift.seconds_left() == 1
+  _ = shift.run(1)
+  expect shift.phase is :over and shift.seconds_to_spare() == 0
+}
+
+test "tiles that are wet at the end take their chances, without the cones" {
+  var shift = heart_shift()
+  _ = shift.act_at(18, 12, :use_cone)
+  _ = shift.run(4799)
+  shift.tile_heart()
+  _ = shift.run(139)
+  expect shift.phase is :packed_up and shift.traffic.cones.is_empty()
+  expect shift.potholes.surviving(:heart) == 0
+  _ = shift.run(1)
+  expect shift.phase is :over and shift.potholes.surviving(:heart) == 8
+}
+
+test "there's no more work after packing up" {
+  var shift = heart_shift()
+  _ = shift.act_at(20, 12, :lay_tile)
+  shift.pack_up()
+  _ = shift.act(:step(:up))
+  expect shift.artist.cell == Cell { x: 20, y: curb_row }
+}
+
+test "mending the whole street ends the shift early" {
+  var shift = heart_shift()
+  _ = shift.act_at(18, 12, :use_cone)
+  _ = shift.run(260)
+  shift.tile_heart()
+  _ = shift.run(1000)
+  expect shift.phase is :over and shift.seconds_to_spare() == 220
+}

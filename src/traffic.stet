@@ -84,3 +84,5 @@ pub fn Traffic.lift_cone(edit self, cell: Cell) -> Bool {
   _ = @cones.remove(index)
   true
 }
+
+pub fn Traffic.lift_all_cones(edit self) { @cones.clear() }

@@ -82,3 +82,10 @@ test "a screen of any size can be drawn, and q quits it" (columns: u8, rows: u8)
   _ = game.press("q")
   expect game.session.has_quit()
 }
+
+test "the clock counts down" {
+  var game = Game.new()
+  expect game.screen().contains("4:00")
+  game.wait(20)
+  expect game.screen().contains("3:59")
+}
