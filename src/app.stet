@@ -4,17 +4,21 @@ import ./shift { Action, Notice, Shift, ticks_per_second }
 const notice_ticks = 2 * ticks_per_second
 
 pub type App {
+  // The seed of the shift, which the player sees as the street's number.
+  pub readonly street: u64,
   pub readonly shift: Shift,
   pub readonly notice: Notice? = none,
   notice_ends: Size = 0,
 }
 
-pub fn App.new(seed: u64) -> App { App { shift: Shift.new(seed) } }
+pub fn App.new(street: u64) -> App { App { street, shift: Shift.new(street) } }
 
 pub fn App.act(edit self, action: Action) {
   notice = @shift.act(action)
   @announce(notice)
 }
+
+pub fn App.pack_up(edit self) { @shift.pack_up() }
 
 pub fn App.tick(edit self) {
   if @shift.ticks >= @notice_ends { @notice = none }

@@ -121,3 +121,5 @@ pub fn Potholes.is_whole(self, picture: Picture) -> Bool {
 pub fn Potholes.has_wet_tiles(self) -> Bool { @spots.any(spot => spot.tile is :wet(_)) }
 
 pub fn Potholes.are_all_mended(self) -> Bool { @spots.all(spot => spot.tile is :permanent) }
+
+pub fn Potholes.whole_pictures(self) -> Size { @holes.count(hole => @is_whole(hole.picture)) }

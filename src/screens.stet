@@ -4,6 +4,7 @@ import ./app { App }
 import ./artist { max_tiles }
 import ./cone { max_cones }
 import ./palette
+import ./score
 import ./shift { Notice, Shift }
 import ./street_art
 
@@ -17,6 +18,7 @@ const help_row = 23
 pub fn at_work(app: App) -> Frame {
   var frame = Frame.new((columns, rows))
   draw_supplies(edit frame, app.shift)
+  frame.put(36, 0, "Score {score.total(app.shift)}", Style {})
   draw_clock(edit frame, app.shift)
   frame.put_frame(0, street_row, street_art.busy_street(app.shift))
   if app.notice is some(notice) {
@@ -25,8 +27,43 @@ pub fn at_work(app: App) -> Frame {
     put_centered(edit frame, message_row, advice(app.shift), Style {})
   }
 
-  put_help(edit frame, "arrows or wasd: move   space: lay a tile   c: cone   q: quit")
+  put_help(
+    edit frame,
+    "arrows or wasd: move   space: lay a tile   c: cone   e: end the shift   q: quit",
+  )
   frame
+}
+
+pub fn gallery(app: App) -> Frame {
+  shift = app.shift
+  whole = shift.potholes.whole_pictures()
+  var frame = Frame.new((columns, rows))
+  put_centered(edit frame, 0, "Street {app.street}: {review(whole)}", Style { bold: true })
+  frame.put_frame(0, street_row, street_art.quiet_street(shift.potholes))
+
+  bonus: Text = if shift.seconds_to_spare() > 0 {
+    " with {shift.seconds_to_spare()} s to spare"
+  } else {
+    ""
+  }
+
+  results = [
+    "Score {score.total(shift)}{bonus}",
+    whole.with_noun("whole picture", "whole pictures"),
+    shift.tiles_ruined.with_noun("tile ruined", "tiles ruined"),
+    shift.near_misses.with_noun("dive", "dives"),
+  ]
+  put_centered(edit frame, message_row, results.join("   "), Style {})
+  put_help(edit frame, "r: this street again   n: the next street   q: quit")
+  frame
+}
+
+table review(whole_pictures: Int) -> Str {
+  0     => "The potholes win this round."
+  1..=2 => "A passer-by stops to take a photo."
+  3..=5 => "The neighbors come out to look."
+  6..=8 => "You make the evening news."
+  else  => "The city declares it a gallery."
 }
 
 fn put_centered(edit frame: Frame, row: Int, text: Str, style: Style) {

@@ -4,7 +4,7 @@ import ./artist { Artist }
 import ./car_art
 import ./cone { Cone }
 import ./palette
-import ./potholes { Potholes, Spot }
+import ./potholes { Hole, Potholes, Spot }
 import ./road { Cell, Column, Row, curb_row }
 import ./shift { Shift, ticks_per_second }
 
@@ -25,6 +25,35 @@ pub fn busy_street(shift: Shift) -> Frame {
   for car in shift.traffic.cars { car_art.draw(edit frame, car, is_lit) }
   draw_artist(edit frame, shift.artist, shift.traffic.cones)
   frame
+}
+
+// The street with no traffic, and a caption under each picture.
+pub fn quiet_street(potholes: Potholes) -> Frame {
+  var frame = bare_street([])
+  for spot in potholes.spots { draw_spot(edit frame, spot) }
+  for hole in potholes.holes { draw_caption(edit frame, hole, potholes) }
+  frame
+}
+
+fn draw_caption(edit frame: Frame, hole: Hole, potholes: Potholes) {
+  picture = hole.picture
+  surviving = potholes.surviving(picture)
+  if surviving == 0 { return }
+
+  is_whole = potholes.is_whole(picture)
+  text: Text = if is_whole {
+    " ★ {picture.name} "
+  } else {
+    " {picture.name} {surviving}/{potholes.size_of(picture)} "
+  }
+
+  column = hole.corner.x * 2 + picture.width() - text.char_count() / 2
+  style = Style {
+    color: if is_whole { palette.yellow } else { palette.white },
+    background: palette.pit,
+  }
+
+  frame.put(column, road.top_row(hole.lane) + road.lane_width, text, style)
 }
 
 fn put(edit frame: Frame, cell: Cell, text: Str, color: Color, background: Color) {

@@ -30,6 +30,9 @@ pub fn show(edit app: App) {
       ui.text(
         "Paused. Make the terminal at least {screens.columns} by {screens.rows}, or press q to quit."
       )
+    } else if app.shift.phase is :over {
+      choose_street(edit app)
+      ui.canvas((edit frame) => center(edit frame, screens.gallery(app)))
     } else {
       work(edit app)
       ui.canvas((edit frame) => center(edit frame, screens.at_work(app)))
@@ -42,7 +45,14 @@ fn work(edit app: App) {
     if ui.is_pressed(key) { app.act(action) }
   }
 
+  if ui.is_pressed(:char('e')) { app.pack_up() }
   if ui.every("tick", tick_time) { app.tick() }
+}
+
+// None of these keys is used at work, so the player can't skip the gallery by accident.
+fn choose_street(edit app: App) {
+  if ui.is_pressed(:char('r')) { app = App.new(app.street) }
+  if ui.is_pressed(:char('n')) { app = App.new(app.street +% 1) }
 }
 
 fn center(edit frame: Frame, screen: Frame) {

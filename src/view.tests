@@ -89,3 +89,25 @@ test "the clock counts down" {
   game.wait(20)
   expect game.screen().contains("3:59")
 }
+
+test "the shift ends with a view of what survived, which work keys don't dismiss" {
+  var game = Game.new()
+  game.walk_to_a_hole()
+  _ = game.press(" e")
+  expect game.screen().contains("Will the last tiles survive?")
+  game.wait(160)
+  picture = game.app.shift.potholes.holes[2].picture
+  screen = game.press("wasd c\r")
+  expect screen.contains(" {picture.name} 1/{picture.pieces().size} ")
+  expect screen.contains("Score 10   0 whole pictures   0 tiles ruined   0 dives")
+  expect not screen.contains("@")
+}
+
+test "after a shift, r starts the same street and n the next" {
+  var game = Game.new()
+  _ = game.press("e")
+  game.wait(1)
+  (key, street) = each(("r", u64(1)), ("n", 2))
+  expect game.press(key).contains("4:00")
+  expect game.app.shift.potholes.holes == App.new(street).shift.potholes.holes
+}

@@ -1,0 +1,22 @@
+import ./road { Cell }
+
+test "a tile scores once it has set, by its lane, and a whole picture doubles that" {
+  (lane, points) = each((road.fast_lane, 30), (road.middle_lane, 20), (road.slow_lane, 10))
+  hole = Hole { picture: :fish, lane, corner: Cell { x: 9, y: road.top_row(lane) + 1 } }
+  var potholes = Potholes.new([hole])
+  cells = potholes.spots.map(spot => spot.cell)
+  for cell in cells[..7] { potholes.lay(cell) }
+  expect points_for(hole, potholes) == 0
+  for _ in 0..100 { _ = potholes.tick([]) }
+  potholes.lay(cells[7])
+  expect points_for(hole, potholes) == 7 * points
+  for _ in 0..100 { _ = potholes.tick([]) }
+  expect points_for(hole, potholes) == 16 * points
+}
+
+test "packing up early earns nothing" {
+  var shift = Shift.new(1)
+  shift.pack_up()
+  _ = shift.tick()
+  expect shift.phase is :over and total(shift) == 0
+}
