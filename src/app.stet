@@ -7,18 +7,32 @@ pub type App {
   // The seed of the shift, which the player sees as the street's number.
   pub readonly street: u64,
   pub readonly shift: Shift,
+  // The game opens on its instructions.
+  pub readonly is_paused: Bool = true,
   pub readonly notice: Notice? = none,
   notice_ends: Size = 0,
 }
 
 pub fn App.new(street: u64) -> App { App { street, shift: Shift.new(street) } }
 
+pub fn App.play(edit self, street: u64) {
+  self = App.new(street)
+  @resume()
+}
+
 pub fn App.act(edit self, action: Action) {
   notice = @shift.act(action)
   @announce(notice)
 }
 
-pub fn App.pack_up(edit self) { @shift.pack_up() }
+pub fn App.has_started(self) -> Bool { @shift.ticks > 0 }
+pub fn App.pause(edit self) { @is_paused = true }
+pub fn App.resume(edit self) { @is_paused = false }
+
+pub fn App.pack_up(edit self) {
+  @shift.pack_up()
+  @resume()
+}
 
 pub fn App.tick(edit self) {
   if @shift.ticks >= @notice_ends { @notice = none }

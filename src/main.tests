@@ -13,8 +13,8 @@ with Env = FakeEnv.new(),
 test "q quits, and the terminal is put back" {
   // If the q were lost, the program would rightly keep running.
   run_as_written()
-  Stdin.after(1s, "w")
-  Stdin.after(2s, "q")
+  Stdin.after(1s, "\rw")
+  Stdin.after(2s, "qq")
   expect main() == 0 and Terminal.mode is :normal
   expect Stdout.out.contains("Tiles")
 }
@@ -40,4 +40,12 @@ test "it says so if there's no terminal" {
 test "a street has to be a number" {
   Env.arguments = ["--street", "elm"]
   expect main() == 2 and Terminal.mode is :normal
+}
+
+test "a shift on a chosen street runs to its end by itself" {
+  run_as_written()
+  Env.arguments = ["--street", "7"]
+  Stdin.after(1s, "\r")
+  Stdin.after(242s, "q")
+  expect main() == 0 and Stdout.out.contains("Street 7")
 }

@@ -4,6 +4,7 @@ import ./app { App }
 import ./artist { max_tiles }
 import ./cone { max_cones }
 import ./palette
+import ./picture { Picture }
 import ./score
 import ./shift { Notice, Shift }
 import ./street_art
@@ -14,6 +15,44 @@ pub const rows = 24
 const street_row = 2
 const message_row = 21
 const help_row = 23
+
+const banner: [Picture; 6] = [:heart, :boat, :cat, :tulip, :moon, :fungus]
+
+const how_to_play = """
+  You have four minutes to fill nine potholes, and the road stays open.
+
+  Move   arrows   You are the @. The painted lines are safe, until someone
+         or wasd  changes lanes. The curb is always safe, and has more tiles.
+
+  Tile   space    Lay one in the hole underfoot. It counts down the seconds
+                  until it's permanent. Till then a wheel will ruin it, but
+                  cars pass harmlessly over whatever is between their wheels.
+
+  Cone   c        Put one just left of a hole, or pick it up again. Drivers
+                  go around it when they find a gap, and over something else.
+
+  Tiles score 10, 20 or 30 by their lane, and a whole picture counts double.
+  """
+
+pub fn instructions(app: App) -> Frame {
+  var frame = Frame.new((columns, rows))
+  title = "M O S A I C   I N   T H E   F A S T   L A N E"
+  put_centered(edit frame, 1, title, Style { color: palette.orange, bold: true })
+  for index, picture in banner {
+    street_art.draw_picture(edit frame, 6 + index * 12, 3, picture)
+  }
+
+  for index, line in how_to_play.lines() { frame.put(2, 8 + index, line, Style {}) }
+
+  prompt: Text = if app.has_started() {
+    "Paused.   enter: go on   e: end the shift   q: quit"
+  } else {
+    "enter: start work on street {app.street}   q: quit"
+  }
+
+  put_centered(edit frame, help_row - 1, prompt, Style { bold: true })
+  frame
+}
 
 pub fn at_work(app: App) -> Frame {
   var frame = Frame.new((columns, rows))
@@ -27,10 +66,7 @@ pub fn at_work(app: App) -> Frame {
     put_centered(edit frame, message_row, advice(app.shift), Style {})
   }
 
-  put_help(
-    edit frame,
-    "arrows or wasd: move   space: lay a tile   c: cone   e: end the shift   q: quit",
-  )
+  put_help(edit frame, "arrows or wasd: move   space: lay a tile   c: cone   p: pause")
   frame
 }
 

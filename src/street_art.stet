@@ -4,6 +4,7 @@ import ./artist { Artist }
 import ./car_art
 import ./cone { Cone }
 import ./palette
+import ./picture { Glaze, Picture }
 import ./potholes { Hole, Potholes, Spot }
 import ./road { Cell, Column, Row, curb_row }
 import ./shift { Shift, ticks_per_second }
@@ -118,10 +119,20 @@ fn draw_spot(edit frame: Frame, spot: Spot) {
         :numbered(152),
       )
     }
-    :permanent => for side in 0..2 {
-      (upper, lower) = (palette.glaze(spot.glaze[side]), palette.glaze(spot.glaze[side + 2]))
-      palette.put_pixels(edit frame, spot.cell.x * 2 + side, spot.cell.y, upper, lower)
-    }
+    :permanent => draw_glaze(edit frame, spot.cell.x * 2, spot.cell.y, spot.glaze)
+  }
+}
+
+fn draw_glaze(edit frame: Frame, column: Int, row: Int, glaze: Glaze) {
+  for side in 0..2 {
+    (upper, lower) = (palette.glaze(glaze[side]), palette.glaze(glaze[side + 2]))
+    palette.put_pixels(edit frame, column + side, row, upper, lower)
+  }
+}
+
+pub fn draw_picture(edit frame: Frame, column: Int, row: Int, picture: Picture) {
+  for piece in picture.pieces() {
+    draw_glaze(edit frame, column + piece.column * 2, row + piece.row, piece.glaze)
   }
 }
 

@@ -1,4 +1,3 @@
-import ./picture { Picture }
 import ./tile { Tile }
 
 fn text_at(frame: Frame, x: Int, y: Int) -> Text {

@@ -23,16 +23,19 @@ const work_keys: List<(Key, Action)> = [
 // This runs again after every key or timer, so change the state only inside a handler, such as
 // `if ui.is_pressed(…)` or `if ui.every(…)`.
 pub fn show(edit app: App) {
-  if ui.is_pressed(:char('q')) { ui.quit() }
   ui.with_size((columns, rows) => {
     if columns < screens.columns or rows < screens.rows {
       // The game's timer isn't running here, so nothing happens out of sight.
+      offer_to_quit()
       ui.text(
         "Paused. Make the terminal at least {screens.columns} by {screens.rows}, or press q to quit."
       )
     } else if app.shift.phase is :over {
       choose_street(edit app)
       ui.canvas((edit frame) => center(edit frame, screens.gallery(app)))
+    } else if app.is_paused {
+      wait_to_resume(edit app)
+      ui.canvas((edit frame) => center(edit frame, screens.instructions(app)))
     } else {
       work(edit app)
       ui.canvas((edit frame) => center(edit frame, screens.at_work(app)))
@@ -40,19 +43,37 @@ pub fn show(edit app: App) {
   })
 }
 
+fn offer_to_quit() {
+  if ui.is_pressed(:char('q')) { ui.quit() }
+}
+
+fn wait_to_resume(edit app: App) {
+  if ui.is_pressed(:enter) or ui.is_pressed(:char(' ')) or ui.is_pressed(:char('p')) {
+    app.resume()
+  }
+
+  if app.has_started() and ui.is_pressed(:char('e')) { app.pack_up() }
+  offer_to_quit()
+}
+
 fn work(edit app: App) {
   for (key, action) in work_keys {
     if ui.is_pressed(key) { app.act(action) }
   }
 
-  if ui.is_pressed(:char('e')) { app.pack_up() }
+  // Since q is next to w and a, it only pauses here, so that a slip can't throw a shift away.
+  if ui.is_pressed(:char('p')) or ui.is_pressed(:char('q')) or ui.is_pressed(:escape) {
+    app.pause()
+  }
+
   if ui.every("tick", tick_time) { app.tick() }
 }
 
 // None of these keys is used at work, so the player can't skip the gallery by accident.
 fn choose_street(edit app: App) {
-  if ui.is_pressed(:char('r')) { app = App.new(app.street) }
-  if ui.is_pressed(:char('n')) { app = App.new(app.street +% 1) }
+  if ui.is_pressed(:char('r')) { app.play(app.street) }
+  if ui.is_pressed(:char('n')) { app.play(app.street +% 1) }
+  offer_to_quit()
 }
 
 fn center(edit frame: Frame, screen: Frame) {

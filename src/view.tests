@@ -3,9 +3,16 @@ import ./road { Cell }
 
 type Game { app: App, session: ui.Session }
 
-fn Game.new(size: (Int, Int) = (80, 24)) -> Game {
+fn Game.opened(size: (Int, Int) = (80, 24)) -> Game {
   var game = Game { app: App.new(1), session: ui.Session.new(size) }
   _ = game.screen()
+  game
+}
+
+// A game that has just begun.
+fn Game.new() -> Game {
+  var game = Game.opened()
+  _ = game.press("\r")
   game
 }
 
@@ -68,7 +75,9 @@ test "a refusal is explained for two seconds" {
 }
 
 test "the game waits while the terminal is too small" {
-  var game = Game.new(each((79, 24), (80, 23)))
+  var game = Game.new()
+  game.session.resize(each((79, 24), (80, 23)))
+  _ = game.screen()
   game.wait(5)
   expect game.screen().contains("at least 80 by 24") and game.app.shift.ticks == 0
   game.session.resize((100, 30))
@@ -78,7 +87,7 @@ test "the game waits while the terminal is too small" {
 }
 
 test "a screen of any size can be drawn, and q quits it" (columns: u8, rows: u8) {
-  var game = Game.new((Int(columns), Int(rows)))
+  var game = Game.opened((Int(columns), Int(rows)))
   _ = game.press("q")
   expect game.session.has_quit()
 }
@@ -93,7 +102,9 @@ test "the clock counts down" {
 test "the shift ends with a view of what survived, which work keys don't dismiss" {
   var game = Game.new()
   game.walk_to_a_hole()
-  _ = game.press(" e")
+  _ = game.press(" ")
+  game.wait(1)
+  _ = game.press("pe")
   expect game.screen().contains("Will the last tiles survive?")
   game.wait(160)
   picture = game.app.shift.potholes.holes[2].picture
@@ -105,9 +116,38 @@ test "the shift ends with a view of what survived, which work keys don't dismiss
 
 test "after a shift, r starts the same street and n the next" {
   var game = Game.new()
-  _ = game.press("e")
+  game.wait(1)
+  _ = game.press("pe")
   game.wait(1)
   (key, street) = each(("r", u64(1)), ("n", 2))
   expect game.press(key).contains("4:00")
   expect game.app.shift.potholes.holes == App.new(street).shift.potholes.holes
+}
+
+test "the game opens on its instructions, and the clock waits" {
+  var game = Game.opened()
+  game.wait(5)
+  expect game.screen().contains("enter: start work on street 1") and game.app.shift.ticks == 0
+}
+
+test "nothing moves during a pause" {
+  var game = Game.new()
+  game.wait(2)
+  expect game.press(each("p", "q")).contains("Paused") and not game.session.has_quit()
+  _ = game.press("w")
+  game.wait(5)
+  expect game.app.shift.ticks == 2 and game.app.shift.artist.cell.y == road.curb_row
+  _ = game.press("\r")
+  game.wait(5)
+  expect game.app.shift.ticks == 7
+}
+
+test "no keys can break the game" (choices: List<(u8, Bool)>) {
+  var game = Game.new()
+  for (choice, is_slow) in choices.first_items(30) {
+    events = game.session.active_events()
+    game.session.send_event(events[choice % events.size])
+    game.wait(if is_slow { 3 } else { 1 })
+    expect not game.app.shift.traffic.covers(game.app.shift.artist.cell)
+  }
 }
