@@ -1,0 +1,171 @@
+// Whole shifts, played by a bot at a person's speed, and watched by a referee.
+import random
+import ./artist { Direction }
+import ./cone { Cone }
+import ./potholes { Hole }
+import ./road { Cell, Column, Row, curb_row }
+import ./score
+import ./shift { Action, Shift }
+
+fn is_dangerous(shift: Shift, cell: Cell) -> Bool {
+  shift.traffic.cars.any(car => {
+    is_stopped_by_cone = shift.traffic.cones.any(cone => {
+      car.holds(cone.lane) and car.nose() < cone.cell.x <= cell.x
+    })
+
+    reach = if is_stopped_by_cone { 0 } else { 20 / car.pace }
+    car.top() <= cell.y <= car.bottom() and car.tail <= cell.x <= car.nose() + reach
+  })
+}
+
+// Walks along and then across, and waits on the painted lines for a gap.
+fn walk(shift: Shift, goal: Cell) -> Action? {
+  here = shift.artist.cell
+  direction: Direction = if here.x != goal.x {
+    if here.x < goal.x { :right } else { :left }
+  } else if here.y < goal.y {
+    :down
+  } else {
+    :up
+  }
+
+  next = try shift.artist.cell_toward(direction)
+  if is_dangerous(shift, next) { none } else { :step(direction) }
+}
+
+fn go_and(shift: Shift, goal: Cell, action: Action) -> Action? {
+  if shift.artist.cell == goal { action } else { walk(shift, goal) }
+}
+
+fn cone_cell(hole: Hole) -> Cell {
+  Cell { x: Column(hole.corner.x - 1), y: Row(road.top_row(hole.lane) + 2) }
+}
+
+fn protects_wet_work(shift: Shift, cone: Cone) -> Bool {
+  shift.potholes.spots.any(spot => {
+    spot.tile is :wet(_)
+      and road.lane_at(spot.cell.y) is some(lane)
+      and cone.shelters(lane, spot.cell.x, spot.cell.x)
+  })
+}
+
+// Mends the holes one by one. With cones, it shelters each, and fetches a cone that's idle if it
+// must.
+fn choose(shift: Shift, uses_cones: Bool) -> Action? {
+  here = shift.artist.cell
+  if is_dangerous(shift, here) {
+    return :step(if here.y % 5 <= 2 { :up } else { :down })
+  }
+
+  if shift.artist.tiles == 0 { return walk(shift, Cell { ..here, y: curb_row }) }
+
+  // Without a cone, it's no use trying a ruined cell again.
+  todo =
+    shift.potholes.spots.filter(spot => spot.tile is :bare or (uses_cones and spot.tile is :ruined))
+  picture = (try todo.first()).picture
+  hole = try shift.potholes.holes.first_where(each_hole => each_hole.picture == picture)
+  if uses_cones {
+    // Two cones jam the last lane, so a cone that has done its job is fetched at once.
+    (ours, others) =
+      (cone_cell(hole), shift.traffic.cones.filter(cone => cone.cell != cone_cell(hole)))
+    if others.first_where(cone => not protects_wet_work(shift, cone)) is some(idle) {
+      return go_and(shift, idle.cell, :use_cone)
+    }
+
+    if others.size == shift.traffic.cones.size { return go_and(shift, ours, :use_cone) }
+  }
+
+  nearest = try todo
+    .filter(spot => spot.picture == picture)
+    .min_by(spot => { (spot.cell.x - here.x).abs() + (spot.cell.y - here.y).abs() })
+  go_and(shift, nearest.cell, :lay_tile)
+}
+
+// Keeps its own account of each tile, from the spec's words, and calls none of the game's rules.
+type Referee {
+  // For each cell that has a tile in it, the tick at which that will be permanent.
+  sets_at: Map<(Int, Int), Int> = Map(),
+  laid_since_curb: Int = 0,
+}
+
+fn Referee.see_action(edit self, shift: Shift) {
+  here = shift.artist.cell
+  if here.y == 16 { @laid_since_curb = 0 }
+  spot = shift.potholes.spots.first_where(each_spot => each_spot.cell == here) else return
+  if spot.tile is :wet(_) and not @sets_at.has((here.x, here.y)) {
+    @sets_at[(here.x, here.y)] = shift.ticks + spot.picture.setting_ticks
+    @laid_since_curb += 1
+    expect @laid_since_curb <= 8
+  }
+}
+
+fn Referee.see_tick(edit self, shift: Shift) {
+  if shift.artist.cell.y == 16 { @laid_since_curb = 0 }
+  for car in shift.traffic.cars {
+    top = [1, 6, 11][car.lane] + car.offset
+    for x in [car.tail + 1, car.tail + car.model.length - 2] {
+      for y in [top, top + 3] {
+        if @sets_at.get((x, y)) is some(tick) and tick >= shift.ticks {
+          _ = @sets_at.swap_remove((x, y))
+        }
+      }
+    }
+  }
+
+  for spot in shift.potholes.spots {
+    if @sets_at.get((spot.cell.x, spot.cell.y)) is some(tick) {
+      expect spot.tile == if tick > shift.ticks { :wet(tick - shift.ticks) } else { :permanent }
+    } else {
+      expect spot.tile is :bare | :ruined
+    }
+  }
+}
+
+// The player gets five keys a second.
+fn play(street: Int, player: fn(Shift) -> Action?) -> Shift {
+  var shift = Shift.new(u64(street)), referee = Referee {}
+  while shift.phase is not :over {
+    if shift.ticks % 4 == 0 and player(shift) is some(action) {
+      _ = shift.act(action)
+      referee.see_action(shift)
+    }
+
+    _ = shift.tick()
+    referee.see_tick(shift)
+
+    // That's four minutes, and the time that the slowest tile takes.
+    expect shift.ticks <= 4800 + 160
+  }
+
+  shift
+}
+
+test "without cones only the narrow pictures survive whole, and with them most do" {
+  street = each(1..=6)
+  careless = play(street, shift => choose(shift, uses_cones: false))
+  careful = play(street, shift => choose(shift, uses_cones: true))
+  expect careless.potholes.holes.all(hole => {
+    careless.potholes.is_whole(hole.picture) == hole.picture.is_narrow()
+  })
+
+  expect careful.potholes.whole_pictures() >= 7
+  expect score.total(careful) > score.total(careless)
+}
+
+test "a whole street can be mended, and the time to spare is paid" {
+  shift = play(1, now => choose(now, uses_cones: true))
+  expect shift.potholes.whole_pictures() == 9 and shift.seconds_to_spare() == 52
+  expect score.total(shift) == 4100 + 52 * 20
+}
+
+test "the rules hold for a player who drops cones and wanders at random" {
+  street = each(1..=6)
+  var rng = random.new(street)
+  shift = play(street, now => match rng.below(12) {
+    0 => :use_cone
+    1 | 2 => :step(Direction.all[rng.below(4)])
+    else => choose(now, uses_cones: false)
+  })
+
+  expect shift.tiles_ruined > 0
+}
