@@ -48,7 +48,7 @@ fn pixel(car: Car, x: Int, y: Int, is_lit: Bool) -> Color {
     } else {
       :numbered(body)
     }
-    else => palette.asphalt
+    else => palette.wheel_track
   }
 }
 

@@ -6,7 +6,7 @@ pub table Picture | setting_ticks: SettingTicks {
   fish            | 100
   melon           | 100
   eye             | 100
-  snake           | 100
+  bee             | 100
   duck            | 120
   rainbow         | 120
   heart           | 140
@@ -14,7 +14,7 @@ pub table Picture | setting_ticks: SettingTicks {
   boat            | 140
   moon            | 140
   cat             | 160
-  fungus          | 160
+  toadstool       | 160
 }
 
 // A letter for the color of each pixel: top left, top right, bottom left and bottom right.
@@ -59,7 +59,7 @@ fn Picture.art(self) -> List<Str> {
       rrkrrkrr
       wrrrrrrw
       gwrrkrwg
-      Ggwwwwgg
+      ggwwwwgg
       """
     :eye => """
       vvwsswvv
@@ -67,11 +67,11 @@ fn Picture.art(self) -> List<Str> {
       wwskksww
       vvwsswvv
       """
-    :snake => """
-      yGGGyyGk
-      yGyGyyGG
-      GGyGyyGr
-      GyyGGGGy
+    :bee => """
+      bbwwwbbb
+      bykykyyb
+      kykykyky
+      bykykyyb
       """
     :duck => """
       ssssyyss
@@ -139,7 +139,7 @@ fn Picture.art(self) -> List<Str> {
       ..oooo..
       ..ssss..
       """
-    :fungus => """
+    :toadstool => """
       GGrrrrGG
       GrwrrwrG
       rrrrrrrr

@@ -16,7 +16,7 @@ const street_row = 2
 const message_row = 21
 const help_row = 23
 
-const banner: [Picture; 6] = [:heart, :boat, :cat, :tulip, :moon, :fungus]
+const banner: [Picture; 6] = [:heart, :boat, :cat, :tulip, :moon, :toadstool]
 
 const how_to_play = """
   You have four minutes to fill nine potholes, and the road stays open.
