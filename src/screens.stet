@@ -61,7 +61,8 @@ pub fn at_work(app: App) -> Frame {
   draw_clock(edit frame, app.shift)
   frame.put_frame(0, street_row, street_art.busy_street(app.shift))
   if app.notice is some(notice) {
-    put_centered(edit frame, message_row, notice_text(notice), Style { color: :red, bold: true })
+    style = Style { color: if notice is :picture_whole { :green } else { :red }, bold: true }
+    put_centered(edit frame, message_row, notice_text(notice), style)
   } else {
     put_centered(edit frame, message_row, advice(app.shift), Style {})
   }
@@ -139,6 +140,7 @@ table notice_text(notice: Notice) -> Str {
   :cannot_cone(:in_the_way)     => "A car is already using that part of the lane."
   :near_miss                    => "HONK! You dive for the curb, and need a moment."
   :tile_ruined                  => "Crunch! A wheel went through wet work."
+  :picture_whole                => "Bravo! That picture is whole, and counts double."
 }
 
 // Describes what's underfoot.

@@ -25,6 +25,7 @@ pub type Notice =
   | cannot_cone(CannotCone)
   | near_miss
   | tile_ruined
+  | picture_whole
 
 pub type Shift {
   pub readonly potholes: Potholes,
@@ -119,6 +120,7 @@ pub fn Shift.tick(edit self) -> Notice? {
   @ticks += 1
   @arrivals.tick(edit @traffic, flow)
   @traffic.tick()
+  whole_before = @potholes.whole_pictures()
   ruined = @potholes.tick(@traffic.cars)
   @tiles_ruined += ruined
   if @potholes.are_all_mended() or (@phase is :packed_up and not @potholes.has_wet_tiles()) {
@@ -132,5 +134,6 @@ pub fn Shift.tick(edit self) -> Notice? {
     return :near_miss
   }
 
-  if ruined > 0 { :tile_ruined } else { none }
+  if ruined > 0 { return :tile_ruined }
+  if @potholes.whole_pictures() > whole_before { :picture_whole } else { none }
 }

@@ -82,6 +82,7 @@ test "a cone saves a picture that the traffic would have spoiled" {
   expect shift.potholes.surviving(:heart) == if has_cone { 14 } else { 8 }
   expect shift.tiles_ruined == if has_cone { 0 } else { 6 }
   expect notices.has(:tile_ruined) == not has_cone
+  expect notices.has(:picture_whole) == has_cone
 }
 
 test "a car sends the artist diving for the curb, where they're dazed for three seconds" {
