@@ -101,6 +101,8 @@ pub fn Shift.act(edit self, action: Action) -> Notice? {
 
 // Ends the work, whether or not time is up.
 pub fn Shift.pack_up(edit self) {
+  claim @potholes == old @potholes
+
   if @phase is not :working { return }
   @phase = :packed_up
   @traffic.lift_all_cones()
