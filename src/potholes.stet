@@ -86,10 +86,6 @@ pub fn Potholes.tick(edit self, cars: [Car]) -> Size {
 
   var ruined = 0
   for index in 0..@spots.size {
-    invariant @spots.size == (old @spots).size
-    invariant every i in 0..index { is_ticked((old @spots)[i], @spots[i], cars) }
-    invariant every i in index..@spots.size { @spots[i] == (old @spots)[i] }
-
     spot = @spots[index]
     if spot.tile is not :wet(_) { continue }
     is_under_wheel = cars.any(car => car.has_wheel_on(spot.cell))

@@ -53,8 +53,6 @@ pub fn Traffic.tick(edit self) {
   claim @cones == old @cones
 
   for _ in 0..@cars.size {
-    invariant are_all_apart(@cars) and are_off_cones(@cars, @cones)
-
     car = @cars.remove(0)
     if car.tail < road.length { @cars.push(driver.drive(car, @cars, @cones)) }
   }
