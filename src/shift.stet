@@ -37,7 +37,7 @@ pub type Shift {
   pub readonly near_misses: Size = 0,
   arrivals: Arrivals,
 }
-  claim if @phase is :working { @ticks < shift_ticks }
+  claim if @phase is :working { @ticks < 4 * 60 * 20 }
   claim if @phase is :over { not @potholes.has_wet_tiles() }
 
 pub fn Shift.seconds_left(self) -> Int {
@@ -79,6 +79,8 @@ pub fn Shift.act(edit self, action: Action) -> Notice? {
         and @artist.tiles == (old @artist).tiles - 1)
   }
 
+  claim if old @phase is not :working { @potholes == old @potholes }
+
   if @phase is not :working or @artist.is_dazed() { return none }
   match action {
     :step(direction) => {
@@ -115,6 +117,8 @@ pub fn Shift.tick(edit self) -> Notice? {
   claim every i in 0..@potholes.spots.size {
     is_ticked((old @potholes).spots[i], @potholes.spots[i], @traffic.cars)
   }
+
+  claim if old @phase is not :over { @ticks == old @ticks + 1 }
 
   if @phase is :over { return none }
   if @ticks + 1 == shift_ticks { @pack_up() }
