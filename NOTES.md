@@ -16,3 +16,16 @@ The spec is a short brief, so these were decided here.
 5. I have three cones, and the road stays open.
 6. Every tile that I lay was carried from the curb.
 7. The shift ends, and shows the pictures that really survived.
+
+## Other rules
+- The last minute is rush hour, with about half as many cars again.
+- Cars move 10 cells a second in the fast lane, about 7 in the middle and 5 in the nearest.
+- A dive leaves the artist dazed on the curb for three seconds, and costs nothing else. Walking into a car's side is just blocked.
+- The artist moves a cell for each key, however fast the keys come. Footsteps and cones don't harm a tile.
+- A cone closes the whole width of its lane, and shelters the eight cells behind it. A car that's already in that stretch drives on.
+- A cone can't go on a painted line, or in a part of a lane that a car is in or is merging into.
+- Drivers see a cone 18 cells ahead, pass on the fast side if they can, and go back to their own lane afterward.
+- A driver whose only way around is through another cone's shelter waits until a cone is moved.
+- Closing two lanes can fill the third with cars, which makes it hard to cross.
+- The game waits while the terminal is smaller than 80 by 24.
+- A street's number fixes its potholes and its first cars. Nothing is saved between runs.
