@@ -16,3 +16,12 @@ test "a piece knows its place in the picture" {
   expect Picture.heart.pieces()[0] == Piece { column: 0, row: 0, glaze: ['w', 'r', 'r', 'p'] }
   expect Picture.heart.pieces()[12] == Piece { column: 1, row: 3, glaze: ['w', 'r', 'w', 'w'] }
 }
+
+test "each piece carries the four pixels of its place, the right way up" {
+  picture = each(Picture.all)
+  for piece in picture.pieces() {
+    (x, y) = (piece.column * 2, piece.row * 2)
+    expect piece.glaze[..2] == picture.art()[y].bytes[x..x + 2]
+    expect piece.glaze[2..] == picture.art()[y + 1].bytes[x..x + 2]
+  }
+}

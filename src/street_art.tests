@@ -1,3 +1,6 @@
+import random
+import ./car { Car }
+import ./sight { Sight }
 import ./tile { Tile }
 
 fn text_at(frame: Frame, x: Int, y: Int) -> Text {
@@ -34,4 +37,84 @@ test "a cone's shelter is dotted" {
   frame = bare_street([Cone { cell: Cell { x: 10, y: 7 }, lane: 1 }])
   expect text_at(frame, each(10, 18), each(6, 9)) == " ·"
   expect text_at(frame, each(9, 19), 6) == "  "
+}
+
+fn let_set(edit potholes: Potholes) {
+  for _ in 0..160 { _ = potholes.tick([]) }
+}
+
+test "the closing view shows a picture as it was drawn, but for its lost tiles" {
+  var potholes = Potholes.new([Hole { picture: :boat, lane: 1, corner: Cell { x: 20, y: 6 } }])
+  for spot in copy potholes.spots { potholes.lay(spot.cell) }
+  expect potholes.tick([Car { tail: 19, lane: 1 }]) == 2
+  let_set(edit potholes)
+
+  sight = Sight(quiet_street(potholes))
+  var lines = List<Text>()
+  for y in 6..10 {
+    for half in [0, 2] {
+      var line = ""
+      for x in 20..24 {
+        glaze = sight.glaze_at(Cell { x, y }) else ['.'; 4]
+        line.add(glaze[half..half + 2].utf8_lossy())
+      }
+
+      lines.push(line)
+    }
+  }
+
+  expect lines.join("\n") == """
+    ..strr..
+    ..stws..
+    sswtwwss
+    swwtwwws
+    ssstssss
+    rrrrrrrr
+    ..rrrr..
+    ..bbbb..
+    """
+}
+
+// A street where some holes are tiled all over, some in part and some not at all, and where a car
+// has then driven down one lane.
+fn worked_street(seed: u64) -> Potholes {
+  var rng = random.new(seed)
+  var potholes = Potholes.scattered(edit rng)
+  for hole in copy potholes.holes {
+    effort = rng.below(3)
+    for spot in potholes.spots.filter(each_spot => each_spot.picture == hole.picture) {
+      if rng.below(2) < effort { potholes.lay(spot.cell) }
+    }
+  }
+
+  lane = road.lanes[rng.below(3)]
+  for tail in 0..road.length { _ = potholes.tick([Car { tail, lane }]) }
+  let_set(edit potholes)
+  potholes
+}
+
+test "the closing view shows just the tiles that survived, in their places and colors" (seed: u64) {
+  potholes = worked_street(seed)
+  survivors = potholes.spots.filter(spot => spot.tile is :permanent).map(spot => spot.cell)
+  Sight(quiet_street(potholes)).expect_mosaics(potholes.holes, survivors)
+}
+
+test "a caption under each picture counts its survivors, or stars it if it's whole" (seed: u64) {
+  potholes = worked_street(seed)
+  lines = quiet_street(potholes).text().lines().map(line => line.pad_end(columns))
+  for hole in potholes.holes {
+    (name, size) = (hole.picture.name, hole.picture.pieces().size)
+    survivors =
+      potholes.spots.count(spot => spot.picture == hole.picture and spot.tile is :permanent)
+    if survivors == 0 {
+      expect not lines.any(line => line.contains(name))
+      continue
+    }
+
+    caption: Text = if survivors == size { " ★ {name} " } else { " {name} {survivors}/{size} " }
+    (before, after) = lines[[5, 10, 15][hole.lane]].cut_text(caption)
+    expect after is not none
+    middle = before.char_count() + caption.char_count() / 2
+    expect middle == hole.corner.x * 2 + hole.picture.width()
+  }
 }

@@ -1,5 +1,6 @@
 // A Session runs the view with no terminal.
 import ./road { Cell }
+import ./sight { Sight }
 
 type Game { app: App, session: ui.Session }
 
@@ -16,9 +17,11 @@ fn Game.new() -> Game {
   game
 }
 
-fn Game.screen(edit self) -> Text {
-  @session.render((edit provider) => with ui.View = edit provider { show(edit @app) }).text()
+fn Game.frame(edit self) -> Frame {
+  @session.render((edit provider) => with ui.View = edit provider { show(edit @app) })
 }
+
+fn Game.screen(edit self) -> Text { @frame().text() }
 
 fn Game.press(edit self, keys: Str) -> Text {
   @session.send_keys(keys)
@@ -112,6 +115,19 @@ test "the shift ends with a view of what survived, which work keys don't dismiss
   expect screen.contains(" {picture.name} 1/{picture.pieces().size} ")
   expect screen.contains("Score 10   0 whole pictures   0 tiles ruined   0 dives")
   expect not screen.contains("@")
+}
+
+test "the closing view has the surviving tile where it was laid, on a larger terminal too" {
+  (size, left, top) = each(((80, 24), 0, 2), ((100, 30), 10, 5))
+  var game = Game.opened(size)
+  _ = game.press("\r")
+  game.walk_to_a_hole()
+  laid = game.app.shift.artist.cell
+  _ = game.press(" ")
+  game.wait(1)
+  _ = game.press("pe")
+  game.wait(160)
+  Sight(game.frame(), left, top).expect_mosaics(game.app.shift.potholes.holes, [laid])
 }
 
 test "after a shift, r starts the same street and n the next" {
