@@ -1,4 +1,5 @@
 import ./road { Cell }
+import ./sight { Sight }
 
 test "tires are drawn on exactly the cells that wheels touch" {
   car = Car { model: each(Model.all), tail: 0, lane: 0 }
@@ -14,4 +15,21 @@ test "a car blinks on the side that it wants to move to" {
   car = Car { tail: 0, lane: 1, signal: road.slow_lane }
   expect pixel(car, 0, 6, true) == palette.yellow
   expect pixel(car, 0, 6, false) != palette.yellow and pixel(car, 0, 1, true) != palette.yellow
+}
+
+fn sight_of(car: Car) -> Sight {
+  var frame = Frame.new((80, 18))
+  draw(edit frame, car, true)
+  Sight(frame)
+}
+
+test "a car is drawn where it is, even between lanes or partly off the screen" {
+  car = Car { model: each(Model.all), tail: each(-3, 10, 37), lane: 1, offset: each(-5, -2, 0, 3) }
+  sight_of(car).expect_car(car)
+}
+
+test "a car's brake lights are lit just when it's braking" {
+  (model, paint, is_braking) = (each(Model.all), each(Paint.all), each(true, false))
+  car = Car { model, paint, tail: 10, lane: 2, is_braking }
+  sight_of(car).expect_car(car)
 }

@@ -1,11 +1,14 @@
 // Whole shifts, played by a bot at a person's speed, and watched by a referee.
 import random
+import ./app { App }
 import ./artist { Direction }
 import ./cone { Cone }
 import ./potholes { Hole }
 import ./road { Cell, Column, Row, curb_row }
 import ./score
+import ./screens
 import ./shift { Action, Shift }
+import ./sight { Sight }
 
 fn is_dangerous(shift: Shift, cell: Cell) -> Bool {
   shift.traffic.cars.any(car => {
@@ -168,4 +171,19 @@ test "the rules hold for a player who drops cones and wanders at random" {
   })
 
   expect shift.tiles_ruined > 0
+}
+
+test "the screen shows every car, cone and tile as it is, all through a minute's work" {
+  var app = App.new(each(1, 2)), merging = 0, braking = 0
+  for tick in 0..1200 {
+    if tick % 4 == 0 and choose(app.shift, uses_cones: true) is some(action) { app.act(action) }
+    app.tick()
+    if tick % 13 != 0 { continue }
+    Sight(screens.at_work(app), top: 2).expect_street(app.shift)
+    visible = app.shift.traffic.cars.filter(car => 0 <= car.tail < road.length)
+    merging += visible.count(car => car.is_merging())
+    braking += visible.count(car => car.is_braking)
+  }
+
+  expect merging > 0 and braking > 0 and app.shift.potholes.whole_pictures() > 0
 }

@@ -1,8 +1,10 @@
 // Reads the street back off a frame, in color, as the player sees it. It calls no drawing code.
 import extra/tui { Color, Frame, Style }
+import ./car { Car }
 import ./picture { Glaze }
 import ./potholes { Hole }
 import ./road { Cell, Column, Row }
+import ./shift { Shift }
 
 data Glyph { char: Char, style: Style }
 
@@ -82,4 +84,64 @@ pub fn Sight.expect_mosaics(self, holes: [Hole], survivors: [Cell]) {
 
   expect glazes.size == survivors.size
   for cell in street_cells() { expect (cell, @glaze_at(cell)) == (cell, glazes.get(cell)) }
+}
+
+// Says what a cell looks like. Every cell of a car has a muted color, unless it's a tire.
+fn Sight.look_at(self, cell: Cell) -> Text {
+  glaze = @glaze_at(cell) else {
+    text = @text_at(cell)
+    return if text is "  " | "══" | "━━" | "──" | "▔▔" { "road" } else { text }
+  }
+
+  if glaze == ['k'; 4] { return "tire" }
+  if not glaze.has('?') { return "tile {glaze.utf8_lossy()}" }
+  if glaze.has('r') { "brake light" } else { "car" }
+}
+
+fn part_of_car(car: Car, cell: Cell) -> Text? {
+  (along, across) = (cell.x - car.tail, cell.y - [1, 6, 11][car.lane] - car.offset)
+  if not (0 <= along < car.model.length and 0 <= across < 4) { return none }
+  if (along == 1 or along == car.model.length - 2) and across is 0 | 3 { return "tire" }
+  if along == 0 and across is 1 | 2 and car.is_braking { "brake light" } else { "car" }
+}
+
+// Expects the whole of this car, and nothing else that looks like one.
+pub fn Sight.expect_car(self, car: Car) {
+  for cell in street_cells() {
+    expect (cell, @look_at(cell)) == (cell, part_of_car(car, cell) else "road")
+  }
+}
+
+// Says what a cell should look like, from the top down.
+fn look_of(shift: Shift, cell: Cell) -> Text {
+  if shift.artist.cell == cell {
+    return if shift.artist.is_dazed() { "@*" } else { "@{shift.artist.tiles}" }
+  }
+
+  for car in shift.traffic.cars {
+    if part_of_car(car, cell) is some(part) { return part }
+  }
+
+  if shift.traffic.cones.any(cone => cone.cell == cell) { return "▟▙" }
+  if shift.potholes.spots.first_where(each_spot => each_spot.cell == cell) is some(spot) {
+    return match spot.tile {
+      :bare => "░░"
+      :ruined => "××"
+      :wet(left) => "~{(left + 19) / 20}"
+      :permanent => "tile {spot.glaze.utf8_lossy()}"
+    }
+  }
+
+  is_sheltered = shift.traffic.cones.any(cone => {
+    0 <= cell.x - cone.cell.x <= 8 and 0 <= cell.y - [1, 6, 11][cone.lane] < 4
+  })
+
+  if is_sheltered { " ·" } else { "road" }
+}
+
+// Expects each cell to show what's really there.
+pub fn Sight.expect_street(self, shift: Shift) {
+  for cell in street_cells() {
+    expect (cell, @look_at(cell)) == (cell, look_of(shift, cell))
+  }
 }

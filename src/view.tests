@@ -68,6 +68,16 @@ test "c puts down a cone" {
   expect screen.contains("Cones ▲▲·") and screen.contains("▟▙")
 }
 
+test "the terminal shows the street as it is after the latest tick" {
+  var game = Game.new()
+  game.walk_to_a_hole()
+  _ = game.press(" cs")
+  for _ in 0..6 {
+    game.wait(7)
+    Sight(game.frame(), top: 2).expect_street(game.app.shift)
+  }
+}
+
 test "a refusal is explained for two seconds" {
   var game = Game.new()
   _ = game.press(" ")
