@@ -24,6 +24,7 @@ The spec is a short brief, so these were decided here.
 - The artist moves a cell for each key, however fast the keys come. Footsteps and cones don't harm a tile.
 - A cone closes the whole width of its lane, and shelters the eight cells behind it. A car that's already in that stretch drives on.
 - A cone can't go on a painted line, or in a part of a lane that a car is in or is merging into.
+- Of two cones in reach, the artist picks up the one that was put down first.
 - Drivers see a cone 18 cells ahead, pass on the fast side if they can, and go back to their own lane afterward.
 - A driver whose only way around is through another cone's shelter waits until a cone is moved.
 - Closing two lanes can fill the third with cars, which makes it hard to cross.

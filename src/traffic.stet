@@ -64,7 +64,8 @@ pub type CannotCone = none_left | not_in_lane | last_open_lane | in_the_way
 
 pub fn Traffic.place_cone(edit self, cell: Cell) {
   claim @cars == old @cars
-  claim if fails { @cones == old @cones } else { @cones.size == (old @cones).size + 1 }
+  claim if fails { @cones == old @cones } else { is_one_placed(old @cones, @cones, cell) }
+  claim succeeds == has_room_for_cone(old self, cell)
 
   if @cones.size == max_cones { fail CannotCone.none_left }
   cone = Cone.at(cell) else fail CannotCone.not_in_lane
@@ -76,11 +77,44 @@ pub fn Traffic.place_cone(edit self, cell: Cell) {
   @cones.push(cone)
 }
 
+pub spec fn is_one_placed(before: [Cone], after: [Cone], cell: Cell) -> Bool {
+  after.size == before.size + 1
+    and after[..before.size] == before
+    and after[before.size].cell == cell
+}
+
+// A cone is left, the cell is in a part of a lane that's free of cars, and another lane is open.
+spec fn has_room_for_cone(traffic: Traffic, cell: Cell) -> Bool {
+  lane = road.lane_at(cell.y) else return false
+  traffic.cones.size < 3
+    and (every car in traffic.cars { not car.is_in(lane, cell.x, cell.x) })
+    and (is_open((lane + 1) % 3, traffic.cones) or is_open((lane + 2) % 3, traffic.cones))
+}
+
 // Picks up a cone that's in this cell or beside it, and returns false if there's none.
 pub fn Traffic.lift_cone(edit self, cell: Cell) -> Bool {
+  claim @cars == old @cars
+  claim result == any cone in old @cones { is_in_reach(cone, cell) }
+  claim if result { is_one_lifted(old @cones, @cones, cell) } else { @cones == old @cones }
+
   index = @cones.find_where(cone => cone.cell.is_near(cell)) else return false
   _ = @cones.remove(index)
   true
 }
 
-pub fn Traffic.lift_all_cones(edit self) { @cones.clear() }
+pub spec fn is_in_reach(cone: Cone, cell: Cell) -> Bool {
+  -1 <= cone.cell.x - cell.x <= 1 and -1 <= cone.cell.y - cell.y <= 1
+}
+
+// One cone in reach of that cell has gone, and the others stand where they stood.
+pub spec fn is_one_lifted(before: [Cone], after: [Cone], cell: Cell) -> Bool {
+  any i in 0..before.size {
+    is_in_reach(before[i], cell) and after == before[..i] + before[i + 1..]
+  }
+}
+
+pub fn Traffic.lift_all_cones(edit self) {
+  claim @cars == old @cars and @cones.is_empty()
+
+  @cones.clear()
+}

@@ -38,6 +38,26 @@ test "there are three cones, and one that's lifted can be used again" {
   expect traffic.cones.map(cone => cone.cell.x) == [5, 25, 35]
 }
 
+test "the cone that's lifted is the one in reach, and the others stay" {
+  places = [Cell { x: 5, y: 2 }, Cell { x: 15, y: 7 }, Cell { x: 25, y: 2 }]
+  cells = places.first_items(each(1..=3))
+  var traffic = Traffic.new()
+  for cell in cells { traffic.place_cone(cell) }
+  wanted = cells[each(0..cells.size)]
+  expect traffic.lift_cone(Cell { x: wanted.x + each(-1..=1), y: wanted.y + each(-1..=1) })
+  expect traffic.cones.map(cone => cone.cell) == cells.filter(cell => cell != wanted)
+}
+
+test "of two cones in reach, the one that was put down first is lifted" {
+  (left, right) = (Cell { x: 5, y: 2 }, Cell { x: 7, y: 2 })
+  (first, second) = each((left, right), (right, left))
+  var traffic = Traffic.new()
+  traffic.place_cone(first)
+  traffic.place_cone(second)
+  expect traffic.lift_cone(Cell { x: 6, y: 2 })
+  expect traffic.cones.map(cone => cone.cell) == [second]
+}
+
 test "the last open lane can't be closed" {
   var traffic = Traffic.new()
   traffic.place_cone(Cell { x: 5, y: 2 })
