@@ -37,16 +37,13 @@ table braking_pace(room: Int) -> Pace {
 pub fn drive(car: Car, others: [Car], cones: [Cone]) -> Car {
   require car.tail < road.length
 
-  // It never skips a cell, so its wheels can't jump over a tile.
-  claim 0 <= result.tail - car.tail <= 1 and -1 <= result.top() - car.top() <= 1
-  claim result.model == car.model
+  claim is_one_step(car, result)
 
-  // It takes up a new lane only where that has a real gap.
-  claim every lane: Lane {
-    if result.holds(lane) and not car.holds(lane) { is_real_gap(car, lane, others, cones) }
-  }
+  // It takes up a new lane only where that has a real gap, and keeps out of a cone's shelter.
+  claim every other in others { leaves_gap(car, result, other) }
+  claim every cone in cones { respects(car, result, cone) }
 
-  // It doesn't run into a car or a cone, or get into a cone's shelter.
+  // It doesn't run into a car or a cone.
   claim every other in others {
     if are_apart(car, other) { are_apart(result, other) }
   }
@@ -55,25 +52,44 @@ pub fn drive(car: Car, others: [Car], cones: [Cone]) -> Car {
     if not car.is_on(cone) { not result.is_on(cone) }
   }
 
-  claim every cone in cones {
-    if not is_in_shelter(car, cone) { not is_in_shelter(result, cone) }
-  }
-
   if car.ticks_waited < car.pace - 1 { return Car { ..car, ticks_waited: car.ticks_waited + 1 } }
   steered = steer(car, others, cones)
   roll(steered, room_ahead(steered, others, cones))
 }
 
+// It's the same car, and it hasn't skipped a cell, so its wheels can't have jumped over a tile.
+pub spec fn is_one_step(before: Car, after: Car) -> Bool {
+  after.model == before.model
+    and after.paint == before.paint
+    and 0 <= after.tail - before.tail <= 1
+    and -1 <= after.top() - before.top() <= 1
+}
+
+// Any lane that the driver has taken up was clear of the other car.
+pub spec fn leaves_gap(before: Car, after: Car, other: Car) -> Bool {
+  every lane: Lane {
+    if after.holds(lane) and not before.holds(lane) { is_clear_of_car(before, lane, other) }
+  }
+}
+
+// The driver has neither taken up the cone's lane near it, nor driven into its shelter.
+pub spec fn respects(before: Car, after: Car, cone: Cone) -> Bool {
+  takes_its_lane = after.holds(cone.lane) and not before.holds(cone.lane)
+  (not takes_its_lane or is_clear_of_cone(before, cone.lane, cone))
+    and (is_in_shelter(before, cone) or not is_in_shelter(after, cone))
+}
+
 spec fn is_real_gap(car: Car, lane: Lane, others: [Car], cones: [Cone]) -> Bool {
-  is_clear_of_cars = every other in others {
-    not other.holds(lane) or other.nose() + 3 < car.tail or car.nose() + 2 < other.tail
-  }
+  (every other in others { is_clear_of_car(car, lane, other) })
+    and (every cone in cones { is_clear_of_cone(car, lane, cone) })
+}
 
-  is_clear_of_cones = every cone in cones {
-    cone.lane != lane or cone.cell.x + 8 < car.tail or car.nose() + 2 < cone.cell.x
-  }
+spec fn is_clear_of_car(car: Car, lane: Lane, other: Car) -> Bool {
+  not other.holds(lane) or other.nose() + 3 < car.tail or car.nose() + 2 < other.tail
+}
 
-  is_clear_of_cars and is_clear_of_cones
+spec fn is_clear_of_cone(car: Car, lane: Lane, cone: Cone) -> Bool {
+  cone.lane != lane or cone.cell.x + 8 < car.tail or car.nose() + 2 < cone.cell.x
 }
 
 spec fn is_in_shelter(car: Car, cone: Cone) -> Bool {

@@ -1,7 +1,7 @@
 // All the cars and cones on the road. Only this module can add or move one.
 import ./car { Car, Model, Paint, are_apart, entry }
 import ./cone { Cone, max_cones }
-import ./driver
+import ./driver { is_one_step, leaves_gap, respects }
 import ./road { Cell, Lane }
 
 pub type Traffic { pub readonly cars: List<Car> = [], pub readonly cones: List<Cone> = [] }
@@ -52,9 +52,54 @@ pub fn Traffic.admit(edit self, model: Model, paint: Paint, lane: Lane) -> Bool 
 pub fn Traffic.tick(edit self) {
   claim @cones == old @cones
 
-  for _ in 0..@cars.size {
+  // No car appears, and none vanishes until it has driven off the end of the street.
+  claim @cars.size == staying(old @cars).size
+  claim have_driven(staying(old @cars), @cars, @cones)
+
+  // The cars that have had their turn, as they were before it and after it.
+  spec var before: [Car] = []
+  spec var after: [Car] = []
+  for turn in 0..@cars.size {
+    invariant before == staying((old @cars)[..turn]) and after.size == before.size
+    invariant @cars == (old @cars)[turn..] + after
+    invariant have_driven(before, after, @cones)
+    invariant every i in 0..before.size {
+      every waiting in (old @cars)[turn..] { leaves_gap(before[i], after[i], waiting) }
+    }
+
     car = @cars.remove(0)
-    if car.tail < road.length { @cars.push(driver.drive(car, @cars, @cones)) }
+    if car.tail < road.length {
+      driven = driver.drive(car, @cars, @cones)
+      proof one_more_has_driven(before, after, car, driven, @cones)
+      spec before = before + [car]
+      spec after = after + [driven]
+      @cars.push(driven)
+    }
+  }
+}
+
+proof fn one_more_has_driven(before: [Car], after: [Car], car: Car, driven: Car, cones: [Cone]) {
+  require after.size == before.size and have_driven(before, after, cones)
+  require every i in 0..before.size { leaves_gap(before[i], after[i], car) }
+  require is_one_step(car, driven)
+  require every cone in cones { respects(car, driven, cone) }
+  require every other in after { leaves_gap(car, driven, other) }
+
+  claim have_driven(before + [car], after + [driven], cones)
+}
+
+pub spec fn staying(cars: [Car]) -> [Car] { cars.filter(car => car.tail < road.length) }
+
+// Each car of `before` has had one turn, and has the same index in `after`. Its gap is judged by
+// where the others were at its turn.
+pub spec fn have_driven(before: [Car], after: [Car], cones: [Cone]) -> Bool {
+  before.size <= after.size and every i in 0..before.size {
+    is_one_step(before[i], after[i])
+      and (every cone in cones { respects(before[i], after[i], cone) })
+      and (every j in 0..after.size {
+        j == i
+          or leaves_gap(before[i], after[i], if i < j < before.size { before[j] } else { after[j] })
+      })
   }
 }
 
