@@ -2,7 +2,7 @@
 import random { Rng }
 import ./car { Model, Paint }
 import ./road
-import ./traffic { Traffic }
+import ./traffic { Traffic, only_arrivals_added }
 
 // The shortest and longest wait between two cars in a lane, in ticks. The longest is about as long
 // as a wide picture takes to set, so it's a gamble to tile one without a cone.
@@ -23,6 +23,7 @@ pub fn Arrivals.new(take rng: Rng) -> Arrivals {
 
 pub fn Arrivals.tick(edit self, edit traffic: Traffic, flow: Flow) {
   claim traffic.cones == old traffic.cones
+  claim only_arrivals_added(old traffic.cars, traffic.cars)
 
   for lane in road.lanes {
     if @waits[lane] > 0 {

@@ -4,7 +4,7 @@ import random
 import ./arrivals { Arrivals, Flow }
 import ./artist { Artist, Direction }
 import ./potholes { CannotLay, Potholes, is_ticked }
-import ./traffic { CannotCone, Traffic }
+import ./traffic { CannotCone, Traffic, is_a_tick_later, is_one_lifted, is_one_placed }
 
 pub const ticks_per_second = 20
 const shift_ticks = 240 * ticks_per_second
@@ -39,6 +39,8 @@ pub type Shift {
 }
   claim if @phase is :working { @ticks < 4 * 60 * 20 }
   claim if @phase is :over { not @potholes.has_wet_tiles() }
+  claim if @phase is :packed_up { @traffic.cones.is_empty() }
+  claim every method { @artist.tiles <= (old @artist).tiles or @artist.cell.y == 16 }
 
 pub fn Shift.seconds_left(self) -> Int {
   if @phase is :working { (shift_ticks - @ticks).ceil_div(ticks_per_second) } else { 0 }
@@ -81,6 +83,19 @@ pub fn Shift.act(edit self, action: Action) -> Notice? {
 
   claim if old @phase is not :working { @potholes == old @potholes }
 
+  // An action takes no time and moves no car, and the artist goes one cell at most.
+  claim @ticks == old @ticks and @phase == old @phase and @traffic.cars == (old @traffic).cars
+  claim (@artist.cell.x - (old @artist).cell.x).abs()
+      + (@artist.cell.y - (old @artist).cell.y).abs()
+    <= 1
+
+  // A cone goes down underfoot, or comes up from within reach, and only when the player asks.
+  spec cones = (old @traffic).cones
+  claim @traffic.cones == cones
+    or (action is :use_cone
+      and (is_one_placed(cones, @traffic.cones, @artist.cell)
+        or is_one_lifted(cones, @traffic.cones, @artist.cell)))
+
   if @phase is not :working or @artist.is_dazed() { return none }
   match action {
     :step(direction) => {
@@ -104,6 +119,7 @@ pub fn Shift.act(edit self, action: Action) -> Notice? {
 // Ends the work, whether or not time is up.
 pub fn Shift.pack_up(edit self) {
   claim @potholes == old @potholes
+  claim @ticks == old @ticks and @traffic.cars == (old @traffic).cars
 
   if @phase is not :working { return }
   @phase = :packed_up
@@ -119,6 +135,15 @@ pub fn Shift.tick(edit self) -> Notice? {
   }
 
   claim if old @phase is not :over { @ticks == old @ticks + 1 }
+
+  // Each car gets just one turn between two looks at the tiles, even after packing up.
+  claim if old @phase is not :over {
+    is_a_tick_later((old @traffic).cars, @traffic.cars, @traffic.cones)
+  }
+
+  // The cones stay where the player put them until time is up.
+  claim @traffic.cones == (old @traffic).cones or (@ticks == 4800 and @traffic.cones.is_empty())
+  claim if old @phase is :over { @traffic == old @traffic and @phase is :over }
 
   if @phase is :over { return none }
   if @ticks + 1 == shift_ticks { @pack_up() }

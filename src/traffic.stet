@@ -41,6 +41,7 @@ pub fn Traffic.new() -> Traffic { Traffic {} }
 // Lets a car onto the road, and returns false if a queue reaches back to the entry.
 pub fn Traffic.admit(edit self, model: Model, paint: Paint, lane: Lane) -> Bool {
   claim @cones == old @cones
+  claim only_arrivals_added(old @cars, @cars)
 
   car = Car { model, paint, tail: entry, lane }
   if @cars.any(other => other.is_in(lane, car.tail, car.nose() + 1)) { return false }
@@ -48,19 +49,25 @@ pub fn Traffic.admit(edit self, model: Model, paint: Paint, lane: Lane) -> Bool 
   true
 }
 
+// The cars that were there haven't moved, and any others have just come in, far out of sight.
+pub spec fn only_arrivals_added(before: [Car], after: [Car]) -> Bool {
+  before.size <= after.size
+    and after[..before.size] == before
+    and every car in after[before.size..] { car.tail == -32 and not car.is_merging() }
+}
+
 // Drivers take turns, so each one sees what those before them have done, and no two take one gap.
 pub fn Traffic.tick(edit self) {
   claim @cones == old @cones
 
   // No car appears, and none vanishes until it has driven off the end of the street.
-  claim @cars.size == staying(old @cars).size
   claim have_driven(staying(old @cars), @cars, @cones)
 
   // The cars that have had their turn, as they were before it and after it.
   spec var before: [Car] = []
   spec var after: [Car] = []
   for turn in 0..@cars.size {
-    invariant before == staying((old @cars)[..turn]) and after.size == before.size
+    invariant before == staying((old @cars)[..turn])
     invariant @cars == (old @cars)[turn..] + after
     invariant have_driven(before, after, @cones)
     invariant every i in 0..before.size {
@@ -79,7 +86,7 @@ pub fn Traffic.tick(edit self) {
 }
 
 proof fn one_more_has_driven(before: [Car], after: [Car], car: Car, driven: Car, cones: [Cone]) {
-  require after.size == before.size and have_driven(before, after, cones)
+  require have_driven(before, after, cones)
   require every i in 0..before.size { leaves_gap(before[i], after[i], car) }
   require is_one_step(car, driven)
   require every cone in cones { respects(car, driven, cone) }
@@ -88,18 +95,37 @@ proof fn one_more_has_driven(before: [Car], after: [Car], car: Car, driven: Car,
   claim have_driven(before + [car], after + [driven], cones)
 }
 
-pub spec fn staying(cars: [Car]) -> [Car] { cars.filter(car => car.tail < road.length) }
+spec fn staying(cars: [Car]) -> [Car] { cars.filter(car => car.tail < road.length) }
 
 // Each car of `before` has had one turn, and has the same index in `after`. Its gap is judged by
 // where the others were at its turn.
-pub spec fn have_driven(before: [Car], after: [Car], cones: [Cone]) -> Bool {
-  before.size <= after.size and every i in 0..before.size {
+spec fn have_driven(before: [Car], after: [Car], cones: [Cone]) -> Bool {
+  after.size == before.size and every i in 0..before.size {
     is_one_step(before[i], after[i])
       and (every cone in cones { respects(before[i], after[i], cone) })
       and (every j in 0..after.size {
-        j == i
-          or leaves_gap(before[i], after[i], if i < j < before.size { before[j] } else { after[j] })
+        j == i or leaves_gap(before[i], after[i], if i < j { before[j] } else { after[j] })
       })
+  }
+}
+
+// All that may happen to the cars in one tick: some arrive, and then each has its turn.
+pub spec fn is_a_tick_later(before: [Car], after: [Car], cones: [Cone]) -> Bool {
+  any ready: List<Car> {
+    only_arrivals_added(before, ready) and have_driven(staying(ready), after, cones)
+  }
+}
+
+// So a car on the street never vanishes, comes from nowhere or jumps over a tile.
+pub proof fn no_car_jumps(before: [Car], after: [Car], cones: [Cone]) {
+  require is_a_tick_later(before, after, cones)
+
+  claim every car in before {
+    car.tail == 40 or any next in after { is_one_step(car, next) }
+  }
+
+  claim every car in after {
+    car.nose() < 0 or any last in before { is_one_step(last, car) }
   }
 }
 
