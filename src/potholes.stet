@@ -14,6 +14,8 @@ pub data Spot { cell: Cell, picture: Picture, glaze: Glaze, tile: Tile = :bare }
 pub type Potholes { pub readonly holes: List<Hole>, pub readonly spots: List<Spot> }
 
 pub fn Potholes.new(holes: List<Hole>) -> Potholes {
+  claim every spot in result.spots { spot.tile is :bare }
+
   var spots = List<Spot>()
   for hole in holes {
     for piece in hole.picture.pieces() {

@@ -38,8 +38,18 @@ pub type Shift {
   arrivals: Arrivals,
 }
   claim if @phase is :working { @ticks < 4 * 60 * 20 }
-  claim if @phase is :over { not @potholes.has_wet_tiles() }
+  claim if @phase is :over {
+    every spot in @potholes.spots { spot.tile is not :wet(_) }
+  }
   claim if @phase is :packed_up { @traffic.cones.is_empty() }
+
+  // Every shift ends within eight seconds of the four minutes, since no tile is wet for longer.
+  claim if @phase is not :over { @ticks < 4960 }
+  claim every spot in @potholes.spots {
+    if spot.tile is :wet(left) { @ticks + left <= 4959 }
+  }
+
+  // Tiles come only from the curb.
   claim every method { @artist.tiles <= (old @artist).tiles or @artist.cell.y == 16 }
 
 pub fn Shift.seconds_left(self) -> Int {
@@ -120,6 +130,7 @@ pub fn Shift.act(edit self, action: Action) -> Notice? {
 pub fn Shift.pack_up(edit self) {
   claim @potholes == old @potholes
   claim @ticks == old @ticks and @traffic.cars == (old @traffic).cars
+  claim @phase is not :working
 
   if @phase is not :working { return }
   @phase = :packed_up
@@ -135,6 +146,13 @@ pub fn Shift.tick(edit self) -> Notice? {
   }
 
   claim if old @phase is not :over { @ticks == old @ticks + 1 }
+
+  // Work isn't cut short while there's time and something to mend.
+  claim if old @phase is :working and @phase is not :working {
+    @ticks == 4800 or every spot in @potholes.spots { spot.tile is :permanent }
+  }
+
+  claim if old @phase is not :working { @phase is not :working }
 
   // Each car gets just one turn between two looks at the tiles, even after packing up.
   claim if old @phase is not :over {
