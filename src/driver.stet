@@ -52,6 +52,28 @@ pub fn drive(car: Car, others: [Car], cones: [Cone]) -> Car {
     if not car.is_on(cone) { not result.is_on(cone) }
   }
 
+  // A driver acts once in `pace` ticks, and can't stall in between.
+  spec acts = car.ticks_waited + 1 >= car.pace
+  claim result.ticks_waited == if acts { 0 } else { car.ticks_waited + 1 }
+
+  // One who's held up, or is still in a cone's lane close behind it, shows brake lights.
+  claim if acts and result.tail == car.tail { result.is_braking }
+  claim every cone in cones {
+    if acts and not result.is_merging() and is_ahead(cone, car, result.lane, 7) {
+      result.is_braking
+    }
+  }
+
+  // One who has nothing close ahead drives on, without them.
+  claim if acts and has_open_road(car, others, cones) {
+    result.tail == car.tail + 1 and not result.is_braking
+  }
+
+  // One who sees a cone ahead does merge, if a lane beside them is open and has a real gap.
+  claim every lane: Lane {
+    if acts and can_go_around(car, lane, others, cones) { result.lane != car.lane }
+  }
+
   if car.ticks_waited < car.pace - 1 { return Car { ..car, ticks_waited: car.ticks_waited + 1 } }
   steered = steer(car, others, cones)
   roll(steered, room_ahead(steered, others, cones))
@@ -94,6 +116,24 @@ spec fn is_clear_of_cone(car: Car, lane: Lane, cone: Cone) -> Bool {
 
 spec fn is_in_shelter(car: Car, cone: Cone) -> Bool {
   car.is_in(cone.lane, cone.cell.x, cone.cell.x + 8)
+}
+
+spec fn is_ahead(cone: Cone, car: Car, lane: Lane, cells: Int) -> Bool {
+  cone.lane == lane and car.nose() < cone.cell.x <= car.nose() + cells
+}
+
+// There's no car for six cells ahead and no cone for nine, in any lane.
+spec fn has_open_road(car: Car, others: [Car], cones: [Cone]) -> Bool {
+  (every other in others { not (car.nose() < other.tail <= car.nose() + 6) })
+    and (every cone in cones { not is_ahead(cone, car, cone.lane, 9) })
+}
+
+spec fn can_go_around(car: Car, lane: Lane, others: [Car], cones: [Cone]) -> Bool {
+  not car.is_merging()
+    and (any cone in cones { is_ahead(cone, car, car.lane, 18) })
+    and (lane == car.lane - 1 or lane == car.lane + 1)
+    and (every cone in cones { cone.lane != lane })
+    and is_real_gap(car, lane, others, cones)
 }
 
 // Goes on with a change of lane, or begins one. A change can always be finished, since the car has
@@ -164,6 +204,12 @@ fn room_ahead(car: Car, others: [Car], cones: [Cone]) -> Int {
   claim every cone in cones {
     if car.holds(cone.lane) and cone.cell.x > car.nose() { car.nose() + result < cone.cell.x }
   }
+
+  claim every cone in cones {
+    if not car.is_merging() and is_ahead(cone, car, car.lane, 7) { result <= 2 }
+  }
+
+  claim if has_open_road(car, others, cones) { result == 5 }
 
   var room = open_road
   for other in others {
