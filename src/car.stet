@@ -77,3 +77,5 @@ pub fn Car.is_on(self, cone: Cone) -> Bool { @is_in(cone.lane, cone.cell.x, cone
 pub spec fn are_apart(a: Car, b: Car) -> Bool {
   not a.shares_lane(b) or a.nose() < b.tail or b.nose() < a.tail
 }
+
+pub spec fn is_on_road(car: Car) -> Bool { 1 <= car.top() and car.bottom() <= 14 }

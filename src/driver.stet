@@ -1,5 +1,5 @@
 // What one driver does in one tick, given the rest of the traffic.
-import ./car { Car, Pace, are_apart }
+import ./car { Car, Pace, are_apart, is_on_road }
 import ./cone { Cone }
 import ./road { Lane }
 
@@ -38,6 +38,7 @@ pub fn drive(car: Car, others: [Car], cones: [Cone]) -> Car {
   require car.tail < road.length
 
   claim is_one_step(car, result)
+  claim if is_on_road(car) { is_on_road(result) }
 
   // It takes up a new lane only where that has a real gap, and keeps out of a cone's shelter.
   claim every other in others { leaves_gap(car, result, other) }

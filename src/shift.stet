@@ -49,6 +49,9 @@ pub type Shift {
     if spot.tile is :wet(left) { @ticks + left <= 4959 }
   }
 
+  // The artist is never left under a car, so no tile is laid under one.
+  claim every car in @traffic.cars { not car.covers(@artist.cell) }
+
   // Tiles come only from the curb.
   claim every method { @artist.tiles <= (old @artist).tiles or @artist.cell.y == 16 }
 
@@ -158,6 +161,11 @@ pub fn Shift.tick(edit self) -> Notice? {
   claim if old @phase is not :over {
     is_a_tick_later((old @traffic).cars, @traffic.cars, @traffic.cones)
   }
+
+  // Only a car that reaches the artist, or the end of the four minutes, sends them to the curb.
+  spec stood = (old @artist).cell
+  claim @artist.cell == stood
+    or (@artist.cell.y == 16 and (@ticks == 4800 or @traffic.covers(stood)))
 
   // The cones stay where the player put them until time is up.
   claim @traffic.cones == (old @traffic).cones or (@ticks == 4800 and @traffic.cones.is_empty())

@@ -1,5 +1,5 @@
 // All the cars and cones on the road. Only this module can add or move one.
-import ./car { Car, Model, Paint, are_apart, entry }
+import ./car { Car, Model, Paint, are_apart, entry, is_on_road }
 import ./cone { Cone, max_cones }
 import ./driver { is_one_step, leaves_gap, respects }
 import ./road { Cell, Lane }
@@ -7,6 +7,7 @@ import ./road { Cell, Lane }
 pub type Traffic { pub readonly cars: List<Car> = [], pub readonly cones: List<Cone> = [] }
   claim are_all_apart(@cars)
   claim are_off_cones(@cars, @cones)
+  claim every car in @cars { is_on_road(car) }
   claim @cones.size <= 3
   claim is_open(0, @cones) or is_open(1, @cones) or is_open(2, @cones)
 
@@ -129,7 +130,14 @@ pub proof fn no_car_jumps(before: [Car], after: [Car], cones: [Cone]) {
   }
 }
 
-pub fn Traffic.covers(self, cell: Cell) -> Bool { @cars.any(car => car.covers(cell)) }
+pub fn Traffic.covers(self, cell: Cell) -> Bool {
+  claim result == any car in @cars { car.covers(cell) }
+
+  // The curb is always safe.
+  claim if cell.y == road.curb_row { not result }
+
+  @cars.any(car => car.covers(cell))
+}
 
 pub type CannotCone = none_left | not_in_lane | last_open_lane | in_the_way
 
