@@ -1,4 +1,4 @@
-// Whole shifts, played by a bot at a person's speed, and watched by a referee.
+// Whole shifts, played by a bot at a person's speed, and watched by a referee and a warden.
 import random
 import ./app { App }
 import ./artist { Direction }
@@ -9,6 +9,7 @@ import ./score
 import ./screens
 import ./shift { Action, Shift }
 import ./sight { Sight }
+import ./traffic_warden { Warden }
 
 fn is_dangerous(shift: Shift, cell: Cell) -> Bool {
   shift.traffic.cars.any(car => {
@@ -124,17 +125,25 @@ fn Referee.see_tick(edit self, shift: Shift) {
   }
 }
 
-// The player gets five keys a second.
-fn play(street: Int, player: fn(Shift) -> Action?) -> Shift {
+// The player gets five keys a second. One who `quits` packs up as soon as six tiles are wet.
+fn play(street: Int, player: fn(Shift) -> Action?, quits: Bool = false) -> Shift {
   var shift = Shift.new(u64(street)), referee = Referee {}
+  var warden = Warden(shift)
   while shift.phase is not :over {
     if shift.ticks % 4 == 0 and player(shift) is some(action) {
       _ = shift.act(action)
       referee.see_action(shift)
+      warden.see_action(action, shift)
+    }
+
+    if quits and shift.potholes.spots.count(spot => spot.tile is :wet(_)) >= 6 {
+      shift.pack_up()
+      warden.see_packing_up()
     }
 
     _ = shift.tick()
     referee.see_tick(shift)
+    warden.see_tick(shift)
 
     // That's four minutes, and the time that the slowest tile takes.
     expect shift.ticks <= 4800 + 160
@@ -171,6 +180,11 @@ test "the rules hold for a player who drops cones and wanders at random" {
   })
 
   expect shift.tiles_ruined > 0
+}
+
+test "the rules hold for a player who packs up early, with wet tiles on the road" {
+  shift = play(each(1..=6), now => choose(now, uses_cones: true), quits: true)
+  expect shift.ticks < 4800 and not shift.potholes.are_all_mended()
 }
 
 test "the screen shows every car, cone and tile as it is, all through a minute's work" {

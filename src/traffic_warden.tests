@@ -1,0 +1,91 @@
+// Watches the cars and cones from one tick to the next. It calls none of the game's rules.
+import ./car { Car }
+import ./road { Cell }
+import ./shift { Action, Shift }
+
+// The stretch of road that a car takes up. While it's merging, that's in both lanes.
+data Space { left: Int, right: Int, lanes: List<Int> }
+
+fn top_of(car: Car) -> Int { [1, 6, 11][car.lane] + car.offset }
+
+fn space_of(car: Car) -> Space {
+  var lanes: List<Int> = [car.lane]
+  if car.offset != 0 { lanes.push(car.lane + car.offset.sign()) }
+  Space { left: car.tail, right: car.tail + car.model.length - 1, lanes }
+}
+
+fn Space.meets(self, lane: Int, left: Int, right: Int) -> Bool {
+  @lanes.has(lane) and @left <= right and left <= @right
+}
+
+pub type Warden { cars: List<Car>, cones: List<Cell> = [] }
+
+pub fn Warden.new(shift: Shift) -> Warden { Warden { cars: shift.traffic.cars } }
+
+fn cone_cells(shift: Shift) -> List<Cell> { shift.traffic.cones.map(cone => cone.cell) }
+
+pub fn Warden.see_action(edit self, action: Action, shift: Shift) {
+  here = shift.artist.cell
+  if action is :use_cone and shift.phase is :working and not shift.artist.is_dazed() {
+    in_reach = @cones.find_where(cone => max((cone.x - here.x).abs(), (cone.y - here.y).abs()) <= 1)
+    if in_reach is some(index) {
+      _ = @cones.remove(index)
+    } else if @allows_cone(here) {
+      @cones.push(here)
+    }
+  }
+
+  expect cone_cells(shift) == @cones
+  expect shift.traffic.cars == @cars
+}
+
+fn Warden.allows_cone(self, cell: Cell) -> Bool {
+  is_in_lane = cell.y is 1..=4 | 6..=9 | 11..=14
+  closed_lanes = Set.of((@cones + [cell]).map(cone => cone.y / 5))
+  is_taken = @cars.any(car => space_of(car).meets(cell.y / 5, cell.x, cell.x))
+  is_in_lane and @cones.size < 3 and closed_lanes.size < 3 and not is_taken
+}
+
+pub fn Warden.see_packing_up(edit self) { @cones.clear() }
+
+pub fn Warden.see_tick(edit self, shift: Shift) {
+  if shift.ticks == 4800 { @see_packing_up() }
+  expect cone_cells(shift) == @cones
+
+  // Cars keep their order. One leaves only at the far end, and a new one starts out of sight.
+  (staying, cars) = (@cars.filter(car => car.tail < 40), shift.traffic.cars)
+  expect cars.size >= staying.size
+  expect cars[staying.size..].all(newcomer => space_of(newcomer).right < 0)
+  for index, before in staying {
+    // Those who are earlier in the list have moved already.
+    @see_move(before, cars[index], cars[..index], staying[index + 1..])
+  }
+
+  spaces = cars.map(car => space_of(car))
+  for index, space in spaces {
+    for lane in space.lanes {
+      expect not spaces[..index].any(other => other.meets(lane, space.left, space.right))
+    }
+
+    expect not @cones.any(cone => space.meets(cone.y / 5, cone.x, cone.x))
+  }
+
+  @cars = cars
+}
+
+fn Warden.see_move(self, before: Car, after: Car, moved: [Car], waiting: [Car]) {
+  expect (after.model, after.paint) == (before.model, before.paint)
+  expect 0 <= after.tail - before.tail <= 1 and (top_of(after) - top_of(before)).abs() <= 1
+
+  (had, has) = (space_of(before), space_of(after))
+  for cone in @cones {
+    is_in_shelter = has.meets(cone.y / 5, cone.x, cone.x + 8)
+    expect not is_in_shelter or had.meets(cone.y / 5, cone.x, cone.x + 8)
+  }
+
+  for lane in has.lanes.filter(each_lane => not had.lanes.has(each_lane)) {
+    for other in moved + waiting {
+      expect not space_of(other).meets(lane, had.left - 3, had.right + 2)
+    }
+  }
+}
