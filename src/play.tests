@@ -1,5 +1,6 @@
 // Whole shifts, played by a bot at a person's speed, and watched by a referee and a warden.
 import random
+import extra/tui { Frame }
 import ./app { App }
 import ./artist { Direction }
 import ./cone { Cone }
@@ -90,6 +91,7 @@ type Referee {
   // For each cell that has a tile in it, the tick at which that will be permanent.
   sets_at: Map<(Int, Int), Int> = Map(),
   laid_since_curb: Int = 0,
+  tiles_ruined: Int = 0,
 }
 
 fn Referee.see_action(edit self, shift: Shift) {
@@ -111,6 +113,7 @@ fn Referee.see_tick(edit self, shift: Shift) {
       for y in [top, top + 3] {
         if @sets_at.get((x, y)) is some(tick) and tick >= shift.ticks {
           _ = @sets_at.swap_remove((x, y))
+          @tiles_ruined += 1
         }
       }
     }
@@ -125,31 +128,53 @@ fn Referee.see_tick(edit self, shift: Shift) {
   }
 }
 
+// The pictures and the score have to be those of the tiles that the referee saw survive.
+fn Referee.see_closing_view(self, frame: Frame, shift: Shift) {
+  survivors = @sets_at.keys().map(((x, y)) => Cell { x: Column(x), y: Row(y) })
+  Sight(frame, top: 2).expect_mosaics(shift.potholes.holes, survivors)
+
+  var points = 0, whole = 0
+  for hole in shift.potholes.holes {
+    pieces = hole.picture.pieces()
+    count = pieces.count(piece => {
+      @sets_at.has((hole.corner.x + piece.column, hole.corner.y + piece.row))
+    })
+
+    if count == pieces.size { whole += 1 }
+    points += count * [30, 20, 10][hole.lane] * if count == pieces.size { 2 } else { 1 }
+  }
+
+  spare = if whole == 9 { max(4800 - shift.ticks, 0) / 20 } else { 0 }
+  bonus: Text = if spare > 0 { " with {spare} s to spare" } else { "" }
+  expect frame.text().contains("Score {points + spare * 20}{bonus}   {whole} whole picture")
+  expect frame.text().contains("   {@tiles_ruined} tile")
+}
+
 // The player gets five keys a second. One who `quits` packs up as soon as six tiles are wet.
 fn play(street: Int, player: fn(Shift) -> Action?, quits: Bool = false) -> Shift {
-  var shift = Shift.new(u64(street)), referee = Referee {}
-  var warden = Warden(shift)
-  while shift.phase is not :over {
-    if shift.ticks % 4 == 0 and player(shift) is some(action) {
-      _ = shift.act(action)
-      referee.see_action(shift)
-      warden.see_action(action, shift)
+  var app = App.new(u64(street)), referee = Referee {}, warden = Warden(app.shift)
+  while app.shift.phase is not :over {
+    if app.shift.ticks % 4 == 0 and player(app.shift) is some(action) {
+      app.act(action)
+      referee.see_action(app.shift)
+      warden.see_action(action, app.shift)
     }
 
-    if quits and shift.potholes.spots.count(spot => spot.tile is :wet(_)) >= 6 {
-      shift.pack_up()
+    if quits and app.shift.potholes.spots.count(spot => spot.tile is :wet(_)) >= 6 {
+      app.pack_up()
       warden.see_packing_up()
     }
 
-    _ = shift.tick()
-    referee.see_tick(shift)
-    warden.see_tick(shift)
+    app.tick()
+    referee.see_tick(app.shift)
+    warden.see_tick(app.shift)
 
     // That's four minutes, and the time that the slowest tile takes.
-    expect shift.ticks <= 4800 + 160
+    expect app.shift.ticks <= 4800 + 160
   }
 
-  shift
+  referee.see_closing_view(screens.gallery(app), app.shift)
+  app.shift
 }
 
 test "without cones only the narrow pictures survive whole, and with them most do" {
