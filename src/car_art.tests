@@ -17,6 +17,16 @@ test "a car blinks on the side that it wants to move to" {
   expect pixel(car, 0, 6, false) != palette.yellow and pixel(car, 0, 1, true) != palette.yellow
 }
 
+test "a car blinks toward its new lane all through a change, and stops when it's there" {
+  (offset, lit_row) = each((5, 1), (1, 1), (0, -1), (-1, 6), (-5, 6))
+  car = Car { model: each(Model.all), tail: 0, lane: 1, offset, signal: road.middle_lane }
+  for y in 0..8 {
+    for x in [0, car.model.length * 2 - 1] {
+      expect (pixel(car, x, y, true) == palette.yellow) == (y == lit_row)
+    }
+  }
+}
+
 fn sight_of(car: Car) -> Sight {
   var frame = Frame.new((80, 18))
   draw(edit frame, car, true)

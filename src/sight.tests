@@ -34,6 +34,8 @@ pub fn Sight.text_at(self, cell: Cell) -> Text {
   "{@rows[cell.y][cell.x * 2].char}{@rows[cell.y][cell.x * 2 + 1].char}"
 }
 
+pub fn Sight.background_at(self, cell: Cell) -> Color { @rows[cell.y][cell.x * 2].style.background }
+
 fn Glyph.upper_and_lower(self) -> (Color, Color)? {
   match @char {
     '█' => (@style.color, @style.color)

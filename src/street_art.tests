@@ -1,5 +1,6 @@
 import random
 import ./car { Car }
+import ./shift { Action }
 import ./sight { Sight }
 import ./tile { Tile }
 
@@ -37,6 +38,49 @@ test "a cone's shelter is dotted" {
   frame = bare_street([Cone { cell: Cell { x: 10, y: 7 }, lane: 1 }])
   expect text_at(frame, each(10, 18), each(6, 9)) == " ·"
   expect text_at(frame, each(9, 19), 6) == "  "
+}
+
+test "the dark tracks are on just the rows where wheels run, and lines are painted between lanes" {
+  sight = Sight(bare_street([]))
+  for y in 0..=curb_row {
+    cell = Cell { x: 1, y }
+    has_wheels = road.lanes.any(lane => Car { tail: 0, lane }.has_wheel_on(cell))
+    expect (sight.background_at(cell) == palette.wheel_track) == has_wheels
+    expect (sight.text_at(cell) == "━━") == (y is 5 | 10)
+  }
+
+  expect palette.wheel_track != palette.asphalt
+}
+
+// Walks up into the slow lane once that's clear, and puts a cone down there.
+fn shift_with_cone() -> Shift {
+  var shift = Shift.new(1)
+  for _ in 0..20 { _ = shift.act(:step(:right)) }
+  while shift.traffic.cars.any(car => car.is_in(road.slow_lane, 24, 24)) { _ = shift.tick() }
+  for action in [Action.step(:up), :step(:up), :use_cone] { _ = shift.act(action) }
+  shift
+}
+
+test "the artist turns orange just while they hide a cone" {
+  var shift = shift_with_cone()
+  expect Sight(busy_street(shift)).background_at(shift.artist.cell) == palette.orange
+  _ = shift.act(:step(:down))
+  expect Sight(busy_street(shift)).background_at(shift.artist.cell) != palette.orange
+}
+
+test "a merging car's indicators blink on the street" {
+  var shift = shift_with_cone(), lit = 0, unlit = 0
+  for _ in 0..400 {
+    _ = shift.tick()
+    car = shift.traffic.cars.first_where(
+      each_car => each_car.offset > 0 and 0 <= each_car.tail < 40
+    ) else continue
+    corner = Cell { x: Column(car.tail), y: Row(car.top()) }
+    pixels = Sight(busy_street(shift)).pixels_at(corner) else panic("a car is drawn there")
+    if pixels.has(palette.yellow) { lit += 1 } else { unlit += 1 }
+  }
+
+  expect lit > 0 and unlit > 0
 }
 
 fn let_set(edit potholes: Potholes) {
