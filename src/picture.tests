@@ -25,3 +25,5 @@ test "each piece carries the four pixels of its place, the right way up" {
     expect piece.glaze[2..] == picture.art()[y + 1].bytes[x..x + 2]
   }
 }
+
+expect 100 <= each(Picture.all).setting_ticks <= 160

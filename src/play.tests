@@ -148,6 +148,8 @@ fn Referee.see_closing_view(self, frame: Frame, shift: Shift) {
   bonus: Text = if spare > 0 { " with {spare} s to spare" } else { "" }
   expect frame.text().contains("Score {points + spare * 20}{bonus}   {whole} whole picture")
   expect frame.text().contains("   {@tiles_ruined} tile")
+  expect frame.text().contains("   {shift.near_misses} dive")
+  expect frame.text().contains("The city declares it a gallery.") == (whole == 9)
 }
 
 // The player gets five keys a second. One who `quits` packs up as soon as six tiles are wet.
@@ -218,7 +220,9 @@ test "the screen shows every car, cone and tile as it is, all through a minute's
     if tick % 4 == 0 and choose(app.shift, uses_cones: true) is some(action) { app.act(action) }
     app.tick()
     if tick % 13 != 0 { continue }
-    Sight(screens.at_work(app), top: 2).expect_street(app.shift)
+    frame = screens.at_work(app)
+    Sight(frame, top: 2).expect_street(app.shift)
+    expect frame.text().contains("Score {score.total(app.shift)} ")
     visible = app.shift.traffic.cars.filter(car => 0 <= car.tail < road.length)
     merging += visible.count(car => car.is_merging())
     braking += visible.count(car => car.is_braking)

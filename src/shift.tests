@@ -119,6 +119,17 @@ test "a shift lasts four minutes, and the last is rush hour" {
   expect shift.phase is :over and shift.seconds_to_spare() == 0
 }
 
+test "about half as many cars again come down the street in the last minute" {
+  var shift = Shift.new(each(1, 2, 3)), cars_by_minute = [0; 4]
+  while shift.phase is :working {
+    cars_by_minute[shift.ticks / 1200] += shift.traffic.cars.count(car => car.tail == 40)
+    _ = shift.tick()
+  }
+
+  usual = cars_by_minute[..3].sum() / 3
+  expect usual * 5 / 4 <= cars_by_minute[3] <= usual * 7 / 4
+}
+
 test "tiles that are wet at the end take their chances, without the cones" {
   var shift = heart_shift()
   _ = shift.act_at(18, 12, :use_cone)

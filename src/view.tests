@@ -61,6 +61,16 @@ test "a tile's ticks are stated before it's laid, and counted down after" {
   expect game.screen().contains("this tile sets in {ticks - 3} ticks")
 }
 
+test "a tile is called permanent after its stated ticks, and no sooner" {
+  var game = Game.new()
+  game.walk_to_a_hole()
+  _ = game.press(" c")
+  game.wait(game.app.shift.potholes.holes[2].picture.setting_ticks - 1)
+  expect game.screen().contains("this tile sets in 1 tick.")
+  game.wait(1)
+  expect game.screen().contains("this tile is permanent")
+}
+
 test "c puts down a cone" {
   var game = Game.new()
   game.walk_to_a_hole()
@@ -166,6 +176,13 @@ test "nothing moves during a pause" {
   _ = game.press("\r")
   game.wait(5)
   expect game.app.shift.ticks == 7
+}
+
+test "Escape pauses too" {
+  var game = Game.new()
+  game.wait(2)
+  game.session.send_event(:key(:escape, :plain))
+  expect game.screen().contains("Paused")
 }
 
 test "no keys can break the game" (choices: List<(u8, Bool)>) {
