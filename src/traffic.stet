@@ -78,22 +78,11 @@ pub fn Traffic.tick(edit self) {
     car = @cars.remove(0)
     if car.tail < road.length {
       driven = driver.drive(car, @cars, @cones)
-      proof one_more_has_driven(before, after, car, driven, @cones)
       spec before = before + [car]
       spec after = after + [driven]
       @cars.push(driven)
     }
   }
-}
-
-proof fn one_more_has_driven(before: [Car], after: [Car], car: Car, driven: Car, cones: [Cone]) {
-  require have_driven(before, after, cones)
-  require every i in 0..before.size { leaves_gap(before[i], after[i], car) }
-  require is_one_step(car, driven)
-  require every cone in cones { respects(car, driven, cone) }
-  require every other in after { leaves_gap(car, driven, other) }
-
-  claim have_driven(before + [car], after + [driven], cones)
 }
 
 spec fn staying(cars: [Car]) -> [Car] { cars.filter(car => car.tail < road.length) }
