@@ -57,7 +57,7 @@ pub fn drive(car: Car, others: [Car], cones: [Cone]) -> Car {
   spec acts = car.ticks_waited + 1 >= car.pace
   claim result.ticks_waited == if acts { 0 } else { car.ticks_waited + 1 }
 
-  // One who's held up, or is still in a cone's lane close behind it, shows brake lights.
+  // One who's held up, or is near a cone and hasn't got out of its lane, shows brake lights.
   claim if acts and result.tail == car.tail { result.is_braking }
   claim every cone in cones {
     if acts and not result.is_merging() and is_ahead(cone, car, result.lane, 7) {

@@ -98,9 +98,8 @@ pub fn Shift.act(edit self, action: Action) -> Notice? {
 
   // An action takes no time and moves no car, and the artist goes one cell at most.
   claim @ticks == old @ticks and @phase == old @phase and @traffic.cars == (old @traffic).cars
-  claim (@artist.cell.x - (old @artist).cell.x).abs()
-      + (@artist.cell.y - (old @artist).cell.y).abs()
-    <= 1
+  spec stood = (old @artist).cell
+  claim (@artist.cell.x - stood.x).abs() + (@artist.cell.y - stood.y).abs() <= 1
 
   // A cone goes down underfoot, or comes up from within reach, and only when the player asks.
   spec cones = (old @traffic).cones
