@@ -21,19 +21,37 @@ It needs a terminal of at least 80 by 24, and looks best in 256 colors.
 - A permanent tile scores 10 in the nearest lane, 20 in the middle and 30 in the fast lane. A whole picture counts double, and mending the whole street adds 20 for each second to spare.
 
 ## What's proved
+These hold for every tick and every action of a shift, before and after packing up.
+
+**Tiles**
 - In each tick, a wet tile is ruined if a wheel is on its cell, and otherwise gets one tick nearer to setting. No other tile changes. Moving, laying tiles, using cones and packing up can't harm or hurry one.
 - A tile is permanent after exactly its stated number of undisturbed ticks, and stays so.
-- A car that keeps to its lane has wheels only on that lane's two outer rows, and a driver's move never skips a cell.
+- Laying a tile uses one that you carry, and you gain tiles only at the curb.
+
+**Cars**
+- A car moves at most one cell along and one across between two looks at the tiles, so a wheel can't jump over one. Nothing that you do moves a car.
+- A car comes in out of sight, stays on the road, and is never lost until it has driven off the far end.
+- A car that keeps to its lane has wheels only on that lane's two outer rows.
 - A driver begins a change of lane only where the new lane is free of cars from three cells behind to two ahead, and no cone or dotted stretch is alongside. No two cars ever overlap.
+- You're never left under a car, and no car reaches the curb. You move one cell at most for each action, and otherwise only to the curb, when a car reaches you or you pack up.
+
+**Cones**
 - No car is ever on a cone, and no driver moves into a cone's dotted stretch from outside it.
 - At most three cones are out, and some lane has none.
-- Laying a tile uses one that you carry, and you gain tiles only at the curb.
-- No tile is laid after the four minutes (4,800 ticks) are up, and no tile is wet when the shift is over.
+- A cone goes down only underfoot, and the one that comes up is one that you're on or beside. The others stay where they are until you pack up or time is up.
+
+**The end**
+- No tile is laid after the four minutes (4,800 ticks) are up. Work stops sooner only if you pack up or every tile is permanent.
+- Every shift is over by tick 4,960, with no tile wet.
+
+### Where the proofs stop
+- Of one driver's turn, it's proved that they drive on if nothing is close ahead, that they're marked as braking if they're held up or are near a cone in their lane, and that they merge around a cone if a lane beside them has a real gap and no cones. That the traffic doesn't just stand still is only tested.
+- It's proved that the road takes a cone just when the rules allow one, and gives one up whenever it's in reach. That your key asks it to, and that a tile is accepted where it should be, are only tested.
+- Which cells a car covers, and which four are its wheels, are definitions that the claims share with the code. They're only tested.
+- The claims are about ticks. That 20 pass in a second is only tested.
+- Nothing is proved about the screen, or that the program never panics. Ranges, such as a cell being on the street, are checked at run time wherever the compiler couldn't prove them.
 
 ## What's only tested
-- That drivers do take a gap, pull away again and keep the street moving, and that a tile or a cone is accepted where it should be.
-- Which four cells of a car are its wheels, and that the tires are drawn there.
-- The layout of the potholes, dodging cars, the score, the keys and all that's on the screen, including the final view.
-- That a shift reaches its end, and can be won. In src/play.tests a bot plays whole shifts, while a referee keeps its own account of every tile.
-
-Ranges, such as a cell being on the street, are checked at run time wherever the compiler couldn't prove them.
+- The screen, which src/sight.tests reads back cell by cell, in color. During work it has to show each car, tire, brake light, cone, dotted stretch and tile where it is. The closing view has to show just the surviving tiles, in their places and colors.
+- Whole shifts, which a bot plays in src/play.tests, and can win. A referee keeps its own account of every tile, and holds the closing view and the score to it. A warden (src/traffic_warden.tests) checks every car's move and every cone.
+- The layout of the potholes, the cars' speeds, rush hour, being dazed, the keys and the messages.
