@@ -33,7 +33,7 @@ These hold for every tick and every action of a shift, before and after packing 
 - A car comes in out of sight, stays on the road, and is never lost until it has driven off the far end.
 - A car that keeps to its lane has wheels only on that lane's two outer rows.
 - A driver begins a change of lane only where the new lane is free of cars from three cells behind to two ahead, and no cone or dotted stretch is alongside. No two cars ever overlap.
-- You're never left under a car, and no car reaches the curb. You move one cell at most for each action, and otherwise only to the curb, when a car reaches you or you pack up.
+- You're never left under a car, and no car reaches the curb. You move one cell at most for each action, and otherwise only to the curb, when a car reaches you, you pack up or time is up.
 
 **Cones**
 - No car is ever on a cone, and no driver moves into a cone's dotted stretch from outside it.

@@ -133,6 +133,7 @@ pub fn Shift.pack_up(edit self) {
   claim @potholes == old @potholes
   claim @ticks == old @ticks and @traffic.cars == (old @traffic).cars
   claim @phase is not :working
+  claim @artist.cell == (old @artist).cell or @artist.cell.y == 16
 
   if @phase is not :working { return }
   @phase = :packed_up
