@@ -49,3 +49,13 @@ test "a shift on a chosen street runs to its end by itself" {
   Stdin.after(242s, "q")
   expect main() == 0 and Stdout.out.contains("Street 7")
 }
+
+test "Esc pauses, though another key comes just after it" {
+  run_as_written()
+  Stdin.after(1s, "\r")
+  Stdin.after(2s, "\x1b")
+  Stdin.after(2020ms, "d")
+  Stdin.after(3s, "\x03")
+  _ = main()
+  expect Stdout.out.contains("Paused")
+}
