@@ -2,6 +2,7 @@
 import sockets { FakeSignals }
 import system { FakeEnv, FakeLog, FakeStdin, FakeStdout }
 import unix { FakeTerminal }
+import extra/tui
 
 with Env = FakeEnv.new(),
   Log = FakeLog.new(),
@@ -58,4 +59,30 @@ test "Esc pauses, though another key comes just after it" {
   Stdin.after(3s, "\x03")
   _ = main()
   expect Stdout.out.contains("Paused")
+}
+
+// Starts work, types two keys, and returns the screen from the gutter down, where no car comes.
+fn after_keys(first: Str, gap: Duration, second: Str) -> Text {
+  Env.arguments = ["--street", "7"]
+  Stdout.out = []
+  Stdin.after(100ms, "\r")
+  Stdin.after(200ms, first)
+  Stdin.after(200ms + gap, second)
+  Stdin.after(500ms, "\x03")
+  _ = main()
+
+  output = Stdout.out
+  leave_screen = "\x1b[?1049l"
+  var pane = tui.Pane.new(80, 24, 0)
+  _ = pane.push(output.cut_bytes(leave_screen).0)
+  pane.frame(0).text().lines()[17..].join("\n")
+}
+
+test "two keys do the same however quickly they're typed" {
+  run_as_written()
+  keys = ["\x1b", "\x1b[C", "d", " ", "c", "p", "\r"]
+  (first, second) = (each(keys), each(keys))
+  slowly = after_keys(first, 200ms, second)
+  expect slowly.contains("@8") != slowly.contains("Paused")
+  for gap in [0ms, 20ms] { expect after_keys(first, gap, second) == slowly }
 }
