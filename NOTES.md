@@ -28,5 +28,6 @@ The spec is a short brief, so these were decided here.
 - Drivers see a cone 18 cells ahead, pass on the fast side if they can, and go back to their own lane afterward.
 - A driver whose only way around is through another cone's shelter waits until a cone is moved.
 - Closing two lanes can fill the third with cars, which makes it hard to cross.
+- Keys are read one by one, so Alt with a key counts as Esc and then that key.
 - The game waits while the terminal is smaller than 80 by 24.
 - A street's number fixes its potholes and its first cars. Nothing is saved between runs.
