@@ -44,7 +44,7 @@ pub fn Artist.use_tile(edit self) {
 pub fn Artist.return_to_curb(edit self) { @move_to(Cell { ..@cell, y: curb_row }) }
 
 pub fn Artist.dive_for_curb(edit self) {
-  claim @cell.y == curb_row
+  claim @cell.y == curb_row and @tiles == max_tiles
 
   @return_to_curb()
   @ticks_to_recover = dazed_ticks

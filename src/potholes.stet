@@ -65,7 +65,8 @@ pub type CannotLay = no_hole | already_tiled
 
 pub fn Potholes.lay(edit self, cell: Cell) {
   claim @spots.size == (old @spots).size
-  claim if fails { @spots == old @spots }
+  claim if takes_tile(old @spots, cell) { succeeds }
+  claim if fails { @spots == old @spots } else { is_one_laid(old @spots, @spots, cell) }
 
   // A tile goes only in that cell, never over other work, and starts with its picture's full time.
   claim every i in 0..@spots.size {
@@ -79,6 +80,18 @@ pub fn Potholes.lay(edit self, cell: Cell) {
   index = @spots.find_where(spot => spot.cell == cell) else fail CannotLay.no_hole
   if not @spots[index].tile.needs_work() { fail CannotLay.already_tiled }
   @spots[index].tile = :wet(@spots[index].picture.setting_ticks)
+}
+
+// The cell is in a hole, and has no sound tile in it.
+pub spec fn takes_tile(spots: [Spot], cell: Cell) -> Bool {
+  (any spot in spots { spot.cell == cell })
+    and (every spot in spots { spot.cell != cell or spot.tile is :bare | :ruined })
+}
+
+pub spec fn is_one_laid(before: [Spot], after: [Spot], cell: Cell) -> Bool {
+  after.size == before.size and any i in 0..before.size {
+    before[i].cell == cell and before[i].tile is :bare | :ruined and after[i].tile is :wet(_)
+  }
 }
 
 // Passes one tick, with the cars where they now are. Returns how many tiles their wheels ruined.

@@ -3,7 +3,7 @@
 import random
 import ./arrivals { Arrivals, Flow }
 import ./artist { Artist, Direction }
-import ./potholes { CannotLay, Potholes, is_ticked }
+import ./potholes { CannotLay, Potholes, Spot, is_one_laid, is_ticked, takes_tile }
 import ./traffic { CannotCone, Traffic, is_a_tick_later, is_one_lifted, is_one_placed }
 
 pub const ticks_per_second = 20
@@ -55,6 +55,11 @@ pub type Shift {
   // Tiles come only from the curb.
   claim every method { @artist.tiles <= (old @artist).tiles or @artist.cell.y == 16 }
 
+  // However the artist gets there, the curb gives them a full load.
+  claim every method {
+    if (old @artist).cell.y != 16 and @artist.cell.y == 16 { @artist.tiles == 8 }
+  }
+
 pub fn Shift.seconds_left(self) -> Int {
   if @phase is :working { (shift_ticks - @ticks).ceil_div(ticks_per_second) } else { 0 }
 }
@@ -88,8 +93,9 @@ pub fn Shift.act(edit self, action: Action) -> Notice? {
   claim every i in 0..@potholes.spots.size {
     spec before = (old @potholes).spots[i]
     @potholes.spots[i] == before
-      or (before.tile is :bare | :ruined
-        and @potholes.spots[i].tile == :wet(before.picture.setting_ticks)
+      or (action is :lay_tile
+        and before.tile is :bare | :ruined
+        and @potholes.spots[i] == Spot { ..before, tile: :wet(before.picture.setting_ticks) }
         and before.cell == @artist.cell
         and @artist.tiles == (old @artist).tiles - 1)
   }
@@ -100,6 +106,15 @@ pub fn Shift.act(edit self, action: Action) -> Notice? {
   claim @ticks == old @ticks and @phase == old @phase and @traffic.cars == (old @traffic).cars
   spec stood = (old @artist).cell
   claim (@artist.cell.x - stood.x).abs() + (@artist.cell.y - stood.y).abs() <= 1
+
+  // A tile is laid whenever it can be, and the artist loses one in no other way.
+  spec can_act = old @phase is :working and not (old @artist).is_dazed()
+  spec carried = (old @artist).tiles
+  spec spots = (old @potholes).spots
+  claim if @artist.tiles < carried { is_one_laid(spots, @potholes.spots, stood) }
+  claim if can_act and action is :lay_tile and carried > 0 and takes_tile(spots, stood) {
+    is_one_laid(spots, @potholes.spots, stood)
+  }
 
   // A cone goes down underfoot, or comes up from within reach, and only when the player asks.
   spec cones = (old @traffic).cones
@@ -130,7 +145,7 @@ pub fn Shift.act(edit self, action: Action) -> Notice? {
 
 // Ends the work, whether or not time is up.
 pub fn Shift.pack_up(edit self) {
-  claim @potholes == old @potholes
+  claim @potholes == old @potholes and @artist.tiles >= (old @artist).tiles
   claim @ticks == old @ticks and @traffic.cars == (old @traffic).cars
   claim @phase is not :working
   claim @artist.cell == (old @artist).cell or @artist.cell.y == 16
@@ -166,6 +181,9 @@ pub fn Shift.tick(edit self) -> Notice? {
   spec stood = (old @artist).cell
   claim @artist.cell == stood
     or (@artist.cell.y == 16 and (@ticks == 4800 or @traffic.covers(stood)))
+
+  // A dive costs no tiles.
+  claim @artist.tiles >= (old @artist).tiles
 
   // The cones stay where the player put them until time is up.
   claim @traffic.cones == (old @traffic).cones or (@ticks == 4800 and @traffic.cones.is_empty())
