@@ -16,7 +16,7 @@ pub type Load = Int where 0 <= it <= max_tiles
 pub type Artist {
   pub readonly cell: Cell = Cell { x: 4, y: curb_row },
   pub readonly tiles: Load = max_tiles,
-  ticks_to_recover: Size = 0,
+  pub readonly ticks_to_recover: Size = 0,
 }
   // Tiles come only from the curb.
   claim every method { @tiles <= old @tiles or @cell.y == curb_row }
@@ -44,7 +44,7 @@ pub fn Artist.use_tile(edit self) {
 pub fn Artist.return_to_curb(edit self) { @move_to(Cell { ..@cell, y: curb_row }) }
 
 pub fn Artist.dive_for_curb(edit self) {
-  claim @cell.y == curb_row and @tiles == max_tiles
+  claim @cell.y == curb_row and @tiles == max_tiles and @ticks_to_recover == dazed_ticks
 
   @return_to_curb()
   @ticks_to_recover = dazed_ticks

@@ -4,7 +4,11 @@ import random
 import ./arrivals { Arrivals, Flow }
 import ./artist { Artist, Direction }
 import ./potholes { CannotLay, Potholes, Spot, is_one_laid, is_ticked, takes_tile }
-import ./traffic { CannotCone, Traffic, is_a_tick_later, is_one_lifted, is_one_placed }
+import ./road { Cell }
+import ./traffic {
+  CannotCone, Traffic, has_room_for_cone, is_a_tick_later, is_in_reach, is_one_lifted,
+  is_one_placed,
+}
 
 pub const ticks_per_second = 20
 const shift_ticks = 240 * ticks_per_second
@@ -107,8 +111,19 @@ pub fn Shift.act(edit self, action: Action) -> Notice? {
   spec stood = (old @artist).cell
   claim (@artist.cell.x - stood.x).abs() + (@artist.cell.y - stood.y).abs() <= 1
 
+  // Only a car or the edge of the street blocks a step.
+  spec can_act = old @phase is :working and (old @artist).ticks_to_recover == 0
+  claim if can_act and action is :step(direction) {
+    every next: Cell {
+      if next.x == stood.x + direction.dx and next.y == stood.y + direction.dy {
+        @artist.cell == next or @traffic.covers(next)
+      }
+    }
+  }
+
+  claim @artist.ticks_to_recover == (old @artist).ticks_to_recover
+
   // A tile is laid whenever it can be, and the artist loses one in no other way.
-  spec can_act = old @phase is :working and not (old @artist).is_dazed()
   spec carried = (old @artist).tiles
   spec spots = (old @potholes).spots
   claim if @artist.tiles < carried { is_one_laid(spots, @potholes.spots, stood) }
@@ -122,6 +137,15 @@ pub fn Shift.act(edit self, action: Action) -> Notice? {
     or (action is :use_cone
       and (is_one_placed(cones, @traffic.cones, @artist.cell)
         or is_one_lifted(cones, @traffic.cones, @artist.cell)))
+
+  // The cone key lifts one if it can, and otherwise puts one down if the rules allow.
+  claim if can_act and action is :use_cone {
+    if any cone in cones { is_in_reach(cone, stood) } {
+      is_one_lifted(cones, @traffic.cones, stood)
+    } else if has_room_for_cone(old @traffic, stood) {
+      is_one_placed(cones, @traffic.cones, stood)
+    }
+  }
 
   if @phase is not :working or @artist.is_dazed() { return none }
   match action {
@@ -182,8 +206,12 @@ pub fn Shift.tick(edit self) -> Notice? {
   claim @artist.cell == stood
     or (@artist.cell.y == 16 and (@ticks == 4800 or @traffic.covers(stood)))
 
-  // A dive costs no tiles.
+  // A dive costs three seconds and no tiles, and nothing else dazes the artist.
   claim @artist.tiles >= (old @artist).tiles
+  claim if old @phase is :working and @ticks < 4800 {
+    @artist.ticks_to_recover
+      == if @traffic.covers(stood) { 60 } else { max((old @artist).ticks_to_recover - 1, 0) }
+  }
 
   // The cones stay where the player put them until time is up.
   claim @traffic.cones == (old @traffic).cones or (@ticks == 4800 and @traffic.cones.is_empty())

@@ -152,7 +152,7 @@ pub spec fn is_one_placed(before: [Cone], after: [Cone], cell: Cell) -> Bool {
 }
 
 // A cone is left, the cell is in a part of a lane that's free of cars, and another lane is open.
-spec fn has_room_for_cone(traffic: Traffic, cell: Cell) -> Bool {
+pub spec fn has_room_for_cone(traffic: Traffic, cell: Cell) -> Bool {
   lane = road.lane_at(cell.y) else return false
   traffic.cones.size < 3
     and (every car in traffic.cars { not car.is_in(lane, cell.x, cell.x) })
