@@ -70,6 +70,10 @@ pub fn Shift.seconds_left(self) -> Int {
 
 // Only an artist who mends the whole street has time to spare.
 pub fn Shift.seconds_to_spare(self) -> Int {
+  // A street whose last tile sets after time is up gets no bonus, and no penalty.
+  claim result >= 0
+  claim if @ticks >= 4800 { result == 0 }
+
   if @potholes.are_all_mended() { max(shift_ticks - @ticks, 0) / ticks_per_second } else { 0 }
 }
 
@@ -195,6 +199,13 @@ pub fn Shift.tick(edit self) -> Notice? {
   }
 
   claim if old @phase is not :working { @phase is not :working }
+
+  // Nor is the player kept from the closing view once there's nothing to wait for.
+  claim if @phase is not :over {
+    any spot in @potholes.spots {
+      if @phase is :working { spot.tile is not :permanent } else { spot.tile is :wet(_) }
+    }
+  }
 
   // Each car gets just one turn between two looks at the tiles, even after packing up.
   claim if old @phase is not :over {

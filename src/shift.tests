@@ -158,3 +158,14 @@ test "mending the whole street ends the shift early" {
   _ = shift.run(1000)
   expect shift.phase is :over and shift.seconds_to_spare() == 220
 }
+
+test "packing up doesn't stop new cars from coming" {
+  var working = heart_shift()
+  _ = working.act_at(20, 12, :lay_tile)
+  var packed_up = copy working
+  packed_up.pack_up()
+  _ = working.run(139)
+  _ = packed_up.run(139)
+  expect packed_up.phase is :packed_up and not packed_up.traffic.cars.is_empty()
+  expect packed_up.traffic.cars == working.traffic.cars
+}
