@@ -57,20 +57,23 @@ pub fn drive(car: Car, others: [Car], cones: [Cone]) -> Car {
   spec acts = car.ticks_waited + 1 >= car.pace
   claim result.ticks_waited == if acts { 0 } else { car.ticks_waited + 1 }
 
-  // One who's held up, or is near a cone and hasn't got out of its lane, shows brake lights.
-  claim if acts and result.tail == car.tail { result.is_braking }
+  // One who's held up, or is near a cone and hasn't got out of its lane, brakes.
+  claim if acts and result.tail == car.tail { has_braked(result) }
   claim every cone in cones {
     if acts and not result.is_merging() and is_ahead(cone, car, result.lane, 7) {
-      result.is_braking
+      has_braked(result)
     }
   }
 
-  // One who has nothing close ahead drives on, without them.
+  // They stop only for a car or a cone that's just ahead, in a lane that they hold.
+  claim if acts and result.tail == car.tail { is_held_up(result, others, cones) }
+
+  // One who has nothing close ahead in any lane doesn't even brake.
   claim if acts and has_open_road(car, others, cones) {
     result.tail == car.tail + 1 and not result.is_braking
   }
 
-  // One who sees a cone ahead does merge, if a lane beside them is open and has a real gap.
+  // One who sees a cone ahead does merge, if there's a real gap on the way to an open lane.
   claim every lane: Lane {
     if acts and can_go_around(car, lane, others, cones) { result.lane != car.lane }
   }
@@ -123,6 +126,15 @@ spec fn is_ahead(cone: Cone, car: Car, lane: Lane, cells: Int) -> Bool {
   cone.lane == lane and car.nose() < cone.cell.x <= car.nose() + cells
 }
 
+// Its brake lights are on, and it's slower than the traffic of any lane.
+spec fn has_braked(car: Car) -> Bool { car.is_braking and car.pace >= 5 }
+
+spec fn is_held_up(car: Car, others: [Car], cones: [Cone]) -> Bool {
+  (any other in others {
+    car.shares_lane(other) and car.nose() < other.tail <= car.nose() + 2
+  }) or (any cone in cones { car.holds(cone.lane) and is_ahead(cone, car, cone.lane, 5) })
+}
+
 // There's no car for six cells ahead and no cone for nine, in any lane.
 spec fn has_open_road(car: Car, others: [Car], cones: [Cone]) -> Bool {
   (every other in others { not (car.nose() < other.tail <= car.nose() + 6) })
@@ -133,8 +145,15 @@ spec fn can_go_around(car: Car, lane: Lane, others: [Car], cones: [Cone]) -> Boo
   not car.is_merging()
     and (any cone in cones { is_ahead(cone, car, car.lane, 18) })
     and (lane == car.lane - 1 or lane == car.lane + 1)
-    and (every cone in cones { cone.lane != lane })
+    and (sees_no_cone(car, lane, cones) or (lane == 1 and sees_no_cone(car, 2 - car.lane, cones)))
     and is_real_gap(car, lane, others, cones)
+}
+
+// That lane has no cone in sight ahead, and no shelter alongside.
+spec fn sees_no_cone(car: Car, lane: Lane, cones: [Cone]) -> Bool {
+  every cone in cones {
+    cone.lane != lane or cone.cell.x + 8 < car.tail or car.nose() + 18 < cone.cell.x
+  }
 }
 
 // Goes on with a change of lane, or begins one. A change can always be finished, since the car has
@@ -211,6 +230,7 @@ fn room_ahead(car: Car, others: [Car], cones: [Cone]) -> Int {
   }
 
   claim if has_open_road(car, others, cones) { result == 5 }
+  claim if result <= 0 { is_held_up(car, others, cones) }
 
   var room = open_road
   for other in others {
