@@ -53,19 +53,11 @@ pub fn drive(car: Car, others: [Car], cones: [Cone]) -> Car {
     if not car.is_on(cone) { not result.is_on(cone) }
   }
 
-  // A driver acts once in `pace` ticks, and can't stall in between.
-  spec acts = car.ticks_waited + 1 >= car.pace
-  claim result.ticks_waited == if acts { 0 } else { car.ticks_waited + 1 }
+  claim keeps_pace(car, result)
+  claim every cone in cones { brakes_for(car, result, cone) }
 
-  // One who's held up, or is near a cone and hasn't got out of its lane, brakes.
-  claim if acts and result.tail == car.tail { has_braked(result) }
-  claim every cone in cones {
-    if acts and not result.is_merging() and is_ahead(cone, car, result.lane, 7) {
-      has_braked(result)
-    }
-  }
-
-  // They stop only for a car or a cone that's just ahead, in a lane that they hold.
+  // A driver stops only for a car or a cone that's just ahead, in a lane that they hold.
+  spec acts = is_due(car)
   claim if acts and result.tail == car.tail { is_held_up(result, others, cones) }
 
   // One who has nothing close ahead in any lane doesn't even brake.
@@ -89,6 +81,21 @@ pub spec fn is_one_step(before: Car, after: Car) -> Bool {
     and after.paint == before.paint
     and 0 <= after.tail - before.tail <= 1
     and -1 <= after.top() - before.top() <= 1
+}
+
+// A driver acts once in `pace` ticks.
+spec fn is_due(car: Car) -> Bool { car.ticks_waited + 1 >= car.pace }
+
+// The driver hasn't stalled: when they're due, they move on or they brake.
+pub spec fn keeps_pace(before: Car, after: Car) -> Bool {
+  if not is_due(before) { return after.ticks_waited == before.ticks_waited + 1 }
+  after.ticks_waited == 0 and (after.tail > before.tail or has_braked(after))
+}
+
+// A driver who's near the cone, and hasn't got out of its lane, brakes.
+pub spec fn brakes_for(before: Car, after: Car, cone: Cone) -> Bool {
+  must_brake = is_due(before) and not after.is_merging() and is_ahead(cone, before, after.lane, 7)
+  not must_brake or has_braked(after)
 }
 
 // Any lane that the driver has taken up was clear of the other car.

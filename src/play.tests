@@ -230,3 +230,23 @@ test "the screen shows every car, cone and tile as it is, all through a minute's
 
   expect merging > 0 and braking > 0 and app.shift.potholes.whole_pictures() > 0
 }
+
+test "the rules hold wherever and whenever a player moves cones" (
+  street: u64,
+  errands: [(Cell, u8); 8],
+) {
+  var shift = Shift.new(street), warden = Warden(shift)
+  for (goal, ticks) in errands {
+    // This player is quick enough to reach any cell between two ticks.
+    while not shift.artist.is_dazed() and go_and(shift, goal, :use_cone) is some(action) {
+      _ = shift.act(action)
+      warden.see_action(action, shift)
+      if action is :use_cone { break }
+    }
+
+    for _ in 0..ticks {
+      _ = shift.tick()
+      warden.see_tick(shift)
+    }
+  }
+}

@@ -1,7 +1,7 @@
 // All the cars and cones on the road. Only this module can add or move one.
 import ./car { Car, Model, Paint, are_apart, entry, is_on_road }
 import ./cone { Cone, max_cones }
-import ./driver { is_one_step, leaves_gap, respects }
+import ./driver { brakes_for, is_one_step, keeps_pace, leaves_gap, respects }
 import ./road { Cell, Lane }
 
 pub type Traffic { pub readonly cars: List<Car> = [], pub readonly cones: List<Cone> = [] }
@@ -92,7 +92,9 @@ spec fn staying(cars: [Car]) -> [Car] { cars.filter(car => car.tail < road.lengt
 spec fn have_driven(before: [Car], after: [Car], cones: [Cone]) -> Bool {
   after.size == before.size and every i in 0..before.size {
     is_one_step(before[i], after[i])
+      and keeps_pace(before[i], after[i])
       and (every cone in cones { respects(before[i], after[i], cone) })
+      and (every cone in cones { brakes_for(before[i], after[i], cone) })
       and (every j in 0..after.size {
         j == i or leaves_gap(before[i], after[i], if i < j { before[j] } else { after[j] })
       })

@@ -83,6 +83,15 @@ fn Warden.see_move(self, before: Car, after: Car, moved: [Car], waiting: [Car]) 
     expect not is_in_shelter or had.meets(cone.y / 5, cone.x, cone.x + 8)
   }
 
+  // A driver who's due to move stops only for something just ahead, which may be leaving the road.
+  if before.ticks_waited + 1 >= before.pace and after.tail == before.tail {
+    others = moved + waiting + @cars.filter(car => car.tail == 40)
+    expect has.lanes.any(lane => {
+      others.any(other => space_of(other).meets(lane, has.right + 1, has.right + 2))
+        or @cones.any(cone => cone.y / 5 == lane and 1 <= cone.x - has.right <= 5)
+    })
+  }
+
   for lane in has.lanes.filter(each_lane => not had.lanes.has(each_lane)) {
     for other in moved + waiting {
       expect not space_of(other).meets(lane, had.left - 3, had.right + 2)
