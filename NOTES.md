@@ -7,12 +7,13 @@ The spec is a short brief, so these were decided here.
 - **Do drivers brake for the artist?** No, or the artist would be a fourth cone. A car that reaches the artist sends them diving for the curb.
 - **Is a ruined cell lost for good?** No. It takes a fresh tile, which needs its whole setting time.
 - **What becomes of tiles that are wet when time is up?** The cones are packed away, and traffic runs on until each has set or been ruined.
+- **Should a driver give up a merge when a cone goes down just behind them?** They finish it, so one car can still swing into the new dotted stretch and ruin a tile. They could steer back instead.
 
 ## Rules that must always hold
 1. My work is damaged only where a wheel touches it, and a wheel always ruins a wet tile. A car that straddles a narrow patch does it no harm.
 2. My tile is permanent after exactly its stated number of undisturbed ticks, and nothing harms it after that.
 3. A driver changes lanes only into a real gap, so cars never run into each other.
-4. A driver who can't merge brakes. Nobody drives through my cone, or cuts in just behind it.
+4. A driver who can't merge brakes. Nobody drives through my cone, or starts to cut in just behind it.
 5. I have three cones, and the road stays open.
 6. Every tile that I lay was carried from the curb.
 7. The shift ends, and shows the pictures that really survived.

@@ -36,7 +36,7 @@ These hold for every tick and every action of a shift, before and after packing 
 - You're never left under a car, and no car reaches the curb. You move one cell at most for each action, and otherwise only to the curb, when a car reaches you, you pack up or time is up.
 
 **Cones**
-- No car is ever on a cone, and no driver moves into a cone's dotted stretch from outside it.
+- No car is ever on a cone, and no driver enters a cone's dotted stretch, unless they had begun to merge there before it was put down.
 - At most three cones are out, and some lane has none.
 - A cone goes down only underfoot, and the one that comes up is one that you're on or beside. The others stay where they are until you pack up or time is up.
 

@@ -60,6 +60,11 @@ pub fn Car.has_wheel_on(self, cell: Cell) -> Bool {
 
 // A car that's changing lanes holds both of them until it has finished.
 pub fn Car.holds(self, lane: Lane) -> Bool {
+  claim if not @is_merging() { result == (lane == @lane) }
+  claim every cell: Cell {
+    if @covers(cell) and road.lane_at(cell.y) == some(lane) { result }
+  }
+
   lane == @lane or (@offset < 0 and lane == @lane - 1) or (@offset > 0 and lane == @lane + 1)
 }
 

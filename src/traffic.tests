@@ -72,6 +72,14 @@ test "a cone can't go outside the lanes, or where a car is or is merging" {
   expect traffic.place_cone(Cell { x: 15, y: each(2, 9) }) fails :in_the_way
 }
 
+test "a car that has begun to merge goes on, into the shelter of a cone that's then put down" {
+  var traffic = Traffic { cars: [Car { tail: 17, lane: 2, offset: -5 }] }
+  traffic.place_cone(Cell { x: 16, y: 12 })
+  expect traffic.cars[0].bottom() < road.top_row(road.slow_lane)
+  run(edit traffic, 10)
+  expect traffic.cars[0].has_wheel_on(Cell { x: 21, y: 12 })
+}
+
 test "cars queue behind a cone, and go on when it's lifted" {
   var traffic = Traffic { cars: [Car { tail: 0, lane: 0 }, Car { tail: 10, lane: 0 }] }
   traffic.place_cone(Cell { x: 30, y: 2 })
