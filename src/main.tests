@@ -43,6 +43,19 @@ test "a street has to be a number" {
   expect main() == 2 and Terminal.mode is :normal
 }
 
+test "the street is random unless it's chosen" {
+  run_as_written()
+  var screens = Set<List<u8>>()
+  for _ in 0..5 {
+    Stdout.out = []
+    Stdin.after(1s, "q")
+    expect main() == 0
+    screens.add(Stdout.out)
+  }
+
+  expect screens.size > 1
+}
+
 test "a shift on a chosen street runs to its end by itself" {
   run_as_written()
   Env.arguments = ["--street", "7"]

@@ -71,3 +71,15 @@ test "any street has nine different pictures, apart, bare and inside their lanes
     expect (rows.has(top) or rows.has(top + 3)) == not hole.picture.is_narrow()
   }
 }
+
+test "holes lie three abreast, with one narrow hole in each group and in each lane" (seed: u64) {
+  var rng = random.new(seed)
+  holes = Potholes.scattered(edit rng).holes.sorted_by(hole => hole.corner.x)
+  for group in holes.chunks(3) {
+    expect group.map(hole => hole.lane).sorted() == [0, 1, 2]
+    expect group.all(hole => group[2].corner.x < hole.corner.x + hole.picture.width())
+    expect group.count(hole => hole.picture.is_narrow()) == 1
+  }
+
+  expect holes.filter(hole => hole.picture.is_narrow()).map(hole => hole.lane).sorted() == [0, 1, 2]
+}

@@ -14,3 +14,16 @@ test "each notice says its own reason, and fits on the screen" {
 
   expect notice_text(notice).contains(words) and notice_text(notice).char_count() <= columns
 }
+
+test "rush hour is announced when a minute is left" {
+  var app = App.new(1)
+  for _ in 0..3599 { app.tick() }
+  expect not at_work(app).text().contains("Rush hour")
+  app.tick()
+  expect at_work(app).text().contains("Rush hour  1:00")
+}
+
+test "the potholes win only if no picture is whole" {
+  whole = each(0..=9)
+  expect review(whole).contains("potholes win") == (whole == 0)
+}

@@ -65,10 +65,11 @@ test "a tile is called permanent after its stated ticks, and no sooner" {
   var game = Game.new()
   game.walk_to_a_hole()
   _ = game.press(" c")
-  game.wait(game.app.shift.potholes.holes[2].picture.setting_ticks - 1)
-  expect game.screen().contains("this tile sets in 1 tick.")
+  picture = game.app.shift.potholes.holes[2].picture
+  game.wait(picture.setting_ticks - 1)
+  expect game.screen().contains("(0 of {picture.pieces().size} set): this tile sets in 1 tick.")
   game.wait(1)
-  expect game.screen().contains("this tile is permanent")
+  expect game.screen().contains("(1 of {picture.pieces().size} set): this tile is permanent")
 }
 
 test "c puts down a cone" {
@@ -173,7 +174,7 @@ test "nothing moves during a pause" {
   _ = game.press("w")
   game.wait(5)
   expect game.app.shift.ticks == 2 and game.app.shift.artist.cell.y == road.curb_row
-  _ = game.press("\r")
+  _ = game.press(each("\r", " ", "p"))
   game.wait(5)
   expect game.app.shift.ticks == 7
 }
