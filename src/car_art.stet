@@ -48,7 +48,8 @@ fn pixel(car: Car, x: Int, y: Int, is_lit: Bool) -> Color {
     } else {
       :numbered(body)
     }
-    else => palette.wheel_track
+    '.' => palette.wheel_track
+    else => panic("every letter of a car has a color")
   }
 }
 

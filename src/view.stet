@@ -69,7 +69,7 @@ fn work(edit app: App) {
   if ui.every("tick", tick_time) { app.tick() }
 }
 
-// None of these keys is used at work, so the player can't skip the gallery by accident.
+// None of these is in `work_keys`, so a player who's still steering can't skip the gallery.
 fn choose_street(edit app: App) {
   if ui.is_pressed(:char('r')) { app.play(app.street) }
   if ui.is_pressed(:char('n')) { app.play(app.street +% 1) }
