@@ -8,6 +8,10 @@ The spec is a short brief, so these were decided here.
 - **Is a ruined cell lost for good?** No. It takes a fresh tile, which needs its whole setting time.
 - **What becomes of tiles that are wet when time is up?** The cones are packed away, and traffic runs on until each has set or been ruined.
 - **Should a driver give up a merge when a cone goes down just behind them?** They finish it, so one car can still swing into the new dotted stretch and ruin a tile. They could steer back instead.
+- **Should drivers make room for one who's waiting at a cone?** They don't. So two cones, or one in an outer lane at rush hour, can stop a lane for minutes, and its cars then cross no other hole. Drivers could take turns instead.
+- **Should the artist have a top speed?** They move a cell for each key, however fast the keys come, so a faster key repeat makes the game easier. One step a tick would even that out.
+- **Should letters work with Caps Lock on?** Only lower case does. The arrows, space, Enter and Esc still work.
+- **Should the wheel tracks show in 16 colors or none?** They're only a shade of gray, so they don't. They could be drawn with a character.
 
 ## Rules that must always hold
 1. My work is damaged only where a wheel touches it, and a wheel always ruins a wet tile. A car that straddles a narrow patch does it no harm.
@@ -22,13 +26,14 @@ The spec is a short brief, so these were decided here.
 - The last minute is rush hour, with about half as many cars again.
 - Cars move 10 cells a second in the fast lane, about 7 in the middle and 5 in the nearest.
 - A dive leaves the artist dazed on the curb for three seconds, and costs nothing else. Walking into a car's side is just blocked.
-- The artist moves a cell for each key, however fast the keys come. Footsteps and cones don't harm a tile.
+- Footsteps and cones don't harm a tile.
 - A cone closes the whole width of its lane, and shelters the eight cells behind it. A car that's already in that stretch drives on.
 - A cone can't go on a painted line, or in a part of a lane that a car is in or is merging into.
 - Of two cones in reach, the artist picks up the one that was put down first.
 - Drivers see a cone 18 cells ahead, pass on the fast side if they can, and go back to their own lane afterward.
 - A driver whose only way around is through another cone's shelter waits until a cone is moved.
 - Closing two lanes can fill the third with cars, which makes it hard to cross.
+- A message, such as why a key was refused, takes over the line under the street for two seconds.
 - Keys are read one by one, so Alt with a key counts as Esc and then that key.
 - The game waits while the terminal is smaller than 80 by 24.
 - A street's number fixes its potholes and its first cars. Nothing is saved between runs.

@@ -6,14 +6,14 @@ A terminal game. You have four minutes to fill nine potholes with mosaics while 
     tmp/main                # a random street
     tmp/main --street 7     # the same street each time
 
-It needs a terminal of at least 80 by 24, and looks best in 256 colors.
+It needs a terminal of at least 80 by 24. With fewer than 256 colors it's playable, but the dark wheel tracks don't show.
 
 | Key | What it does |
 |-|-|
 | arrows or `w` `a` `s` `d` | Move. You're the `@`, and the digit is the tiles that you carry. The curb refills you to eight. |
 | space | Lay a tile in the hole underfoot. |
 | `c` | Put down a cone, or pick up one that you're on or beside. |
-| `p`, `q` or Esc | Pause and show the instructions. From there Enter goes on, `e` ends the shift and `q` quits. |
+| `p`, `q` or Esc | Pause and show the instructions. From there Enter, space or `p` goes on, `e` ends the shift and `q` quits. |
 
 - A tile sets in 100 to 160 ticks, depending on its hole, and there are 20 ticks in a second. The line under the street states the ticks, and a wet tile shows its seconds, as in `~5`.
 - Wheels run on the two dark tracks of each lane. A narrow picture fits between them, until someone changes lanes over it.
@@ -26,13 +26,18 @@ These hold for every tick and every action of a shift, before and after packing 
 **Tiles**
 - In each tick, a wet tile is ruined if a wheel is on its cell, and otherwise gets one tick nearer to setting. No other tile changes. Moving, laying tiles, using cones and packing up can't harm or hurry one.
 - A tile is permanent after exactly its stated number of undisturbed ticks, and stays so.
-- Laying a tile uses one that you carry, and you gain tiles only at the curb.
+
+**You**
+- Laying a tile uses one that you carry, and you lose tiles in no other way. You gain them only at the curb, and coming back to it always gives you eight.
+- While you're at work and not dazed, you take a step unless a car or the street's edge blocks it, lay a tile if you have one and the cell needs one, and lift a cone that's in reach, or else put one down if the rules allow.
+- During work, a dive dazes you for 60 ticks, and nothing else does.
 
 **Cars**
 - A car moves at most one cell along and one across between two looks at the tiles, so a wheel can't jump over one. Nothing that you do moves a car.
 - A car comes in out of sight, stays on the road, and is never lost until it has driven off the far end.
 - A car that keeps to its lane has wheels only on that lane's two outer rows.
 - A driver begins a change of lane only where the new lane is free of cars from three cells behind to two ahead, and no cone or dotted stretch is alongside. No two cars ever overlap.
+- Whenever a driver is due to move, they move on or brake. One who's within seven cells of a cone in their lane, and isn't merging, brakes. In both cases braking means brake lights, and a speed below the slowest lane's.
 - You're never left under a car, and no car reaches the curb. You move one cell at most for each action, and otherwise only to the curb, when a car reaches you, you pack up or time is up.
 
 **Cones**
@@ -42,11 +47,12 @@ These hold for every tick and every action of a shift, before and after packing 
 
 **The end**
 - No tile is laid after the four minutes (4,800 ticks) are up. Work stops sooner only if you pack up or every tile is permanent.
-- Every shift is over by tick 4,960, with no tile wet.
+- A shift is over on the first tick that finds work stopped and no tile wet, which is by tick 4,960.
 
 ### Where the proofs stop
-- Of one driver's turn, it's proved that they drive on if nothing is close ahead, that they're marked as braking if they're held up or are near a cone in their lane, and that they merge around a cone if a lane beside them has a real gap and no cones. That the traffic doesn't just stand still is only tested.
-- It's proved that the road takes a cone just when the rules allow one, and gives one up whenever it's in reach. That your key asks it to, and that a tile is accepted where it should be, are only tested.
+- Of one driver's turn, it's proved that they stop only for a car within two cells or a cone within five, in a lane that they're using. It's also proved that they merge around a cone if the next lane has a real gap, and it or the lane beyond has no cone in sight and no dots alongside. That the traffic as a whole keeps flowing is only tested, and one driver may wait at a cone for the rest of the shift.
+- That new cars keep coming, and that each key asks for the right action, are only tested.
+- Most of a shift's claims are on `act`, `pack_up` and `tick`, which are the only ways to change one. A new method would need its own.
 - Which cells a car covers, and which four are its wheels, are definitions that the claims share with the code. They're only tested.
 - The claims are about ticks. That 20 pass in a second is only tested.
 - Nothing is proved about the screen, or that the program never panics. Ranges, such as a cell being on the street, are checked at run time wherever the compiler couldn't prove them.
@@ -54,4 +60,4 @@ These hold for every tick and every action of a shift, before and after packing 
 ## What's only tested
 - The screen, which src/sight.tests reads back cell by cell, in color. During work it has to show each car, tire, brake light, cone, dotted stretch and tile where it is. The closing view has to show just the surviving tiles, in their places and colors.
 - Whole shifts, which a bot plays in src/play.tests, and can win. A referee keeps its own account of every tile, and holds the closing view and the score to it. A warden (src/traffic_warden.tests) checks every car's move and every cone.
-- The layout of the potholes, the cars' speeds, rush hour, being dazed, the keys and the messages.
+- The layout of the potholes, the cars' speeds, rush hour, the keys and the messages.
