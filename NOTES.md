@@ -10,6 +10,7 @@ The spec is a short brief, so these were decided here.
 - **Should a driver give up a merge when a cone goes down just behind them?** They finish it, so one car can still swing into the new dotted stretch and ruin a tile. They could steer back instead.
 - **Should drivers make room for one who's waiting at a cone?** They don't. So two cones, or one in an outer lane at rush hour, can stop a lane for minutes, and its cars then cross no other hole. Drivers could take turns instead.
 - **Should the artist have a top speed?** They move a cell for each key, however fast the keys come, so a faster key repeat makes the game easier. One step a tick would even that out.
+- **Should space end a pause?** It does, so a player who's still tapping it to lay tiles can undo their pause at once. Enter and `p` alone could go on.
 - **Should letters work with Caps Lock on?** Only lower case does. The arrows, space, Enter and Esc still work.
 - **Should the wheel tracks show in 16 colors or none?** They're only a shade of gray, so they don't. They could be drawn with a character.
 
