@@ -237,14 +237,14 @@ test "the rules hold wherever and whenever a player moves cones" (
 ) {
   var shift = Shift.new(street), warden = Warden(shift)
   for (goal, ticks) in errands {
-    // This player is quick enough to reach any cell between two ticks.
-    while not shift.artist.is_dazed() and go_and(shift, goal, :use_cone) is some(action) {
-      _ = shift.act(action)
-      warden.see_action(action, shift)
-      if action is :use_cone { break }
-    }
+    var is_done = false
+    for _ in 0..100 + Int(ticks) {
+      if not is_done and go_and(shift, goal, :use_cone) is some(action) {
+        _ = shift.act(action)
+        warden.see_action(action, shift)
+        is_done = action is :use_cone
+      }
 
-    for _ in 0..ticks {
       _ = shift.tick()
       warden.see_tick(shift)
     }
