@@ -13,7 +13,7 @@ It needs a terminal of at least 80 by 24. With fewer than 256 colors it's playab
 | arrows or `w` `a` `s` `d` | Move. You're the `@`, and the digit is the tiles that you carry. The curb refills you to eight. |
 | space | Lay a tile in the hole underfoot. |
 | `c` | Put down a cone, or pick up one that you're on or beside. |
-| `p`, `q` or Esc | Pause and show the instructions. From there Enter, space or `p` goes on, `e` ends the shift and `q` quits. |
+| `p`, `q` or Esc | Pause and show the instructions. From there Enter or `p` goes on, `e` ends the shift and `q` quits. |
 
 - A tile sets in 100 to 160 ticks, depending on its hole, and there are 20 ticks in a second. The line under the street states the ticks, and a wet tile shows its seconds, as in `~5`.
 - Wheels run on the two dark tracks of each lane. A narrow picture fits between them, until someone changes lanes over it.

@@ -48,10 +48,8 @@ fn offer_to_quit() {
 }
 
 fn wait_to_resume(edit app: App) {
-  if ui.is_pressed(:enter) or ui.is_pressed(:char(' ')) or ui.is_pressed(:char('p')) {
-    app.resume()
-  }
-
+  // Space isn't one of these, since a player who's just paused may still be tapping it.
+  if ui.is_pressed(:enter) or ui.is_pressed(:char('p')) { app.resume() }
   if app.has_started() and ui.is_pressed(:char('e')) { app.pack_up() }
   offer_to_quit()
 }

@@ -174,9 +174,26 @@ test "nothing moves during a pause" {
   _ = game.press("w")
   game.wait(5)
   expect game.app.shift.ticks == 2 and game.app.shift.artist.cell.y == road.curb_row
-  _ = game.press(each("\r", " ", "p"))
+  _ = game.press(each("\r", "p"))
   game.wait(5)
   expect game.app.shift.ticks == 7
+}
+
+test "space neither ends a pause nor lays a tile during one" {
+  var game = Game.new()
+  game.walk_to_a_hole()
+  game.wait(1)
+  _ = game.press("p")
+  for _ in 0..5 { expect game.press(" ").contains("Paused") }
+  expect game.press("\r").contains("Tiles ■■■■■■■■")
+  expect not game.app.shift.potholes.has_wet_tiles()
+}
+
+test "Enter and p start the shift, and space does nothing" {
+  var game = Game.opened()
+  opening = game.screen()
+  expect game.press(" ") == opening
+  expect game.press(each("\r", "p")).contains("4:00")
 }
 
 test "Escape pauses too" {
