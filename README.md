@@ -15,6 +15,7 @@ It needs a terminal of at least 80 by 24. With fewer than 256 colors it's playab
 | `c` | Put down a cone, or pick up one that you're on or beside. |
 | `p`, `q` or Esc | Pause and show the instructions. From there Enter or `p` goes on, `e` ends the shift and `q` quits. |
 
+- Letters work in either case, so Caps Lock makes no difference.
 - A tile sets in 100 to 160 ticks, depending on its hole, and there are 20 ticks in a second. The line under the street states the ticks, and a wet tile shows its seconds, as in `~5`.
 - Wheels run on the two dark tracks of each lane. A narrow picture fits between them, until someone changes lanes over it.
 - A cone keeps cars off the dotted stretch behind it, and sends them over something else. One lane always has to stay free of cones.

@@ -21,7 +21,7 @@ const work_keys: List<(Key, Action)> = [
 ]
 
 // This runs again after every key or timer, so change the state only inside a handler, such as
-// `if ui.is_pressed(…)` or `if ui.every(…)`.
+// `if is_pressed(…)` or `if ui.every(…)`.
 pub fn show(edit app: App) {
   ui.with_size((columns, rows) => {
     if columns < screens.columns or rows < screens.rows {
@@ -43,34 +43,37 @@ pub fn show(edit app: App) {
   })
 }
 
+// A letter counts in either case, so that Caps Lock makes no difference.
+fn is_pressed(key: Key) -> Bool {
+  ui.is_pressed(key) or (key is :char(letter) and ui.is_pressed(:char(letter.upper_ascii())))
+}
+
 fn offer_to_quit() {
-  if ui.is_pressed(:char('q')) { ui.quit() }
+  if is_pressed(:char('q')) { ui.quit() }
 }
 
 fn wait_to_resume(edit app: App) {
   // Space isn't one of these, since a player who's just paused may still be tapping it.
-  if ui.is_pressed(:enter) or ui.is_pressed(:char('p')) { app.resume() }
-  if app.has_started() and ui.is_pressed(:char('e')) { app.pack_up() }
+  if is_pressed(:enter) or is_pressed(:char('p')) { app.resume() }
+  if app.has_started() and is_pressed(:char('e')) { app.pack_up() }
   offer_to_quit()
 }
 
 fn work(edit app: App) {
   for (key, action) in work_keys {
-    if ui.is_pressed(key) { app.act(action) }
+    if is_pressed(key) { app.act(action) }
   }
 
   // Since q is next to w and a, it only pauses here, so that a slip can't throw a shift away.
-  if ui.is_pressed(:char('p')) or ui.is_pressed(:char('q')) or ui.is_pressed(:escape) {
-    app.pause()
-  }
+  if is_pressed(:char('p')) or is_pressed(:char('q')) or is_pressed(:escape) { app.pause() }
 
   if ui.every("tick", tick_time) { app.tick() }
 }
 
 // None of these is in `work_keys`, so a player who's still steering can't skip the gallery.
 fn choose_street(edit app: App) {
-  if ui.is_pressed(:char('r')) { app.play(app.street) }
-  if ui.is_pressed(:char('n')) { app.play(app.street +% 1) }
+  if is_pressed(:char('r')) { app.play(app.street) }
+  if is_pressed(:char('n')) { app.play(app.street +% 1) }
   offer_to_quit()
 }
 

@@ -203,6 +203,43 @@ test "Escape pauses too" {
   expect game.screen().contains("Paused")
 }
 
+test "a shift can be played and ended with Caps Lock on" {
+  var game = Game.new()
+  game.wait(1)
+  _ = game.press("DDD")
+  expect game.app.shift.artist.cell == Cell { x: 7, y: 16 }
+  expect game.press("P").contains("Paused")
+  _ = game.press("E")
+  game.wait(40)
+  expect game.press("N").contains("4:00") and game.app.street == 2
+}
+
+type Screen = opening | at_work | paused | closing | too_small
+
+fn Game.showing(screen: Screen) -> Game {
+  if screen is :opening { return Game.opened() }
+  if screen is :too_small { return Game.opened((60, 20)) }
+
+  var game = Game.new()
+  game.wait(1)
+  _ = game.press(match screen {
+    :paused => "p"
+    :closing => "pe"
+    else => "w"
+  })
+
+  if screen is :closing { game.wait(40) }
+  game
+}
+
+test "every letter does the same in either case, on every screen" {
+  screen = each(Screen.all)
+  var lower = Game.showing(screen), upper = Game.showing(screen)
+  letter = "{each("abcdefghijklmnopqrstuvwxyz".char_list())}"
+  expect upper.press(letter.upper_ascii()) == lower.press(letter)
+  expect upper.session.has_quit() == lower.session.has_quit()
+}
+
 test "no keys can break the game" (choices: List<(u8, Bool)>) {
   var game = Game.new()
   for (choice, is_slow) in choices.first_items(30) {
