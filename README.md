@@ -6,7 +6,7 @@ A terminal game. You have four minutes to fill nine potholes with mosaics while 
     tmp/main                # a random street
     tmp/main --street 7     # the same street each time
 
-It needs a terminal of at least 80 by 24. With fewer than 256 colors it's playable, but the dark wheel tracks don't show.
+It needs a terminal of at least 80 by 24. It looks best in 256 colors, and is playable with 16 or none.
 
 | Key | What it does |
 |-|-|
@@ -17,7 +17,7 @@ It needs a terminal of at least 80 by 24. With fewer than 256 colors it's playab
 
 - Letters work in either case, so Caps Lock makes no difference.
 - A tile sets in 100 to 160 ticks, depending on its hole, and there are 20 ticks in a second. The line under the street states the ticks, and a wet tile shows its seconds, as in `~5`.
-- Wheels run on the two dark tracks of each lane. A narrow picture fits between them, until someone changes lanes over it.
+- Wheels run on the two dark tracks of each lane, which are marked `› › ›`. A narrow picture fits between them, until someone changes lanes over it.
 - A cone keeps cars off the dotted stretch behind it, and sends them over something else. One lane always has to stay free of cones.
 - A permanent tile scores 10 in the nearest lane, 20 in the middle and 30 in the fast lane. A whole picture counts double, and mending the whole street adds 20 for each second to spare.
 

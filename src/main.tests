@@ -3,6 +3,8 @@ import sockets { FakeSignals }
 import system { FakeEnv, FakeLog, FakeStdin, FakeStdout }
 import unix { FakeTerminal }
 import extra/tui
+import ./road { Cell }
+import ./sight { Sight }
 
 with Env = FakeEnv.new(),
   Log = FakeLog.new(),
@@ -74,6 +76,32 @@ test "Esc pauses, though another key comes just after it" {
   expect Stdout.out.contains("Paused")
 }
 
+// Returns what the terminal showed just before the program left it.
+fn last_screen() -> tui.Frame {
+  output = Stdout.out
+  leave_screen = "\x1b[?1049l"
+  var pane = tui.Pane.new(80, 24, 0)
+  _ = pane.push(output.cut_bytes(leave_screen).0)
+  pane.frame(0)
+}
+
+test "the tracks, the asphalt and a cone's dots look different with few colors or none" {
+  run_as_written()
+  (name, value) = each(("NO_COLOR", "1"), ("TERM", "xterm"), ("TERM", "xterm-256color"))
+  Env.vars["TERM"] = "xterm-256color"
+  Env.vars[name] = value
+  Env.arguments = ["--street", "7"]
+  Stdin.after(100ms, "\r")
+  Stdin.after(200ms, "aaawwcss")
+  Stdin.after(300ms, "\x03")
+  _ = main()
+
+  sight = Sight(last_screen(), top: 2)
+  rows = [11, 12, 13, 14]
+  expect rows.map(y => sight.visible_text_at(Cell { x: 0, y })) == ["› ", "  ", "  ", "› "]
+  expect rows.map(y => sight.visible_text_at(Cell { x: 2, y })) == [" ·"; 4]
+}
+
 // Starts work, types two keys, and returns the screen from the gutter down, where no car comes.
 fn after_keys(first: Str, gap: Duration, second: Str) -> Text {
   Env.arguments = ["--street", "7"]
@@ -83,12 +111,7 @@ fn after_keys(first: Str, gap: Duration, second: Str) -> Text {
   Stdin.after(200ms + gap, second)
   Stdin.after(500ms, "\x03")
   _ = main()
-
-  output = Stdout.out
-  leave_screen = "\x1b[?1049l"
-  var pane = tui.Pane.new(80, 24, 0)
-  _ = pane.push(output.cut_bytes(leave_screen).0)
-  pane.frame(0).text().lines()[17..].join("\n")
+  last_screen().text().lines()[17..].join("\n")
 }
 
 test "two keys do the same however quickly they're typed" {

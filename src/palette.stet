@@ -3,6 +3,9 @@ import extra/tui { Color, Frame, Style }
 
 pub const asphalt = Color.numbered(240)
 pub const wheel_track = Color.numbered(239)
+
+// The marks on the tracks. A darker gray would be the same as the asphalt in 16 colors.
+pub const tread = Color.numbered(248)
 pub const concrete = Color.numbered(248)
 pub const pit = Color.numbered(233)
 pub const black = Color.numbered(16)

@@ -36,6 +36,14 @@ pub fn Sight.text_at(self, cell: Cell) -> Text {
 
 pub fn Sight.background_at(self, cell: Cell) -> Color { @rows[cell.y][cell.x * 2].style.background }
 
+// Returns the text that can be seen in a cell, which leaves out any in its background's color.
+pub fn Sight.visible_text_at(self, cell: Cell) -> Text {
+  glyphs = @rows[cell.y][cell.x * 2..cell.x * 2 + 2]
+  glyphs.map(glyph => if glyph.is_hidden() { " " } else { "{glyph.char}" }).join("")
+}
+
+fn Glyph.is_hidden(self) -> Bool { @style.color == @style.background and @style.color != :usual }
+
 fn Glyph.upper_and_lower(self) -> (Color, Color)? {
   match @char {
     '█' => (@style.color, @style.color)
@@ -92,7 +100,7 @@ pub fn Sight.expect_mosaics(self, holes: [Hole], survivors: [Cell]) {
 fn Sight.look_at(self, cell: Cell) -> Text {
   glaze = @glaze_at(cell) else {
     text = @text_at(cell)
-    return if text is "  " | "══" | "━━" | "──" | "▔▔" { "road" } else { text }
+    return if text is "  " | "› " | "══" | "━━" | "──" | "▔▔" { "road" } else { text }
   }
 
   if glaze == ['k'; 4] { return "tire" }

@@ -76,16 +76,21 @@ fn bare_street(cones: [Cone]) -> Frame {
 }
 
 // Worn tracks show where the wheels will run.
+fn is_track(y: Row) -> Bool {
+  road.lane_at(y) is some(lane) and y - road.top_row(lane) is 0 | 3
+}
+
 fn surface(y: Row) -> Color {
   if y == curb_row { return palette.concrete }
-  lane = road.lane_at(y) else return palette.asphalt
-  if y - road.top_row(lane) is 0 | 3 { palette.wheel_track } else { palette.asphalt }
+  if is_track(y) { palette.wheel_track } else { palette.asphalt }
 }
 
 fn marking(cell: Cell, cones: [Cone]) -> (Str, Color) {
   if road.lane_at(cell.y) is some(lane) {
-    is_sheltered = cones.any(cone => cone.shelters(lane, cell.x, cell.x))
-    return (if is_sheltered { " ·" } else { "  " }, palette.orange)
+    if cones.any(cone => cone.shelters(lane, cell.x, cell.x)) { return (" ·", palette.orange) }
+
+    // A track's darker shade shows only in 256 colors, so it has a mark too.
+    return (if is_track(cell.y) { "› " } else { "  " }, palette.tread)
   }
 
   match cell.y {

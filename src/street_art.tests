@@ -37,7 +37,8 @@ test "the street shows the artist and their load" {
 test "a cone's shelter is dotted" {
   frame = bare_street([Cone { cell: Cell { x: 10, y: 7 }, lane: 1 }])
   expect text_at(frame, each(10, 18), each(6, 9)) == " ·"
-  expect text_at(frame, each(9, 19), 6) == "  "
+  expect text_at(frame, each(9, 19), 6) == "› "
+  expect text_at(frame, each(9, 19), 7) == "  "
 }
 
 test "the dark tracks are on just the rows where wheels run, and lines are painted between lanes" {
@@ -46,6 +47,7 @@ test "the dark tracks are on just the rows where wheels run, and lines are paint
     cell = Cell { x: 1, y }
     has_wheels = road.lanes.any(lane => Car { tail: 0, lane }.has_wheel_on(cell))
     expect (sight.background_at(cell) == palette.wheel_track) == has_wheels
+    expect (sight.text_at(cell) == "› ") == has_wheels
     expect (sight.text_at(cell) == "━━") == (y is 5 | 10)
   }
 
