@@ -66,6 +66,19 @@ test "a shift on a chosen street runs to its end by itself" {
   expect main() == 0 and Stdout.out.contains("Street 7")
 }
 
+test "q half a second into the closing view is ignored, and a later one quits" {
+  run_as_written()
+  Env.arguments = ["--street", "7"]
+  Stdin.after(1s, "\r")
+  (ends_early, ends_at) = each((true, 2s), (false, 241s))
+  if ends_early { Stdin.after(2s, "pe") }
+  Stdin.after(ends_at + 500ms, "q")
+  Stdin.after(ends_at + 3500ms, "q")
+  started = Clock.monotonic()
+  expect main() == 0 and last_screen().text().contains("Street 7: ")
+  expect Clock.monotonic() - started >= ends_at + 3500ms
+}
+
 test "Esc pauses, though another key comes just after it" {
   run_as_written()
   Stdin.after(1s, "\r")
