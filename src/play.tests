@@ -56,7 +56,7 @@ fn protects_wet_work(shift: Shift, cone: Cone) -> Bool {
 
 // Mends the holes one by one. With cones, it shelters each, and fetches a cone that's idle if it
 // must.
-fn choose(shift: Shift, uses_cones: Bool) -> Action? {
+pub fn choose(shift: Shift, uses_cones: Bool) -> Action? {
   here = shift.artist.cell
   if is_dangerous(shift, here) {
     return :step(if here.y % 5 <= 2 { :up } else { :down })

@@ -1,4 +1,5 @@
 // A Session runs the view with no terminal.
+import ./play
 import ./road { Cell }
 import ./sight { Sight }
 
@@ -159,6 +160,55 @@ test "after a shift, r starts the same street and n the next" {
   (key, street) = each(("r", u64(1)), ("n", 2))
   expect game.press(key).contains("4:00")
   expect game.app.shift.potholes.holes == App.new(street).shift.potholes.holes
+}
+
+type Ending = time_up | packed_up | packed_up_with_wet_tile | all_mended
+
+// Plays until the tick on which the closing view appears.
+fn Game.end_shift(edit self, ending: Ending) {
+  @wait(1)
+  match ending {
+    :time_up => while @app.shift.seconds_left() > 1 { @app.tick() }
+    :packed_up => _ = @press("pe")
+    :packed_up_with_wet_tile => {
+      @walk_to_a_hole()
+      _ = @press(" pe")
+    }
+    :all_mended => while @app.shift.potholes.spots.any(spot => spot.tile.needs_work()) {
+      if play.choose(@app.shift, uses_cones: true) is some(action) { @app.act(action) }
+      for _ in 0..4 { @app.tick() }
+    }
+  }
+
+  while @app.shift.phase is not :over { @wait(1) }
+}
+
+// Presses every letter on every tick of the closing view's first second, and then waits.
+fn Game.expect_view_to_stay(edit self) {
+  view = @screen()
+  expect view.contains("r: this street again")
+  for _ in 0..20 {
+    expect @press("abcdefghijklmnopqrstuvwxyzABCDEFGHIJKLMNOPQRSTUVWXYZ") == view
+    @wait(1)
+  }
+
+  @wait(60)
+  expect @screen() == view and not @session.has_quit()
+}
+
+test "however a shift ends, its closing view stays for a second, whichever letters are pressed" {
+  var game = Game.new()
+  ending = each(Ending.all)
+  game.end_shift(ending)
+  expect game.app.shift.potholes.are_all_mended() == (ending is :all_mended)
+  game.expect_view_to_stay()
+
+  // The next shift's view gets a second of its own.
+  expect game.press(each("r", "n")).contains("4:00")
+  game.end_shift(:packed_up)
+  game.expect_view_to_stay()
+  _ = game.press("q")
+  expect game.session.has_quit()
 }
 
 test "the game opens on its instructions, and the clock waits" {
