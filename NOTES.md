@@ -10,7 +10,7 @@ None.
 4. A driver who can't merge brakes. Nobody drives through my cone, or starts to cut in just behind it.
 5. I have three cones, and the road stays open: a cone is refused in the last lane that has none.
 6. Every tile that I lay was carried from the curb.
-7. The shift ends, and shows the pictures that really survived.
+7. The shift ends, and shows the pictures that really survived. However it ends, that view stays for a second, whichever letters I press.
 
 ## Other rules
 - The last minute is rush hour, with about half as many cars again.
@@ -30,6 +30,7 @@ None.
 - Closing two lanes can fill the third with cars, which makes it hard to cross.
 - A message, such as why a key was refused, takes over the line under the street for two seconds.
 - Enter and `p` start the shift and end a pause. Space does neither.
+- The closing view ignores `q`, `r` and `n` for its first second, and doesn't act on them later. Ctrl-C works at once.
 - Every letter key works in either case, on every screen.
 - The wheel tracks have a quiet mark, so they show with 16 colors and with none. A cone's dots take its place.
 - Keys are read one by one, so Alt with a key counts as Esc and then that key.

@@ -14,6 +14,7 @@ It needs a terminal of at least 80 by 24. It looks best in 256 colors, and is pl
 | space | Lay a tile in the hole underfoot. |
 | `c` | Put down a cone, or pick up one that you're on or beside. |
 | `p`, `q` or Esc | Pause and show the instructions. From there Enter or `p` goes on, `e` ends the shift and `q` quits. |
+| `r`, `n` or `q` | Once the closing view has shown for a second: play this street again, play the next, or quit. |
 
 - Letters work in either case, so Caps Lock makes no difference.
 - A tile sets in 100 to 160 ticks, depending on its hole, and there are 20 ticks in a second. The line under the street states the ticks, and a wet tile shows its seconds, as in `~5`.

@@ -9,6 +9,8 @@ pub type App {
   pub readonly shift: Shift,
   // The game opens on its instructions.
   pub readonly is_paused: Bool = true,
+  // The player can't leave the closing view until they've had time to see it.
+  pub readonly has_seen_gallery: Bool = false,
   pub readonly notice: Notice? = none,
   notice_ends: Size = 0,
 }
@@ -28,6 +30,7 @@ pub fn App.act(edit self, action: Action) {
 pub fn App.has_started(self) -> Bool { @shift.ticks > 0 }
 pub fn App.pause(edit self) { @is_paused = true }
 pub fn App.resume(edit self) { @is_paused = false }
+pub fn App.see_gallery(edit self) { @has_seen_gallery = true }
 
 pub fn App.pack_up(edit self) {
   @shift.pack_up()

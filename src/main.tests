@@ -28,6 +28,14 @@ test "Ctrl-C isn't a success" {
   expect main() == 130
 }
 
+test "Ctrl-C works at once on the closing view" {
+  run_as_written()
+  Stdin.after(1s, "\r")
+  Stdin.after(2s, "pe")
+  Stdin.after(2200ms, "\x03")
+  expect main() == 130 and last_screen().text().contains("r: this street again")
+}
+
 test "the terminal is put back after SIGTERM" {
   run_as_written()  // If the signal were lost, the program would rightly keep running.
   Signals.after(1s, :term)
@@ -62,7 +70,7 @@ test "a shift on a chosen street runs to its end by itself" {
   run_as_written()
   Env.arguments = ["--street", "7"]
   Stdin.after(1s, "\r")
-  Stdin.after(242s, "q")
+  Stdin.after(243s, "q")
   expect main() == 0 and Stdout.out.contains("Street 7")
 }
 

@@ -7,6 +7,9 @@ import ./shift { Action, ticks_per_second }
 
 const tick_time = 1s / ticks_per_second
 
+// For this long the gallery ignores keys, since they were probably meant for the shift.
+const gallery_time = 1s
+
 const work_keys: List<(Key, Action)> = [
   (:up, :step(:up)),
   (:down, :step(:down)),
@@ -31,7 +34,8 @@ pub fn show(edit app: App) {
         "Paused. Make the terminal at least {screens.columns} by {screens.rows}, or press q to quit."
       )
     } else if app.shift.phase is :over {
-      choose_street(edit app)
+      if ui.after("gallery", gallery_time) { app.see_gallery() }
+      if app.has_seen_gallery { choose_street(edit app) }
       ui.canvas((edit frame) => center(edit frame, screens.gallery(app)))
     } else if app.is_paused {
       wait_to_resume(edit app)

@@ -131,7 +131,7 @@ test "the shift ends with a view of what survived, which work keys don't dismiss
   game.wait(1)
   _ = game.press("pe")
   expect game.screen().contains("Will the last tiles survive?")
-  game.wait(160)
+  game.wait(180)
   picture = game.app.shift.potholes.holes[2].picture
   screen = game.press("wasd c\r")
   expect screen.contains(" {picture.name} 1/{picture.pieces().size} ")
@@ -156,7 +156,7 @@ test "after a shift, r starts the same street and n the next" {
   var game = Game.new()
   game.wait(1)
   _ = game.press("pe")
-  game.wait(1)
+  game.wait(21)
   (key, street) = each(("r", u64(1)), ("n", 2))
   expect game.press(key).contains("4:00")
   expect game.app.shift.potholes.holes == App.new(street).shift.potholes.holes

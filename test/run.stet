@@ -33,6 +33,9 @@ fn main() {
   wait_for(terminal, edit screen, "Stand in a pothole")
   terminal.add("pe".bytes)
   wait_for(terminal, edit screen, "0 whole pictures")
+
+  // The closing view ignores q for its first second.
+  _ = tasks.sleep(2s)
   terminal.add("q".bytes)
 
   // Read to the end, since it can't end while the terminal's buffer is full.
