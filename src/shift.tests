@@ -169,3 +169,23 @@ test "packing up doesn't stop new cars from coming" {
   expect packed_up.phase is :packed_up and not packed_up.traffic.cars.is_empty()
   expect packed_up.traffic.cars == working.traffic.cars
 }
+
+// Sums up where every car is on every tick, and how it's driving.
+fn traffic_checksum(street: u64) -> Int {
+  var shift = Shift.new(street), sum = 0
+  while shift.phase is :working {
+    _ = shift.tick()
+    for car in shift.traffic.cars {
+      for part in [car.tail + 32, car.top(), car.pace, if car.is_braking { 1 } else { 0 }] {
+        sum = (sum * 131 + part) % 1_000_000_007
+      }
+    }
+  }
+
+  sum
+}
+
+// These sums were taken before drivers took turns at cones.
+test "with no cone out, a street's traffic is as it has always been" {
+  expect [u64(1), 3, 7].map(street => traffic_checksum(street)) == [789083018, 705836813, 288952525]
+}
