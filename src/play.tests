@@ -38,7 +38,7 @@ fn walk(shift: Shift, goal: Cell) -> Action? {
   if is_dangerous(shift, next) { none } else { :step(direction) }
 }
 
-fn go_and(shift: Shift, goal: Cell, action: Action) -> Action? {
+pub fn go_and(shift: Shift, goal: Cell, action: Action) -> Action? {
   if shift.artist.cell == goal { action } else { walk(shift, goal) }
 }
 

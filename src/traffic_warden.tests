@@ -18,9 +18,9 @@ fn Space.meets(self, lane: Int, left: Int, right: Int) -> Bool {
   @lanes.has(lane) and @left <= right and left <= @right
 }
 
-pub type Warden { cars: List<Car>, cones: List<Cell> = [] }
+pub type Warden { cars: List<Car>, cones: List<Cell> }
 
-pub fn Warden.new(shift: Shift) -> Warden { Warden { cars: shift.traffic.cars } }
+pub fn Warden.new(shift: Shift) -> Warden { Warden { cars: shift.traffic.cars, cones: cone_cells(shift) } }
 
 fn cone_cells(shift: Shift) -> List<Cell> { shift.traffic.cones.map(cone => cone.cell) }
 
