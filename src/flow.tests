@@ -1,8 +1,11 @@
-// Whether the traffic keeps moving around the player's cones.
+// Whether the traffic keeps moving around the player's cones. A Warden times every car.
+import random { Rng }
+import ./arrivals { Arrivals }
 import ./play
 import ./road { Cell, curb_row }
 import ./shift { Shift }
 import ./stopwatch { Stopwatch }
+import ./traffic { Traffic }
 import ./traffic_warden { Warden }
 
 // A shift whose artist has put down these cones and gone back to the curb.
@@ -27,20 +30,56 @@ fn shift_with_cones(street: u64, cells: [Cell]) -> Shift {
 test "cars from every lane keep passing cones that stay all shift, and none stands for 20 seconds" {
   (street, rows) = each((7, [3, 8][..]), (7, [8, 13][..]), (7, [3, 13][..]), (3, [3][..]))
   var shift = shift_with_cones(u64(street), rows.map(y => Cell { x: 20, y: road.Row(y) }))
-  var warden = Warden(shift), stopwatch = Stopwatch(shift.traffic.cars)
+  var warden = Warden(shift)
 
   // Each minute in which a car got past the cones, with the lane that it came from.
   var passed = Set<(Int, Int)>()
   while shift.ticks < 4799 {
     _ = shift.tick()
     warden.see_tick(shift)
-    stopwatch.see_tick(shift.traffic.cars, shift.traffic.cones)
     for car in shift.traffic.cars.filter(each_car => each_car.tail == 20) {
       expect not rows.has(3 + 5 * car.lane)
       passed.add((shift.ticks / 1200, car.home else car.lane))
     }
   }
 
-  expect stopwatch.longest <= 400
   expect passed.size == 4 * 3
+}
+
+// Runs rush hour for two minutes. Each cone goes down as soon as it can, and every `ticks_per_move`
+// the oldest is moved. Returns the longest that a car stood still with a way around.
+fn longest_stop(seed: u64, cells: List<Cell>, ticks_per_move: Int) -> Int {
+  var rng = random.new(seed), arrivals = Arrivals.new(random.new(seed +% 1))
+  var traffic = Traffic.new(), stopwatch = Stopwatch([]), to_place = copy cells
+  for tick in 1..=2400 {
+    if tick % ticks_per_move == 0 {
+      if traffic.cones.first() is some(cone) { _ = traffic.lift_cone(cone.cell) }
+      to_place = List.filled_by(3 - traffic.cones.size, _ => cell_in(rng.below(3), edit rng))
+    }
+
+    to_place.retain(cell => not try_to_place(edit traffic, cell))
+    arrivals.tick(edit traffic, :rush_hour)
+    traffic.tick()
+    stopwatch.see_tick(traffic.cars, traffic.cones)
+  }
+
+  stopwatch.longest
+}
+
+fn try_to_place(edit traffic: Traffic, cell: Cell) -> Bool {
+  traffic.place_cone(cell) catch _ { return false }
+  true
+}
+
+fn cell_in(lane: Int, edit rng: Rng) -> Cell {
+  Cell { x: road.Column(rng.below(road.length)), y: road.Row(3 + 5 * lane) }
+}
+
+test "wherever the cones are, and if they're moved, no car stands for 20 seconds" (seed: u64) {
+  var rng = random.new(seed)
+  open = rng.below(3)
+  lanes = [open + 1, open + 2, open + 1 + rng.below(2)].first_items(rng.between(2, 3))
+  cells = lanes.map(lane => cell_in(lane % 3, edit rng))
+  ticks_per_move = if rng.below(2) == 0 { 2400 } else { rng.between(20, 600) }
+  expect longest_stop(seed, cells, ticks_per_move) <= 400
 }

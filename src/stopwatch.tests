@@ -12,12 +12,15 @@ pub data Timed {
 
 pub type Stopwatch { pub readonly cars: List<Timed>, pub readonly longest: Int = 0 }
 
-pub fn Stopwatch.new(cars: [Car]) -> Stopwatch { Stopwatch { cars: cars.map(car => Timed { car }) } }
+pub fn Stopwatch.new(cars: [Car]) -> Stopwatch {
+  Stopwatch { cars: cars.map(car => Timed { car }) }
+}
 
 fn front_of(car: Car) -> Int { car.tail + car.model.length - 1 }
 
 fn is_at_a_cone(car: Car, cones: [Cone]) -> Bool {
-  car.offset == 0 and cones.any(cone => cone.lane == car.lane and cone.cell.x - front_of(car) is 1..=5)
+  car.offset == 0
+    and cones.any(cone => cone.lane == car.lane and cone.cell.x - front_of(car) is 1..=5)
 }
 
 // Only a driver in an outer lane can be shut in, since one lane is always open.

@@ -2,6 +2,7 @@
 import ./car { Car }
 import ./road { Cell }
 import ./shift { Action, Shift }
+import ./stopwatch { Stopwatch }
 
 // The stretch of road that a car takes up. While it's merging, that's in both lanes.
 data Space { left: Int, right: Int, lanes: List<Int> }
@@ -18,9 +19,12 @@ fn Space.meets(self, lane: Int, left: Int, right: Int) -> Bool {
   @lanes.has(lane) and @left <= right and left <= @right
 }
 
-pub type Warden { cars: List<Car>, cones: List<Cell> }
+pub type Warden { cars: List<Car>, cones: List<Cell>, stopwatch: Stopwatch }
 
-pub fn Warden.new(shift: Shift) -> Warden { Warden { cars: shift.traffic.cars, cones: cone_cells(shift) } }
+pub fn Warden.new(shift: Shift) -> Warden {
+  cars = shift.traffic.cars
+  Warden { cars, cones: cone_cells(shift), stopwatch: Stopwatch(cars) }
+}
 
 fn cone_cells(shift: Shift) -> List<Cell> { shift.traffic.cones.map(cone => cone.cell) }
 
@@ -71,6 +75,8 @@ pub fn Warden.see_tick(edit self, shift: Shift) {
   }
 
   @cars = cars
+  @stopwatch.see_tick(cars, shift.traffic.cones)
+  expect @stopwatch.longest <= 400
 }
 
 fn Warden.see_move(self, before: Car, after: Car, moved: [Car], waiting: [Car]) {
