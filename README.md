@@ -19,7 +19,7 @@ It needs a terminal of at least 80 by 24. It looks best in 256 colors, and is pl
 - Letters work in either case, so Caps Lock makes no difference.
 - A tile sets in 100 to 160 ticks, depending on its hole, and there are 20 ticks in a second. The line under the street states the ticks, and a wet tile shows its seconds, as in `~5`.
 - Wheels run on the two dark tracks of each lane, which are marked `› › ›`. A narrow picture fits between them, until someone changes lanes over it.
-- A cone keeps cars off the dotted stretch behind it, and sends them over something else. One lane always has to stay free of cones.
+- A cone keeps cars off the dotted stretch behind it, and sends them over something else. Drivers take turns, so one who has stood at a cone for two seconds is let in. One lane always has to stay free of cones.
 - A permanent tile scores 10 in the nearest lane, 20 in the middle and 30 in the fast lane. A whole picture counts double, and mending the whole street adds 20 for each second to spare.
 
 ## What's proved
@@ -52,7 +52,11 @@ These hold for every tick and every action of a shift, before and after packing 
 - A shift is over on the first tick that finds work stopped and no tile wet, which is by tick 4,960.
 
 ### Where the proofs stop
-- Of one driver's turn, it's proved that they stop only for a car within two cells or a cone within five, in a lane that they're using. It's also proved that they merge around a cone if the next lane has a real gap, and it or the lane beyond has no cone in sight and no dots alongside. That the traffic as a whole keeps flowing is only tested, and one driver may wait at a cone for the rest of the shift.
+- These are proved of one driver's turn, given the other cars. A driver is *waiting* once they've stood for 40 ticks, are at a cone, and have a way around it.
+  - They stop only for a car within two cells or a cone within five, in a lane that they're using, or to let in a waiting driver. That's just behind the gap, or in the open lane 16 cells before a cone whose lane the waiting driver has to cross.
+  - They merge around a cone if the next lane has a real gap that isn't being made for someone else, and it or the lane beyond has no cone in sight and no dots alongside.
+  - If they're in the lane that the longest-waiting driver needs, and behind the gap, they stay out of it and brake when near, unless they've stood as long themselves. Only a waiting driver merges into a gap that's being made, and they take their own as soon as it's real.
+- That the traffic as a whole keeps flowing, and that no car stands for more than 20 seconds, are only tested. So are the order among several waiting drivers, and when the open lane holds back.
 - That new cars keep coming, and that each key asks for the right action, are only tested.
 - Most of a shift's claims are on `act`, `pack_up` and `tick`, which are the only ways to change one. A new method would need its own.
 - Which cells a car covers, and which four are its wheels, are definitions that the claims share with the code. They're only tested.
@@ -61,5 +65,7 @@ These hold for every tick and every action of a shift, before and after packing 
 
 ## What's only tested
 - The screen, which src/sight.tests reads back cell by cell, in color. During work it has to show each car, tire, brake light, cone, dotted stretch and tile where it is. The closing view has to show just the surviving tiles, in their places and colors.
-- Whole shifts, which a bot plays in src/play.tests, and can win. A referee keeps its own account of every tile, and holds the closing view and the score to it. A warden (src/traffic_warden.tests) checks every car's move and every cone.
-- The layout of the potholes, the cars' speeds, rush hour, the keys and the messages.
+- Whole shifts, which a bot plays in src/play.tests, and can win. A referee keeps its own account of every tile, and holds the closing view and the score to it. A warden (src/traffic_warden.tests) checks every car's move and every cone, and times every stop.
+- The 20 seconds, at rush hour with cones anywhere (src/flow.tests). New cones that keep going down in a standing queue can make a stop a little longer, as NOTES.md says.
+- That the traffic with no cone out hasn't changed, on three streets.
+- The layout of the potholes, the cars' speeds, rush hour, the keys, the messages, the closing view's first second, and the tracks in 16 colors and in none.

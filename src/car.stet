@@ -30,6 +30,8 @@ pub data Car {
   offset: Offset = 0,
   pace: Pace = 2,
   ticks_waited: Int = 0,
+  // The ticks since it last moved forward.
+  ticks_stood: Size = 0,
   is_braking: Bool = false,
   // The lane that a cone first turned it out of, which it will go back to.
   home: Lane? = none,

@@ -1,5 +1,7 @@
 // What one driver does in one tick, given the rest of the traffic.
-import ./car { Car, Pace, are_apart, is_on_road }
+part turns
+
+import ./car { Car, Model, Pace, are_apart, is_on_road }
 import ./cone { Cone }
 import ./road { Lane }
 
@@ -56,23 +58,59 @@ pub fn drive(car: Car, others: [Car], cones: [Cone]) -> Car {
   claim keeps_pace(car, result)
   claim every cone in cones { brakes_for(car, result, cone) }
 
-  // A driver stops only for a car or a cone that's just ahead, in a lane that they hold.
+  // A driver stops only for a car or a cone that's just ahead, in a lane that they hold, or to let
+  // in one who's waiting for that lane.
   spec acts = is_due(car)
-  claim if acts and result.tail == car.tail { is_held_up(result, others, cones) }
+  claim if acts and result.tail == car.tail {
+    is_held_up(result, others, cones) or is_asked_to_stop(result, 1, others, cones)
+  }
 
-  // One who has nothing close ahead in any lane doesn't even brake.
-  claim if acts and has_open_road(car, others, cones) {
+  // One who has nothing close ahead in any lane, and nobody to let in, doesn't even brake.
+  spec is_asked = is_asked_to_stop(Car { ..result, tail: car.tail }, 5, others, cones)
+  claim if acts and has_open_road(car, others, cones) and not is_asked {
     result.tail == car.tail + 1 and not result.is_braking
   }
 
-  // One who sees a cone ahead does merge, if there's a real gap on the way to an open lane.
+  // One who sees a cone ahead does merge, if there's a real gap on the way to an open lane, and
+  // it isn't being made for somebody else.
   claim every lane: Lane {
     if acts and can_go_around(car, lane, others, cones) { result.lane != car.lane }
   }
 
-  if car.ticks_waited < car.pace - 1 { return Car { ..car, ticks_waited: car.ticks_waited + 1 } }
+  // The time that a driver has stood is counted truly, and nobody cuts into a waiting driver's gap.
+  claim result.ticks_stood == if result.tail > car.tail { 0 } else { car.ticks_stood + 1 }
+  claim if result.lane != car.lane { not is_kept_for_another(car, result.lane, others, cones) }
+
+  // One who's behind the gap of the longest-waiting driver stays out of it, and brakes when near.
+  claim every other in others {
+    every lane: Lane {
+      if result.holds(lane) and must_let_in(car, other, lane, others, cones) {
+        result.nose() + 3 < other.tail
+          and (not acts or car.nose() + 6 < other.tail or has_braked(result))
+      }
+    }
+  }
+
+  // The waiting driver takes the gap as soon as it's real.
+  spec is_road_open = any lane: Lane {
+    every cone in cones { cone.lane != lane }
+  }
+
+  claim every lane: Lane {
+    if acts
+        and is_road_open
+        and is_waiting_for(car, lane, cones)
+        and is_real_gap(car, lane, others, cones) {
+      result.lane != car.lane
+    }
+  }
+
+  if car.ticks_waited < car.pace - 1 {
+    return Car { ..car, ticks_waited: car.ticks_waited + 1, ticks_stood: car.ticks_stood + 1 }
+  }
+
   steered = steer(car, others, cones)
-  roll(steered, room_ahead(steered, others, cones))
+  roll(steered, min(room_ahead(steered, others, cones), room_to_let_in(steered, others, cones)))
 }
 
 // It's the same car, and it hasn't skipped a cell, so its wheels can't have jumped over a tile.
@@ -154,6 +192,7 @@ spec fn can_go_around(car: Car, lane: Lane, others: [Car], cones: [Cone]) -> Boo
     and (lane == car.lane - 1 or lane == car.lane + 1)
     and (sees_no_cone(car, lane, cones) or (lane == 1 and sees_no_cone(car, 2 - car.lane, cones)))
     and is_real_gap(car, lane, others, cones)
+    and not is_kept_for_another(car, lane, others, cones)
 }
 
 // That lane has no cone in sight ahead, and no shelter alongside.
@@ -169,8 +208,9 @@ fn steer(car: Car, others: [Car], cones: [Cone]) -> Car {
   if car.is_merging() { return Car { ..car, offset: car.offset - car.offset.sign() } }
 
   wanted = neighbors(car.lane).filter(lane => wants(car, lane, cones))
-  lane = wanted.first_where(next => has_gap(car, next, others, cones))
-    else return Car { ..car, signal: wanted.first() }
+  lane = wanted.first_where(next => {
+    has_gap(car, next, others, cones) and not would_jump_queue(car, next, others, cones)
+  }) else return Car { ..car, signal: awaited_lane(car, cones) else wanted.first() }
 
   Car {
     ..car,
@@ -206,8 +246,15 @@ fn looks_open(car: Car, lane: Lane, cones: [Cone]) -> Bool {
 fn has_gap(car: Car, lane: Lane, others: [Car], cones: [Cone]) -> Bool {
   claim result == is_real_gap(car, lane, others, cones)
 
-  not others.any(other => other.is_in(lane, car.tail - gap_behind, car.nose() + gap_ahead))
-    and not cones.any(cone => cone.shelters(lane, car.tail, car.nose() + gap_ahead))
+  not others.any(other => fills_gap(car, lane, other)) and not is_coned_off(car, lane, cones)
+}
+
+fn fills_gap(car: Car, lane: Lane, other: Car) -> Bool {
+  other.is_in(lane, car.tail - gap_behind, car.nose() + gap_ahead)
+}
+
+fn is_coned_off(car: Car, lane: Lane, cones: [Cone]) -> Bool {
+  cones.any(cone => cone.shelters(lane, car.tail, car.nose() + gap_ahead))
 }
 
 // Brakes as hard as it has to, but picks up speed a step at a time.
@@ -218,6 +265,7 @@ fn roll(car: Car, room: Int) -> Car {
     tail: if room > 0 { car.tail + 1 } else { car.tail },
     pace,
     ticks_waited: 0,
+    ticks_stood: if room > 0 { 0 } else { car.ticks_stood + 1 },
     is_braking: braking_pace(room) > cruising_pace(car.lane),
   }
 }

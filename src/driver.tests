@@ -86,3 +86,49 @@ test "a gap that's one cell too short at either end isn't taken" {
   expect car.is_merging() == (ahead - behind == 17)
   expect car.signal == road.middle_lane
 }
+
+// A driver in the fast lane who has stood at a cone for that many ticks.
+fn waiting(ticks_stood: Size) -> Car { Car { tail: 20, lane: 0, pace: 6, ticks_stood } }
+
+test "a driver holds back just behind the gap, for one who has stood at a cone for two seconds" {
+  (start, cones) = (Car { tail: 0, lane: 1 }, [cone(30, 0)])
+  expect after(60, start, [waiting(39)], cones).nose() > 20
+  held = after(60, start, [waiting(40)], cones)
+  expect held.nose() == 16 and held.is_braking
+  expect after(6, waiting(40), [held], cones).is_merging()
+}
+
+test "a driver who's already in the gap, or in another lane, doesn't hold back" {
+  start = each(Car { tail: 12, lane: 1, pace: 3 }, Car { tail: 0, lane: 2, pace: 4 })
+  expect after(60, start, [waiting(400)], [cone(30, 0)]) == after(60, start, [], [cone(30, 0)])
+}
+
+test "nobody holds back for a driver whose only way around is through a cone or its dots" {
+  cones = [cone(30, 0), cone(each(12, 27), 1)]
+  start = each(Car { tail: -10, lane: 1 }, Car { tail: -10, lane: 2 })
+  expect after(120, start, [waiting(400)], cones) == after(120, start, [waiting(0)], cones)
+}
+
+test "a driver who has stood for longer than the waiting one goes first" {
+  held = Car { tail: 11, lane: 1, pace: 6, ticks_waited: 5, ticks_stood: each(99, 100) }
+  expect (drive(held, [waiting(100)], [cone(30, 0)]).tail > 11) == (held.ticks_stood == 100)
+}
+
+test "nobody cuts into a gap that's being made for a waiting driver" {
+  (rival, cones) = (Car { tail: each(12, 20, 27), lane: 2 }, [cone(30, 0), cone(35, 2)])
+  expect after(2, rival, [waiting(39)], cones).is_merging()
+  expect not after(2, rival, [waiting(40)], cones).is_merging()
+}
+
+test "a driver in the middle asks for the lane that has no cone, though the other looks open" {
+  stood = Car { tail: 0, lane: 1, pace: 6, ticks_stood: 40 }
+  cones = [cone(10, 1), cone(39, 0)]
+  expect after(6, stood, jam(0) + jam(2), cones).signal == road.slow_lane
+  expect after(60, Car { tail: -15, lane: 2 }, [stood], cones).nose() == -4
+}
+
+test "the open lane holds back too, for a driver who has to cross a queue to reach it" {
+  (start, cones) = (Car { tail: 5, lane: 2 }, [cone(30, 0), cone(35, 1)])
+  expect after(100, start, [waiting(400), Car { tail: 20, lane: 1, pace: 6 }], cones).nose() == 19
+  expect after(100, start, [waiting(400), Car { tail: 20, lane: 1, pace: 3 }], cones).nose() > 19
+}

@@ -23,11 +23,24 @@ fn is_dangerous(shift: Shift, cell: Cell) -> Bool {
   })
 }
 
+// Drivers queue and merge just before a cone, so it's safer to cross its lane just after it.
+fn crossing(shift: Shift, goal: Cell) -> Int {
+  (from, to) = (shift.artist.cell.y / 5, goal.y / 5)
+  in_the_way = shift.traffic.cones.filter(cone => {
+    min(from, to) <= cone.lane <= max(from, to)
+      and cone.lane != to
+      and cone.cell.x - goal.x is 0..12
+  })
+
+  in_the_way.map(cone => min(cone.cell.x + 1, road.length - 1)).max() else goal.x
+}
+
 // Walks along and then across, and waits on the painted lines for a gap.
 fn walk(shift: Shift, goal: Cell) -> Action? {
   here = shift.artist.cell
-  direction: Direction = if here.x != goal.x {
-    if here.x < goal.x { :right } else { :left }
+  column = crossing(shift, goal)
+  direction: Direction = if here.x != column {
+    if here.x < column { :right } else { :left }
   } else if here.y < goal.y {
     :down
   } else {
@@ -193,15 +206,16 @@ test "without cones only the narrow pictures survive whole, and with them most d
 
 test "a whole street can be mended, and the time to spare is paid" {
   shift = play(1, now => choose(now, uses_cones: true))
-  expect shift.potholes.whole_pictures() == 9 and shift.seconds_to_spare() == 52
-  expect score.total(shift) == 4100 + 52 * 20
+  expect shift.potholes.whole_pictures() == 9 and shift.seconds_to_spare() == 41
+  expect score.total(shift) == 4100 + 41 * 20
 }
 
 test "the rules hold for a player who drops cones and wanders at random" {
   street = each(1..=6)
   var rng = random.new(street)
   shift = play(street, now => match rng.below(12) {
-    0 => :use_cone
+    // It starts without cones, which could otherwise shelter all its work by chance.
+    0 if now.ticks >= 600 => :use_cone
     1 | 2 => :step(Direction.all[rng.below(4)])
     else => choose(now, uses_cones: false)
   })

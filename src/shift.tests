@@ -139,7 +139,9 @@ test "tiles that are wet at the end take their chances, without the cones" {
   expect shift.phase is :packed_up and shift.traffic.cones.is_empty()
   expect shift.potholes.surviving(:heart) == 0
   _ = shift.run(1)
-  expect shift.phase is :over and shift.potholes.surviving(:heart) == 8
+
+  // The six on the tracks are lost, and one more to a car that swings back into its own lane.
+  expect shift.phase is :over and shift.potholes.surviving(:heart) == 7
 }
 
 test "there's no more work after packing up" {

@@ -30,6 +30,11 @@ fn is_shut_in(car: Car, cones: [Cone]) -> Bool {
   })
 }
 
+// The driver has stood for two seconds, is at a cone, and has a way around.
+pub fn Timed.is_waiting(self, cones: [Cone]) -> Bool {
+  @stood >= 40 and is_at_a_cone(@car, cones) and not is_shut_in(@car, cones)
+}
+
 // The driver is shut in, or is bumper to bumper in the queue behind one who is.
 fn is_excused(car: Car, cars: [Car], cones: [Cone]) -> Bool {
   is_shut_in(car, cones) or cars.any(next => {

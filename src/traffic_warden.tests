@@ -60,9 +60,14 @@ pub fn Warden.see_tick(edit self, shift: Shift) {
   (staying, cars) = (@cars.filter(car => car.tail < 40), shift.traffic.cars)
   expect cars.size >= staying.size
   expect cars[staying.size..].all(newcomer => space_of(newcomer).right < 0)
+
+  // A driver's wait may begin or end partway through the tick.
+  var stop_lines = @stop_lines(shift)
+  @stopwatch.see_tick(cars, shift.traffic.cones)
+  stop_lines.append(@stop_lines(shift))
   for index, before in staying {
     // Those who are earlier in the list have moved already.
-    @see_move(before, cars[index], cars[..index], staying[index + 1..])
+    @see_move(before, cars[index], cars[..index], staying[index + 1..], stop_lines)
   }
 
   spaces = cars.map(car => space_of(car))
@@ -75,11 +80,38 @@ pub fn Warden.see_tick(edit self, shift: Shift) {
   }
 
   @cars = cars
-  @stopwatch.see_tick(cars, shift.traffic.cones)
   expect @stopwatch.longest <= 400
 }
 
-fn Warden.see_move(self, before: Car, after: Car, moved: [Car], waiting: [Car]) {
+// Lists each lane and column where a driver may stop to let a waiting one in. That's just behind
+// the gap, or in the open lane just behind the gap that a van would need at the middle lane's cone.
+fn Warden.stop_lines(self, shift: Shift) -> List<(Int, Int)> {
+  var lines = List<(Int, Int)>()
+  for timed in @stopwatch.cars {
+    if not timed.is_waiting(shift.traffic.cones) { continue }
+    car = timed.car
+    if car.lane == 1 {
+      lines.push((if @cones.any(cone => cone.y < 5) { 2 } else { 0 }, car.tail - 4))
+      continue
+    }
+
+    lines.push((1, car.tail - 4))
+    for cone in @cones {
+      if cone.y / 5 == 1 and cone.x > car.tail { lines.push((2 - car.lane, cone.x - 16)) }
+    }
+  }
+
+  lines
+}
+
+fn Warden.see_move(
+  self,
+  before: Car,
+  after: Car,
+  moved: [Car],
+  waiting: [Car],
+  stop_lines: [(Int, Int)],
+) {
   expect (after.model, after.paint) == (before.model, before.paint)
   expect 0 <= after.tail - before.tail <= 1 and (top_of(after) - top_of(before)).abs() <= 1
 
@@ -89,12 +121,15 @@ fn Warden.see_move(self, before: Car, after: Car, moved: [Car], waiting: [Car]) 
     expect not is_in_shelter or had.meets(cone.y / 5, cone.x, cone.x + 8)
   }
 
-  // A driver who's due to move stops only for something just ahead, which may be leaving the road.
+  // A driver who's due to move stops only to let another in, or for something just ahead, which may
+  // be leaving the road.
   if before.ticks_waited + 1 >= before.pace and after.tail == before.tail {
+    expect after.is_braking
     others = moved + waiting + @cars.filter(car => car.tail == 40)
     expect has.lanes.any(lane => {
       others.any(other => space_of(other).meets(lane, has.right + 1, has.right + 2))
         or @cones.any(cone => cone.y / 5 == lane and 1 <= cone.x - has.right <= 5)
+        or stop_lines.has((lane, has.right))
     })
   }
 
