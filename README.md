@@ -20,6 +20,7 @@ It needs a terminal of at least 80 by 24. It looks best in 256 colors, and is pl
 - A tile sets in 100 to 160 ticks, depending on its hole, and there are 20 ticks in a second. The line under the street states the ticks, and a wet tile shows its seconds, as in `~5`.
 - Wheels run on the two dark tracks of each lane, which are marked `› › ›`. A narrow picture fits between them, until someone changes lanes over it.
 - A cone keeps cars off the dotted stretch behind it, and sends them over something else. Drivers take turns, so one who has stood at a cone for two seconds is let in. One lane always has to stay free of cones.
+- Don't put one cone's dots beside a driver who's at another. They'll be stuck until you move one, and the line under the street says so.
 - A permanent tile scores 10 in the nearest lane, 20 in the middle and 30 in the fast lane. A whole picture counts double, and mending the whole street adds 20 for each second to spare.
 
 ## What's proved
@@ -45,6 +46,7 @@ These hold for every tick and every action of a shift, before and after packing 
 **Cones**
 - No car is ever on a cone, and no driver enters a cone's dotted stretch, unless they had begun to merge there before it was put down.
 - At most three cones are out, and some lane has none.
+- The game finds a driver stuck just when they're at a cone, and each lane next to theirs has a cone or its dots where they'd merge. That the screen says so is only tested.
 - A cone goes down only underfoot, and the one that comes up is one that you're on or beside. The others stay where they are until you pack up or time is up.
 
 **The end**

@@ -36,7 +36,7 @@ fn crossing(shift: Shift, goal: Cell) -> Int {
 }
 
 // Walks along and then across, and waits on the painted lines for a gap.
-fn walk(shift: Shift, goal: Cell) -> Action? {
+pub fn walk(shift: Shift, goal: Cell) -> Action? {
   here = shift.artist.cell
   column = crossing(shift, goal)
   direction: Direction = if here.x != column {

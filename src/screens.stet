@@ -143,12 +143,14 @@ table notice_text(notice: Notice) -> Str {
   :picture_whole                => "Bravo! That picture is whole, and counts double."
 }
 
-// Describes what's underfoot.
+// Describes what's underfoot, if that's a hole, and otherwise the road.
 fn advice(shift: Shift) -> Text {
   if shift.phase is not :working { return "The cones are packed. Will the last tiles survive?" }
 
-  spot = shift.potholes.spot_at(shift.artist.cell)
-    else return "Wheels run on the dark tracks. A cone keeps cars off the dots behind it."
+  spot = shift.potholes.spot_at(shift.artist.cell) else {
+    if shift.traffic.has_stuck_driver() { return "Drivers are stuck behind your cones. Move one." }
+    return "Wheels run on the dark tracks. A cone keeps cars off the dots behind it."
+  }
 
   picture = spot.picture
   state: Text = match spot.tile {

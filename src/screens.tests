@@ -1,3 +1,7 @@
+import ./play
+import ./road { Cell }
+import ./shift { Action }
+
 test "each notice says its own reason, and fits on the screen" {
   (notice, words) = each(
     (Notice.out_of_tiles, "out of tiles"),
@@ -26,4 +30,88 @@ test "rush hour is announced when a minute is left" {
 test "the potholes win only if no picture is whole" {
   whole = each(0..=9)
   expect review(whole).contains("potholes win") == (whole == 0)
+}
+
+const stuck_words = "Drivers are stuck behind your cones. Move one."
+
+fn App.line(self) -> Text { at_work(self).text().lines()[message_row].trim() }
+
+// Walks to that cell as quickly as is safe, and then takes any action.
+fn App.go(edit self, x: road.Column, y: road.Row, action: Action? = none) {
+  goal = Cell { x, y }
+  while @shift.artist.cell != goal {
+    if play.walk(@shift, goal) is some(step) { @act(step) } else { @tick() }
+  }
+
+  if action is some(last) { @act(last) }
+}
+
+fn App.wait(edit self, ticks: Int) {
+  for _ in 0..ticks { @tick() }
+}
+
+fn App.is_car_at(self, lane: Int, nose: Int) -> Bool {
+  @shift.traffic.cars.any(car => car.lane == lane and car.nose() == nose)
+}
+
+// The middle lane's dots run alongside the driver who'll stop at the fast lane's cone.
+fn app_with_dead_end() -> App {
+  var app = App.new(7)
+  app.go(18, 3, :use_cone)
+  app.go(7, 8, :use_cone)
+  app.go(7, 16)
+  expect app.shift.traffic.cones.size == 2
+  while not app.is_car_at(0, 13) {
+    expect app.line().starts_with("Wheels run")
+    app.tick()
+  }
+
+  app
+}
+
+test "the player is told of a stuck driver, while the other lanes' cars keep passing" {
+  var app = app_with_dead_end(), homes = List<Int>()
+  for _ in 0..60 {
+    app.wait(19)
+    expect app.line() == stuck_words and app.is_car_at(0, 13)
+    passing = app.shift.traffic.cars.filter(car => car.tail > 30)
+    for car in passing { homes.push(car.home else car.lane) }
+  }
+
+  expect homes.last_items(10).has(1) and homes.last_items(10).has(2)
+}
+
+test "messages and the hole underfoot come before the words about stuck drivers" {
+  var app = app_with_dead_end()
+  app.act(:lay_tile)
+  expect app.line() == "Stand in a pothole to lay a tile."
+  app.wait(41)
+  expect app.line() == stuck_words
+
+  hole = app.shift.potholes.holes[2]
+  app.go(road.Column(hole.corner.x + 1), road.Row(hole.corner.y + 1))
+  expect app.line().starts_with("The {hole.picture.name} (0 of") and app.is_car_at(0, 13)
+}
+
+test "when the cone in their way is lifted, the words go and the stuck driver moves" {
+  var app = app_with_dead_end()
+  app.wait(each(0, 1200, 3700))
+  app.go(7, 8, :use_cone)
+  expect app.shift.traffic.cones.size == 1 and app.line().starts_with("Wheels run")
+
+  lifted_at = app.shift.ticks
+  while app.is_car_at(0, 13) and app.shift.ticks <= lifted_at + 400 { app.tick() }
+  expect app.shift.ticks <= lifted_at + 400
+}
+
+test "drivers who only wait their turn aren't called stuck" {
+  var app = App.new(7)
+  app.go(20, 3, :use_cone)
+  app.go(20, 8, :use_cone)
+  app.go(20, 16)
+  expect app.shift.traffic.cones.size == 2
+  for _ in 0..60 {
+    app.wait(19)
+    expect app.line().starts_with("Wheels run")
+  }
 }

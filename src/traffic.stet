@@ -130,6 +130,12 @@ pub fn Traffic.covers(self, cell: Cell) -> Bool {
   @cars.any(car => car.covers(cell))
 }
 
+pub fn Traffic.has_stuck_driver(self) -> Bool {
+  claim result == any car in @cars { driver.has_no_way_around(car, @cones) }
+
+  @cars.any(car => driver.is_stuck(car, @cones))
+}
+
 pub type CannotCone = none_left | not_in_lane | last_open_lane | in_the_way
 
 pub fn Traffic.place_cone(edit self, cell: Cell) {

@@ -76,6 +76,23 @@ fn way_around(car: Car, cones: [Cone]) -> Lane {
   if cones.any(cone => cone.lane == road.fast_lane) { road.slow_lane } else { road.fast_lane }
 }
 
+// Returns whether the driver is at a cone, and their only way around is through another cone or its
+// dots. They stay there until a cone is moved.
+pub fn is_stuck(car: Car, cones: [Cone]) -> Bool {
+  is_at_cone(car, cones) and is_coned_off(car, way_around(car, cones), cones)
+}
+
+// The driver is at a cone, and each lane next to theirs has a cone or its dots where they'd merge.
+pub spec fn has_no_way_around(car: Car, cones: [Cone]) -> Bool {
+  not car.is_merging()
+    and (any cone in cones { is_ahead(cone, car, car.lane, 5) })
+    and every lane: Lane {
+      if lane == car.lane - 1 or lane == car.lane + 1 {
+        any cone in cones { not is_clear_of_cone(car, lane, cone) }
+      }
+    }
+}
+
 // Returns the lane that the driver is due to be let into, if any.
 fn awaited_lane(car: Car, cones: [Cone]) -> Lane? {
   claim every lane: Lane { (result == some(lane)) == is_waiting_for(car, lane, cones) }
