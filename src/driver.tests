@@ -114,6 +114,12 @@ test "a driver who has stood for longer than the waiting one goes first" {
   expect (drive(held, [waiting(100)], [cone(30, 0)]).tail > 11) == (held.ticks_stood == 100)
 }
 
+test "a driver doesn't hold back in the gap of one who has stood for longer" {
+  (held, cones) = (Car { tail: 11, lane: 1, pace: 6, ticks_waited: 5 }, [cone(30, 0), cone(20, 2)])
+  beside = Car { tail: 10, lane: 2, pace: 6, ticks_stood: each(99, 101) }
+  expect (drive(held, [waiting(100), beside], cones).tail > 11) == (beside.ticks_stood == 101)
+}
+
 test "nobody cuts into a gap that's being made for a waiting driver" {
   (rival, cones) = (Car { tail: each(12, 20, 27), lane: 2 }, [cone(30, 0), cone(35, 2)])
   expect after(2, rival, [waiting(39)], cones).is_merging()
