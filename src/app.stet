@@ -1,4 +1,5 @@
 // The state of the interface around a shift. It knows nothing about the screen or the keys.
+import ./conditions { Conditions }
 import ./shift { Action, Notice, Shift, ticks_per_second }
 
 const notice_ticks = 2 * ticks_per_second
@@ -15,7 +16,9 @@ pub type App {
   notice_ends: Size = 0,
 }
 
-pub fn App.new(street: u64) -> App { App { street, shift: Shift.new(street) } }
+pub fn App.new(street: u64, conditions: Conditions = Conditions {}) -> App {
+  App { street, shift: Shift.new(street, conditions) }
+}
 
 pub fn App.play(edit self, street: u64) {
   self = App.new(street)

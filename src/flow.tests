@@ -84,7 +84,8 @@ test "wherever the cones are, and if they're moved, no car stands for 20 seconds
   expect longest_stop(seed, cells, ticks_per_move) <= 400
 }
 
-// This is the exception to rule 8 in NOTES.md. A very few other seeds of the test above do the same.
+// This is the exception to rule 8 in NOTES.md. A very few other seeds of the test above do the
+// same.
 test "a driver who gets one new cone after another in their way can stand a little longer" {
   cells: List<Cell> = [Cell { x: 26, y: 13 }, Cell { x: 1, y: 3 }, Cell { x: 6, y: 3 }]
   expect longest_stop(300199, cells, 120) == 407

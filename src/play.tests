@@ -3,6 +3,7 @@ import random
 import extra/tui { Frame }
 import ./app { App }
 import ./artist { Direction }
+import ./conditions { Conditions }
 import ./cone { Cone }
 import ./potholes { Hole }
 import ./road { Cell, Column, Row, curb_row }
@@ -101,6 +102,7 @@ pub fn choose(shift: Shift, uses_cones: Bool) -> Action? {
 
 // Keeps its own account of each tile, from the spec's words, and calls none of the game's rules.
 type Referee {
+  conditions: Conditions,
   // For each cell that has a tile in it, the tick at which that will be permanent.
   sets_at: Map<(Int, Int), Int> = Map(),
   laid_since_curb: Int = 0,
@@ -112,7 +114,8 @@ fn Referee.see_action(edit self, shift: Shift) {
   if here.y == 16 { @laid_since_curb = 0 }
   spot = shift.potholes.spots.first_where(each_spot => each_spot.cell == here) else return
   if spot.tile is :wet(_) and not @sets_at.has((here.x, here.y)) {
-    @sets_at[(here.x, here.y)] = shift.ticks + spot.picture.setting_ticks
+    slowness = if @conditions.has_rain { 2 } else { 1 }
+    @sets_at[(here.x, here.y)] = shift.ticks + spot.picture.setting_ticks * slowness
     @laid_since_curb += 1
     expect @laid_since_curb <= 8
   }
@@ -166,8 +169,15 @@ fn Referee.see_closing_view(self, frame: Frame, shift: Shift) {
 }
 
 // The player gets five keys a second. One who `quits` packs up as soon as six tiles are wet.
-fn play(street: Int, player: fn(Shift) -> Action?, quits: Bool = false) -> Shift {
-  var app = App.new(u64(street)), referee = Referee {}, warden = Warden(app.shift)
+fn play(
+  street: Int,
+  player: fn(Shift) -> Action?,
+  quits: Bool = false,
+  conditions: Conditions = Conditions {},
+) -> Shift {
+  var app = App.new(u64(street), conditions)
+  var referee = Referee { conditions }
+  var warden = Warden(app.shift)
   while app.shift.phase is not :over {
     if app.shift.ticks % 4 == 0 and player(app.shift) is some(action) {
       app.act(action)
@@ -185,7 +195,7 @@ fn play(street: Int, player: fn(Shift) -> Action?, quits: Bool = false) -> Shift
     warden.see_tick(app.shift)
 
     // That's four minutes, and the time that the slowest tile takes.
-    expect app.shift.ticks <= 4800 + 160
+    expect app.shift.ticks <= 4800 + if conditions.has_rain { 320 } else { 160 }
   }
 
   referee.see_closing_view(screens.gallery(app), app.shift)
@@ -221,6 +231,12 @@ test "the rules hold for a player who drops cones and wanders at random" {
   })
 
   expect shift.tiles_ruined > 0
+}
+
+test "the rules hold in rain, for a careful player and a careless one" {
+  uses_cones = each(true, false)
+  shift = play(2, now => choose(now, uses_cones), conditions: Conditions { has_rain: true })
+  expect shift.potholes.whole_pictures() >= 3 and (uses_cones or shift.tiles_ruined > 0)
 }
 
 test "the rules hold for a player who packs up early, with wet tiles on the road" {

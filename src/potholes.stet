@@ -1,6 +1,7 @@
 // The street's potholes, and the tiles in them. Only this module can change a tile.
 import random { Rng }
 import ./car { Car }
+import ./conditions { Conditions }
 import ./picture { Glaze, Picture }
 import ./road { Cell, Column, Lane, Row }
 import ./tile { Tile }
@@ -63,7 +64,7 @@ pub fn Potholes.spot_at(self, cell: Cell) -> Spot? { @spots.first_where(spot => 
 
 pub type CannotLay = no_hole | already_tiled
 
-pub fn Potholes.lay(edit self, cell: Cell) {
+pub fn Potholes.lay(edit self, cell: Cell, conditions: Conditions = Conditions {}) {
   claim @spots.size == (old @spots).size
   claim if takes_tile(old @spots, cell) { succeeds }
   claim if fails { @spots == old @spots } else { is_one_laid(old @spots, @spots, cell) }
@@ -74,12 +75,12 @@ pub fn Potholes.lay(edit self, cell: Cell) {
     @spots[i] == before
       or (before.cell == cell
         and before.tile is :bare | :ruined
-        and @spots[i] == Spot { ..before, tile: :wet(before.picture.setting_ticks) })
+        and @spots[i] == Spot { ..before, tile: :wet(conditions.setting_ticks(before.picture)) })
   }
 
   index = @spots.find_where(spot => spot.cell == cell) else fail CannotLay.no_hole
   if not @spots[index].tile.needs_work() { fail CannotLay.already_tiled }
-  @spots[index].tile = :wet(@spots[index].picture.setting_ticks)
+  @spots[index].tile = :wet(conditions.setting_ticks(@spots[index].picture))
 }
 
 // The cell is in a hole, and has no sound tile in it.

@@ -154,7 +154,8 @@ fn advice(shift: Shift) -> Text {
 
   picture = spot.picture
   state: Text = match spot.tile {
-    :bare | :ruined => "a tile here sets in {picture.setting_ticks} undisturbed ticks"
+    :bare | :ruined =>
+      "a tile here sets in {shift.conditions.setting_ticks(picture)} undisturbed ticks"
     :wet(left) => "this tile sets in {left.with_noun("tick", "ticks")}"
     :permanent => "this tile is permanent"
   }

@@ -1,6 +1,8 @@
+import ./conditions { Conditions }
 import ./play
 import ./road { Cell }
 import ./shift { Action }
+import ./sight { Sight }
 
 test "each notice says its own reason, and fits on the screen" {
   (notice, words) = each(
@@ -114,4 +116,43 @@ test "drivers who only wait their turn aren't called stuck" {
     app.wait(19)
     expect app.line().starts_with("Wheels run")
   }
+}
+
+// Stands at the corner of the slow lane's narrow hole, and returns that cell.
+fn App.go_to_narrow_hole(edit self) -> Cell {
+  holes = @shift.potholes.holes.filter(hole => hole.lane == 2 and hole.picture.is_narrow())
+  @go(holes[0].corner.x, holes[0].corner.y)
+  @shift.artist.cell
+}
+
+fn App.look_at(self, cell: Cell) -> Text { Sight(at_work(self), top: street_row).text_at(cell) }
+
+test "in rain a narrow hole's tile is stated to take 200 ticks, and does" {
+  var app = App.new(2, Conditions { has_rain: true })
+  cell = app.go_to_narrow_hole()
+  expect app.line().contains("a tile here sets in 200 undisturbed ticks")
+  for action in [Action.lay_tile, :step(:down), :step(:down), :step(:down)] { app.act(action) }
+  expect app.look_at(cell) == "10"
+  for tick in 1..=200 {
+    app.tick()
+    expect app.shift.potholes.spot_at(cell)?.tile
+      == some(if tick < 200 { :wet(200 - tick) } else { :permanent })
+    if tick is 19 | 20 and not app.shift.traffic.covers(cell) {
+      expect app.look_at(cell) == if tick == 19 { "10" } else { "~9" }
+    }
+  }
+}
+
+test "in rain the closing view waits for a tile that's laid in the last second" {
+  var app = App.new(2, Conditions { has_rain: true })
+  cell = app.go_to_narrow_hole()
+  app.go(cell.x, 15)
+  while app.shift.seconds_left() > 1 { app.tick() }
+  for action in [Action.step(:up), :step(:up), :step(:up), :lay_tile] { app.act(action) }
+  expect app.shift.artist.cell == cell
+  app.wait(199)
+  expect app.shift.phase is :packed_up and app.shift.ticks > 4960
+  app.tick()
+  expect app.shift.phase is :over
+  Sight(gallery(app), top: street_row).expect_mosaics(app.shift.potholes.holes, [cell])
 }

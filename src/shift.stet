@@ -3,6 +3,7 @@
 import random
 import ./arrivals { Arrivals, Flow }
 import ./artist { Artist, Direction }
+import ./conditions { Conditions }
 import ./potholes { CannotLay, Potholes, Spot, is_one_laid, is_ticked, takes_tile }
 import ./road { Cell }
 import ./traffic {
@@ -32,6 +33,7 @@ pub type Notice =
   | picture_whole
 
 pub type Shift {
+  pub readonly conditions: Conditions = Conditions {},
   pub readonly potholes: Potholes,
   pub readonly traffic: Traffic,
   pub readonly artist: Artist = Artist.new(),
@@ -47,11 +49,14 @@ pub type Shift {
   }
   claim if @phase is :packed_up { @traffic.cones.is_empty() }
 
-  // Every shift ends within eight seconds of the four minutes, since no tile is wet for longer.
-  claim if @phase is not :over { @ticks < 4960 }
+  // Every shift ends within eight seconds of the four minutes, or sixteen in rain, since no tile is
+  // wet for longer.
+  claim if @phase is not :over { @ticks < last_tick(@conditions) }
   claim every spot in @potholes.spots {
-    if spot.tile is :wet(left) { @ticks + left <= 4959 }
+    if spot.tile is :wet(left) { @ticks + left < last_tick(@conditions) }
   }
+
+  claim every method { @conditions == old @conditions }
 
   // The artist is never left under a car, so no tile is laid under one.
   claim every car in @traffic.cars { not car.covers(@artist.cell) }
@@ -63,6 +68,10 @@ pub type Shift {
   claim every method {
     if (old @artist).cell.y != 16 and @artist.cell.y == 16 { @artist.tiles == 8 }
   }
+
+spec fn last_tick(conditions: Conditions) -> Int {
+  if conditions.has_rain { 5120 } else { 4960 }
+}
 
 pub fn Shift.seconds_left(self) -> Int {
   if @phase is :working { (shift_ticks - @ticks).ceil_div(ticks_per_second) } else { 0 }
@@ -82,7 +91,9 @@ pub fn Shift.flow(self) -> Flow {
 }
 
 // The same seed gives the same potholes, and the same cars until a cone disturbs them.
-pub fn Shift.new(seed: u64) -> Shift {
+pub fn Shift.new(seed: u64, conditions: Conditions = Conditions {}) -> Shift {
+  claim result.conditions == conditions
+
   var rng = random.new(seed)
   potholes = Potholes.scattered(edit rng)
   var arrivals = Arrivals.new(rng), traffic = Traffic.new()
@@ -91,7 +102,7 @@ pub fn Shift.new(seed: u64) -> Shift {
     traffic.tick()
   }
 
-  Shift { potholes, traffic, arrivals }
+  Shift { conditions, potholes, traffic, arrivals }
 }
 
 pub fn Shift.act(edit self, action: Action) -> Notice? {
@@ -103,7 +114,8 @@ pub fn Shift.act(edit self, action: Action) -> Notice? {
     @potholes.spots[i] == before
       or (action is :lay_tile
         and before.tile is :bare | :ruined
-        and @potholes.spots[i] == Spot { ..before, tile: :wet(before.picture.setting_ticks) }
+        and @potholes.spots[i]
+          == Spot { ..before, tile: :wet(@conditions.setting_ticks(before.picture)) }
         and before.cell == @artist.cell
         and @artist.tiles == (old @artist).tiles - 1)
   }
@@ -160,7 +172,7 @@ pub fn Shift.act(edit self, action: Action) -> Notice? {
     }
     :lay_tile => {
       if @artist.tiles == 0 { return :out_of_tiles }
-      @potholes.lay(@artist.cell) catch reason { return :cannot_lay(reason) }
+      @potholes.lay(@artist.cell, @conditions) catch reason { return :cannot_lay(reason) }
       @artist.use_tile()
     }
     :use_cone => if not @traffic.lift_cone(@artist.cell) {

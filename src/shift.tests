@@ -191,3 +191,18 @@ fn traffic_checksum(street: u64) -> Int {
 test "with no cone out, a street's traffic is as it has always been" {
   expect [u64(1), 3, 7].map(street => traffic_checksum(street)) == [789083018, 705836813, 288952525]
 }
+
+test "in rain the slowest tile, laid on the last tick of work, still gets its whole time" {
+  var shift = Shift {
+    ..heart_shift(),
+    conditions: Conditions { has_rain: true },
+    potholes: Potholes.new([Hole { picture: :cat, lane: 2, corner: Cell { x: 20, y: 11 } }]),
+  }
+
+  _ = shift.run(4799)
+  expect shift.act_at(20, 12, :lay_tile) is none
+  _ = shift.run(319)
+  expect shift.phase is :packed_up and shift.potholes.surviving(:cat) == 0
+  _ = shift.run(1)
+  expect shift.phase is :over and shift.potholes.surviving(:cat) == 1
+}

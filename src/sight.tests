@@ -137,6 +137,7 @@ fn look_of(shift: Shift, cell: Cell) -> Text {
     return match spot.tile {
       :bare => "░░"
       :ruined => "××"
+      :wet(left) if left > 180 => "{(left + 19) / 20}"
       :wet(left) => "~{(left + 19) / 20}"
       :permanent => "tile {spot.glaze.utf8_lossy()}"
     }

@@ -116,13 +116,8 @@ fn draw_spot(edit frame: Frame, spot: Spot) {
     :bare => put(edit frame, spot.cell, "░░", :numbered(94), palette.pit)
     :ruined => put(edit frame, spot.cell, "××", palette.red, palette.pit)
     :wet(left) => {
-      put(
-        edit frame,
-        spot.cell,
-        "~{left.ceil_div(ticks_per_second)}",
-        :numbered(24),
-        :numbered(152),
-      )
+      seconds = "{left.ceil_div(ticks_per_second)}"
+      put(edit frame, spot.cell, seconds.pad_start(2, '~'), :numbered(24), :numbered(152))
     }
     :permanent => draw_glaze(edit frame, spot.cell.x * 2, spot.cell.y, spot.glaze)
   }

@@ -10,8 +10,16 @@ fn text_at(frame: Frame, x: Int, y: Int) -> Text {
 }
 
 test "each state of a tile looks different, even without color" {
-  (tile, text) =
-    each((Tile.bare, "░░"), (:wet(160), "~8"), (:wet(1), "~1"), (:ruined, "××"), (:permanent, "▀█"))
+  (tile, text) = each(
+    (Tile.bare, "░░"),
+    (:wet(320), "16"),
+    (:wet(181), "10"),
+    (:wet(180), "~9"),
+    (:wet(160), "~8"),
+    (:wet(1), "~1"),
+    (:ruined, "××"),
+    (:permanent, "▀█"),
+  )
   var frame = Frame.new((columns, rows))
   draw_spot(edit frame, Spot {
     cell: Cell { x: 3, y: 2 },
@@ -23,7 +31,7 @@ test "each state of a tile looks different, even without color" {
   expect text_at(frame, 3, 2) == text
 }
 
-test "every picture can be drawn, and its countdown is one digit" {
+test "every picture can be drawn, and its countdown is one digit unless it rains" {
   picture = each(Picture.all)
   expect picture.setting_ticks <= 9 * ticks_per_second
   expect picture.pieces()
