@@ -11,14 +11,26 @@ pub table Flow | shortest_wait: Int | longest_wait: Int {
   rush_hour    | 35                 | 85
 }
 
-const models: [Model; 8] = [:compact, :compact, :sedan, :sedan, :sedan, :taxi, :taxi, :van]
+const usual_models: [Model; 8] = [:compact, :compact, :sedan, :sedan, :sedan, :taxi, :taxi, :van]
+
+// A truck is as long as the car that it replaces, so the traffic moves just as it would have.
+const models_with_trucks: [Model; 8] = [
+  :compact,
+  :compact,
+  :sedan,
+  :sedan,
+  :sedan,
+  :short_truck,
+  :short_truck,
+  :long_truck,
+]
 
 // `waits` has the ticks until each lane's next car.
-pub type Arrivals { rng: Rng, waits: [Int; 3] }
+pub type Arrivals { rng: Rng, waits: [Int; 3], models: [Model; 8] }
 
-pub fn Arrivals.new(take rng: Rng) -> Arrivals {
+pub fn Arrivals.new(take rng: Rng, has_trucks: Bool = false) -> Arrivals {
   waits = [rng.below(60), rng.below(60), rng.below(60)]
-  Arrivals { rng, waits }
+  Arrivals { rng, waits, models: if has_trucks { models_with_trucks } else { usual_models } }
 }
 
 pub fn Arrivals.tick(edit self, edit traffic: Traffic, flow: Flow) {
@@ -28,7 +40,7 @@ pub fn Arrivals.tick(edit self, edit traffic: Traffic, flow: Flow) {
   for lane in road.lanes {
     if @waits[lane] > 0 {
       @waits[lane] -= 1
-    } else if traffic.admit(models[@rng.below(8)], Paint.all[@rng.below(Paint.all.size)], lane) {
+    } else if traffic.admit(@models[@rng.below(8)], Paint.all[@rng.below(Paint.all.size)], lane) {
       @waits[lane] = @rng.between(flow.shortest_wait, flow.longest_wait)
     }
   }

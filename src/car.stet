@@ -1,12 +1,14 @@
-// One car: the cells that it covers, and the four of them that its wheels touch.
+// One car or truck: the cells that it covers, and those of them that its wheels touch.
 import ./cone { Cone }
 import ./road { Cell, Lane, lane_pitch, lane_width }
 
-pub table Model | length: Int {
-  compact       | 5
-  sedan         | 6
-  taxi          | 6
-  van           | 8
+pub table Model | length: Int | is_truck: Bool {
+  compact       | 5           | false
+  sedan         | 6           | false
+  taxi          | 6           | false
+  van           | 8           | false
+  short_truck   | 6           | true
+  long_truck    | 8           | true
 }
 
 pub type Paint = brick | teal | slate | cream | plum
@@ -48,15 +50,20 @@ pub fn Car.covers(self, cell: Cell) -> Bool {
   @tail <= cell.x <= @nose() and @top() <= cell.y <= @bottom()
 }
 
-// The wheels are on the car's two sides, one cell in from each end.
+// The wheels are on the car's two sides, one cell in from each end. A truck's rear wheels fill the
+// two rows between as well.
 pub fn Car.has_wheel_on(self, cell: Cell) -> Bool {
   claim if result { @covers(cell) }
 
   // A car that keeps to its lane straddles the lane's two middle rows, and misses the other lanes.
-  claim if result and not @is_merging() {
+  // So does a truck, but for its rear axle, which straddles nothing.
+  spec is_rear_of_truck = @model is :short_truck | :long_truck and cell.x == @tail + 1
+  claim if is_rear_of_truck { result == @covers(cell) }
+  claim if result and not @is_merging() and not is_rear_of_truck {
     cell.y == road.top_row(@lane) or cell.y == road.top_row(@lane) + 3
   }
 
+  if @model.is_truck and cell.x == @tail + 1 { return @covers(cell) }
   (cell.x == @tail + 1 or cell.x == @nose() - 1) and (cell.y == @top() or cell.y == @bottom())
 }
 

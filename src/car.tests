@@ -25,3 +25,11 @@ test "a car covers the cells from corner to corner, and no others" {
   expect not car.covers(Cell { x: each(9, 16), y: 7 })
   expect not car.covers(Cell { x: 12, y: each(5, 10) })
 }
+
+test "a truck's rear wheels fill all four rows, and its front wheels are a car's" {
+  (model, front) = each((Model.short_truck, 14), (:long_truck, 16))
+  expect wheels(Car { model, tail: 10, lane: 1 })
+    == [(11, 6), (front, 6), (11, 7), (11, 8), (11, 9), (front, 9)]
+  expect wheels(Car { model, tail: 10, lane: 1, offset: -2 })
+    == [(11, 4), (front, 4), (11, 5), (11, 6), (11, 7), (front, 7)]
+}

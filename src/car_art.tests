@@ -43,3 +43,11 @@ test "a car's brake lights are lit just when it's braking" {
   car = Car { model, paint, tail: 10, lane: 2, is_braking }
   sight_of(car).expect_car(car)
 }
+
+test "a truck, and only a truck, is hatched, which needs no color" {
+  model = each(Model.all)
+  var frame = Frame.new((80, 18))
+  draw(edit frame, Car { model, tail: 10, lane: 1 }, true)
+  expect frame.text().count("╬██╬") == if model is :short_truck | :long_truck { 4 } else { 0 }
+  expect frame.text().contains("╬") == model.is_truck
+}

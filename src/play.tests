@@ -126,7 +126,9 @@ fn Referee.see_tick(edit self, shift: Shift) {
   for car in shift.traffic.cars {
     top = [1, 6, 11][car.lane] + car.offset
     for x in [car.tail + 1, car.tail + car.model.length - 2] {
-      for y in [top, top + 3] {
+      is_full_axle = car.model is :short_truck | :long_truck and x == car.tail + 1
+      for y in top..=top + 3 {
+        if top < y < top + 3 and not is_full_axle { continue }
         if @sets_at.get((x, y)) is some(tick) and tick >= shift.ticks {
           _ = @sets_at.swap_remove((x, y))
           @tiles_ruined += 1
@@ -239,13 +241,23 @@ test "the rules hold in rain, for a careful player and a careless one" {
   expect shift.potholes.whole_pictures() >= 3 and (uses_cones or shift.tiles_ruined > 0)
 }
 
+test "with trucks about, the narrow pictures need cones too" {
+  (uses_cones, has_rain) = (each(true, false), each(true, false))
+  conditions = Conditions { has_rain, has_trucks: true }
+  shift = play(3, now => choose(now, uses_cones), conditions: conditions)
+  whole = shift.potholes.whole_pictures()
+  expect if uses_cones { whole >= 6 } else { whole < 3 }
+}
+
 test "the rules hold for a player who packs up early, with wet tiles on the road" {
   shift = play(each(1..=6), now => choose(now, uses_cones: true), quits: true)
   expect shift.ticks < 4800 and not shift.potholes.are_all_mended()
 }
 
 test "the screen shows every car, cone and tile as it is, all through a minute's work" {
-  var app = App.new(each(1, 2)), merging = 0, braking = 0
+  (street, is_hard) = each((1, false), (2, false), (5, true))
+  conditions = Conditions { has_rain: is_hard, has_trucks: is_hard }
+  var app = App.new(u64(street), conditions), merging = 0, braking = 0
   for tick in 0..1200 {
     if tick % 4 == 0 and choose(app.shift, uses_cones: true) is some(action) { app.act(action) }
     app.tick()

@@ -83,3 +83,22 @@ test "holes lie three abreast, with one narrow hole in each group and in each la
 
   expect holes.filter(hole => hole.picture.is_narrow()).map(hole => hole.lane).sorted() == [0, 1, 2]
 }
+
+test "a truck's front passes over a narrow patch, and its rear tires ruin each tile that they reach" {
+  var potholes = freshly_tiled(:fish, 7)
+  model = each(car.Model.short_truck, :long_truck)
+  for tail in 0..road.length {
+    _ = potholes.tick([Car { model, tail, lane: 1 }])
+    expect potholes.spots.all(spot => (spot.tile is :ruined) == (spot.cell.x <= tail + 1))
+  }
+}
+
+test "a truck doesn't harm a narrow picture that has set" {
+  var potholes = freshly_tiled(:fish, 7)
+  wait(edit potholes, 100)
+  for tail in 0..road.length {
+    expect potholes.tick([Car { model: :long_truck, tail, lane: 1 }]) == 0
+  }
+
+  expect potholes.is_whole(:fish)
+}

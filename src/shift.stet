@@ -96,7 +96,7 @@ pub fn Shift.new(seed: u64, conditions: Conditions = Conditions {}) -> Shift {
 
   var rng = random.new(seed)
   potholes = Potholes.scattered(edit rng)
-  var arrivals = Arrivals.new(rng), traffic = Traffic.new()
+  var arrivals = Arrivals.new(rng, conditions.has_trucks), traffic = Traffic.new()
   for _ in 0..warm_up_ticks {
     arrivals.tick(edit traffic, :steady)
     traffic.tick()

@@ -1,3 +1,4 @@
+import ./car { Car, Model }
 import ./potholes { Hole }
 import ./road { Cell, Column, Row, curb_row }
 
@@ -205,4 +206,32 @@ test "in rain the slowest tile, laid on the last tick of work, still gets its wh
   expect shift.phase is :packed_up and shift.potholes.surviving(:cat) == 0
   _ = shift.run(1)
   expect shift.phase is :over and shift.potholes.surviving(:cat) == 1
+}
+
+table truck_for(model: Model) -> Model {
+  :taxi => :short_truck
+  :van  => :long_truck
+  else  => model
+}
+
+test "trucks replace every taxi and van, and drive just as they would, tick for tick" {
+  var usual = Shift.new(3), with_trucks = Shift.new(3, Conditions { has_trucks: true })
+  var seen = Set<Model>()
+  if each(false, true) {
+    for y in [3, 8] {
+      expect usual.act_at(39, y, :use_cone) == with_trucks.act_at(39, y, :use_cone)
+    }
+
+    expect not usual.traffic.cones.is_empty()
+  }
+
+  while usual.phase is :working {
+    cars = usual.traffic.cars
+    expect with_trucks.traffic.cars == cars.map(car => Car { ..car, model: truck_for(car.model) })
+    seen.extend(cars.map(car => car.model))
+    _ = usual.tick()
+    _ = with_trucks.tick()
+  }
+
+  expect seen == Set.of([Model.compact, :sedan, :taxi, :van])
 }

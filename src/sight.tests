@@ -98,6 +98,15 @@ pub fn Sight.expect_mosaics(self, holes: [Hole], survivors: [Cell]) {
 
 // Says what a cell looks like. Every cell of a car has a muted color, unless it's a tire.
 fn Sight.look_at(self, cell: Cell) -> Text {
+  if @text_at(cell).ends_with("╬") {
+    pixels = @rows[cell.y][cell.x * 2].upper_and_lower() else return "cargo"
+    return if 'r' == letter_of(pixels.0) or 'r' == letter_of(pixels.1) {
+      "brake light"
+    } else {
+      "car"
+    }
+  }
+
   glaze = @glaze_at(cell) else {
     text = @text_at(cell)
     return if text is "  " | "› " | "══" | "━━" | "──" | "▔▔" { "road" } else { text }
@@ -112,6 +121,11 @@ fn part_of_car(car: Car, cell: Cell) -> Text? {
   (along, across) = (cell.x - car.tail, cell.y - [1, 6, 11][car.lane] - car.offset)
   if not (0 <= along < car.model.length and 0 <= across < 4) { return none }
   if (along == 1 or along == car.model.length - 2) and across is 0 | 3 { return "tire" }
+  if car.model is :short_truck | :long_truck {
+    if along == 1 { return "tire" }
+    if 1 < along < car.model.length - 2 { return "cargo" }
+  }
+
   if along == 0 and across is 1 | 2 and car.is_braking { "brake light" } else { "car" }
 }
 
