@@ -2,7 +2,11 @@
 import ./picture { Picture }
 import ./tile { SettingTicks }
 
-pub data Conditions { has_rain: Bool = false, has_trucks: Bool = false }
+pub data Conditions {
+  has_rain: Bool = false,
+  has_trucks: Bool = false,
+  is_all_rush_hour: Bool = false,
+}
 
 // The ticks that a fresh tile of this picture takes to set.
 pub fn Conditions.setting_ticks(self, picture: Picture) -> SettingTicks {

@@ -1,6 +1,8 @@
 // Whether the traffic keeps moving around the player's cones. A Warden times every car.
 import random { Rng }
 import ./arrivals { Arrivals }
+import ./conditions { Conditions }
+import ./day { Day }
 import ./play
 import ./road { Cell, curb_row }
 import ./shift { Shift }
@@ -9,8 +11,8 @@ import ./traffic { Traffic }
 import ./traffic_warden { Warden }
 
 // A shift whose artist has put down these cones and gone back to the curb.
-fn shift_with_cones(street: u64, cells: [Cell]) -> Shift {
-  var shift = Shift.new(street)
+fn shift_with_cones(street: u64, cells: [Cell], conditions: Conditions = Conditions {}) -> Shift {
+  var shift = Shift.new(street, conditions)
   for cell in cells {
     while not shift.traffic.cones.any(cone => cone.cell == cell) {
       if play.go_and(shift, cell, :use_cone) is some(action) { _ = shift.act(action) }
@@ -44,6 +46,17 @@ test "cars from every lane keep passing cones that stay all shift, and none stan
   }
 
   expect passed.size == 4 * 3
+}
+
+test "on Friday, with two lanes closed all shift, no vehicle stands for 20 seconds" {
+  cells = [Cell { x: 20, y: 3 }, Cell { x: 20, y: 8 }]
+  var shift = shift_with_cones(5, cells, Day.friday.conditions())
+  var warden = Warden(shift)
+  while shift.phase is :working {
+    _ = shift.tick()
+    warden.see_tick(shift)
+    expect shift.traffic.cars.all(car => car.ticks_stood <= 400)
+  }
 }
 
 // Runs rush hour for two minutes. Each cone goes down as soon as it can, and every `ticks_per_move`

@@ -5,6 +5,7 @@ import ./app { App }
 import ./artist { Direction }
 import ./conditions { Conditions }
 import ./cone { Cone }
+import ./day { Day }
 import ./potholes { Hole }
 import ./road { Cell, Column, Row, curb_row }
 import ./score
@@ -170,18 +171,24 @@ fn Referee.see_closing_view(self, frame: Frame, shift: Shift) {
   expect frame.text().contains("The city declares it a gallery.") == (whole == 9)
 }
 
-// The player gets five keys a second. One who `quits` packs up as soon as six tiles are wet.
+// Spreads that many keys evenly over each second.
+pub fn has_key_due(shift: Shift, keys_per_second: Int) -> Bool {
+  shift.ticks * keys_per_second % 20 < keys_per_second
+}
+
+// A player who `quits` packs up as soon as six tiles are wet.
 fn play(
   street: Int,
   player: fn(Shift) -> Action?,
   quits: Bool = false,
   conditions: Conditions = Conditions {},
+  keys_per_second: Int = 5,
 ) -> Shift {
   var app = App.new(u64(street), conditions)
   var referee = Referee { conditions }
   var warden = Warden(app.shift)
   while app.shift.phase is not :over {
-    if app.shift.ticks % 4 == 0 and player(app.shift) is some(action) {
+    if has_key_due(app.shift, keys_per_second) and player(app.shift) is some(action) {
       app.act(action)
       referee.see_action(app.shift)
       warden.see_action(action, app.shift)
@@ -247,6 +254,17 @@ test "with trucks about, the narrow pictures need cones too" {
   shift = play(3, now => choose(now, uses_cones), conditions: conditions)
   whole = shift.potholes.whole_pictures()
   expect if uses_cones { whole >= 6 } else { whole < 3 }
+}
+
+test "a player at eight keys a second can reach each goal of week 1" {
+  day = each(Day.all)
+  shift = play(
+    Int(day) + 1,
+    now => choose(now, uses_cones: true),
+    conditions: day.conditions(),
+    keys_per_second: 8,
+  )
+  expect shift.potholes.whole_pictures() >= day.goal
 }
 
 test "the rules hold for a player who packs up early, with wet tiles on the road" {

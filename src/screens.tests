@@ -29,6 +29,12 @@ test "rush hour is announced when a minute is left" {
   expect at_work(app).text().contains("Rush hour  1:00")
 }
 
+test "a shift that's all rush hour says so from the start" {
+  expect at_work(App.new(4, Conditions { is_all_rush_hour: true }))
+    .text()
+    .contains("Rush hour  4:00")
+}
+
 test "the potholes win only if no picture is whole" {
   whole = each(0..=9)
   expect review(whole).contains("potholes win") == (whole == 0)

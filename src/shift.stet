@@ -86,8 +86,14 @@ pub fn Shift.seconds_to_spare(self) -> Int {
   if @potholes.are_all_mended() { max(shift_ticks - @ticks, 0) / ticks_per_second } else { 0 }
 }
 
-pub fn Shift.flow(self) -> Flow {
-  if @ticks < shift_ticks - rush_hour_ticks { :steady } else { :rush_hour }
+pub fn Shift.flow(self) -> Flow { flow_at(@ticks, @conditions) }
+
+fn flow_at(ticks: Int, conditions: Conditions) -> Flow {
+  if conditions.is_all_rush_hour or ticks >= shift_ticks - rush_hour_ticks {
+    :rush_hour
+  } else {
+    :steady
+  }
 }
 
 // The same seed gives the same potholes, and the same cars until a cone disturbs them.
@@ -98,7 +104,7 @@ pub fn Shift.new(seed: u64, conditions: Conditions = Conditions {}) -> Shift {
   potholes = Potholes.scattered(edit rng)
   var arrivals = Arrivals.new(rng, conditions.has_trucks), traffic = Traffic.new()
   for _ in 0..warm_up_ticks {
-    arrivals.tick(edit traffic, :steady)
+    arrivals.tick(edit traffic, flow_at(0, conditions))
     traffic.tick()
   }
 

@@ -131,6 +131,24 @@ test "about half as many cars again come down the street in the last minute" {
   expect usual * 5 / 4 <= cars_by_minute[3] <= usual * 7 / 4
 }
 
+// Counts the cars that pass the middle of the street in the first minute.
+fn first_minute_of_cars(street: u64, conditions: Conditions) -> Int {
+  var shift = Shift.new(street, conditions), count = 0
+  for _ in 0..1200 {
+    count += shift.traffic.cars.count(car => car.tail == 20 and car.ticks_stood == 0)
+    _ = shift.tick()
+  }
+
+  count
+}
+
+test "a shift that's all rush hour has about half as many cars again in its first minute" {
+  street = u64(each(4, 5))
+  usual = first_minute_of_cars(street, Conditions {})
+  rush = first_minute_of_cars(street, Conditions { is_all_rush_hour: true })
+  expect usual * 5 / 4 <= rush <= usual * 7 / 4
+}
+
 test "tiles that are wet at the end take their chances, without the cones" {
   var shift = heart_shift()
   _ = shift.act_at(18, 12, :use_cone)
