@@ -1,5 +1,7 @@
 // The state of the interface around a shift. It knows nothing about the screen or the keys.
 import ./conditions { Conditions }
+import ./job { Job }
+import ./outcome { Outcome }
 import ./shift { Action, Notice, Shift, ticks_per_second }
 
 const notice_ticks = 2 * ticks_per_second
@@ -8,6 +10,8 @@ pub type App {
   // The seed of the shift, which the player sees as the street's number.
   pub readonly street: u64,
   pub readonly shift: Shift,
+  // This is none if the player chose a street, and is playing single shifts.
+  pub readonly job: Job? = none,
   // The game opens on its instructions.
   pub readonly is_paused: Bool = true,
   // The player can't leave the closing view until they've had time to see it.
@@ -15,14 +19,34 @@ pub type App {
   pub readonly notice: Notice? = none,
   notice_ends: Size = 0,
 }
+  // In a week, the shift is that of the day that's open.
+  claim if @job is some(job) and not job.is_at_show {
+    @street == (job.week.number - 1) * 5 + Int(job.day) + 1
+      and @shift.conditions == job.day.conditions()
+  }
 
 pub fn App.new(street: u64, conditions: Conditions = Conditions {}) -> App {
   App { street, shift: Shift.new(street, conditions) }
 }
 
-pub fn App.play(edit self, street: u64) {
-  self = App.new(street)
-  @resume()
+pub fn App.for_job(take job: Job) -> App {
+  App { ..App.new(job.street(), job.day.conditions()), job }
+}
+
+pub fn App.play_again(edit self) {
+  self = App { ..App.new(@street, @shift.conditions), job: @job, is_paused: false }
+}
+
+// A single shift's next street starts at once. A week's next day opens on its instructions, and
+// only if this one has been passed.
+pub fn App.go_on(edit self) {
+  if edit @job is some(job) {
+    if not job.can_go_on() { return }
+    job.go_on()
+    self = App.for_job(job)
+  } else {
+    self = App { ..App.new(@street +% 1), is_paused: false }
+  }
 }
 
 pub fn App.act(edit self, action: Action) {
@@ -44,6 +68,7 @@ pub fn App.tick(edit self) {
   if @shift.ticks >= @notice_ends { @notice = none }
   notice = @shift.tick()
   @announce(notice)
+  if @shift.phase is :over and edit @job is some(job) { job.end_try(Outcome.of(@shift)) }
 }
 
 fn App.announce(edit self, notice: Notice?) {

@@ -70,8 +70,8 @@ fn protects_wet_work(shift: Shift, cone: Cone) -> Bool {
 }
 
 // Mends the holes one by one. With cones, it shelters each, and fetches a cone that's idle if it
-// must.
-pub fn choose(shift: Shift, uses_cones: Bool) -> Action? {
+// must. It leaves alone all but the first `holes`.
+pub fn choose(shift: Shift, uses_cones: Bool, holes: Int = 9) -> Action? {
   here = shift.artist.cell
   if is_dangerous(shift, here) {
     return :step(if here.y % 5 <= 2 { :up } else { :down })
@@ -83,7 +83,8 @@ pub fn choose(shift: Shift, uses_cones: Bool) -> Action? {
   todo =
     shift.potholes.spots.filter(spot => spot.tile is :bare or (uses_cones and spot.tile is :ruined))
   picture = (try todo.first()).picture
-  hole = try shift.potholes.holes.first_where(each_hole => each_hole.picture == picture)
+  hole = try shift.potholes.holes.first_items(holes)
+    .first_where(each_hole => each_hole.picture == picture)
   if uses_cones {
     // Two cones jam the last lane, so a cone that has done its job is fetched at once.
     (ours, others) =

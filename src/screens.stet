@@ -3,6 +3,9 @@ import extra/tui { Frame, Style }
 import ./app { App }
 import ./artist { max_tiles }
 import ./cone { max_cones }
+import ./day { Day }
+import ./job { Job }
+import ./outcome { Outcome }
 import ./palette
 import ./picture { Picture }
 import ./score
@@ -12,6 +15,7 @@ import ./street_art
 pub const columns = street_art.columns
 pub const rows = 24
 
+const day_row = 1
 const street_row = 2
 const message_row = 21
 const help_row = 23
@@ -36,13 +40,27 @@ const how_to_play = """
 
 pub fn instructions(app: App) -> Frame {
   var frame = Frame.new((columns, rows))
-  title = "M O S A I C   I N   T H E   F A S T   L A N E"
-  put_centered(edit frame, 1, title, Style { color: palette.orange, bold: true })
-  for index, picture in banner {
-    street_art.draw_picture(edit frame, 6 + index * 12, 3, picture)
+
+  // The rest moves aside to make room for a day's briefing.
+  (title_row, banner_row, text_row, prompt_row) = if app.job is none {
+    (1, 3, 8, 22)
+  } else {
+    (0, 1, 9, 23)
   }
 
-  for index, line in how_to_play.lines() { frame.put(2, 8 + index, line, Style {}) }
+  title = "M O S A I C   I N   T H E   F A S T   L A N E"
+  put_centered(edit frame, title_row, title, Style { color: palette.orange, bold: true })
+  for index, picture in banner {
+    street_art.draw_picture(edit frame, 6 + index * 12, banner_row, picture)
+  }
+
+  if app.job is some(job) {
+    goal = "{day_and_week(job)}. Goal: {job.day.goal} whole pictures."
+    put_centered(edit frame, text_row - 3, goal, Style { color: palette.orange, bold: true })
+    put_centered(edit frame, text_row - 2, briefing(job.day), Style { bold: true })
+  }
+
+  for index, line in how_to_play.lines() { frame.put(2, text_row + index, line, Style {}) }
 
   prompt: Text = if app.has_started() {
     "Paused.   enter: go on   e: end the shift   q: quit"
@@ -50,8 +68,18 @@ pub fn instructions(app: App) -> Frame {
     "enter: start work on street {app.street}   q: quit"
   }
 
-  put_centered(edit frame, help_row - 1, prompt, Style { bold: true })
+  put_centered(edit frame, prompt_row, prompt, Style { bold: true })
   frame
+}
+
+fn day_and_week(job: Job) -> Text { "{job.day.title} of week {job.week.number}" }
+
+table briefing(day: Day) -> Str {
+  :monday    => "Nothing new today."
+  :tuesday   => "Rain: every tile takes twice as long to set."
+  :wednesday => "Trucks: their rear wheels fill the lane, so narrow pictures need cones too."
+  :thursday  => "Rush hour from the first second."
+  :friday    => "Rain, trucks, and rush hour from the first second."
 }
 
 pub fn at_work(app: App) -> Frame {
@@ -59,6 +87,11 @@ pub fn at_work(app: App) -> Frame {
   draw_supplies(edit frame, app.shift)
   frame.put(36, 0, "Score {score.total(app.shift)}", Style {})
   draw_clock(edit frame, app.shift)
+  if app.job is some(job) {
+    progress = "{app.shift.potholes.whole_pictures()} of {job.day.goal} whole pictures"
+    put_centered(edit frame, day_row, "{job.day.title}: {progress}", Style {})
+  }
+
   frame.put_frame(0, street_row, street_art.busy_street(app.shift))
   if app.notice is some(notice) {
     style = Style { color: if notice is :picture_whole { :green } else { :red }, bold: true }
@@ -72,26 +105,50 @@ pub fn at_work(app: App) -> Frame {
 }
 
 pub fn gallery(app: App) -> Frame {
-  shift = app.shift
-  whole = shift.potholes.whole_pictures()
-  var frame = Frame.new((columns, rows))
-  put_centered(edit frame, 0, "Street {app.street}: {review(whole)}", Style { bold: true })
-  frame.put_frame(0, street_row, street_art.quiet_street(shift.potholes))
+  outcome = Outcome.of(app.shift)
+  var frame = closing_view(app.street, outcome)
+  if app.job is some(job) {
+    draw_verdict(edit frame, job, outcome)
+  } else {
+    put_help(edit frame, "r: this street again   n: the next street   q: quit")
+  }
 
-  bonus: Text = if shift.seconds_to_spare() > 0 {
-    " with {shift.seconds_to_spare()} s to spare"
+  frame
+}
+
+fn draw_verdict(edit frame: Frame, job: Job, outcome: Outcome) {
+  has_passed = outcome.passes(job.day)
+  verdict = if has_passed { "This try passed" } else { "This try hasn't passed" }
+  text = "{day_and_week(job)}: {verdict}. The goal is {job.day.goal} whole pictures."
+  put_centered(edit frame, day_row, text, Style {
+    color: if has_passed { :green } else { :red },
+    bold: true,
+  })
+
+  next = Day.all.get(Int(job.day) + 1)?.title else "the week's show"
+  offer: Text = if job.can_go_on() { "n: {next}   " } else { "" }
+  put_help(edit frame, "r: this day again   {offer}q: quit")
+}
+
+fn closing_view(street: u64, outcome: Outcome) -> Frame {
+  whole = outcome.potholes.whole_pictures()
+  var frame = Frame.new((columns, rows))
+  put_centered(edit frame, 0, "Street {street}: {review(whole)}", Style { bold: true })
+  frame.put_frame(0, street_row, street_art.quiet_street(outcome.potholes))
+
+  bonus: Text = if outcome.seconds_to_spare > 0 {
+    " with {outcome.seconds_to_spare} s to spare"
   } else {
     ""
   }
 
   results = [
-    "Score {score.total(shift)}{bonus}",
+    "Score {outcome.score}{bonus}",
     whole.with_noun("whole picture", "whole pictures"),
-    shift.tiles_ruined.with_noun("tile ruined", "tiles ruined"),
-    shift.near_misses.with_noun("dive", "dives"),
+    outcome.tiles_ruined.with_noun("tile ruined", "tiles ruined"),
+    outcome.near_misses.with_noun("dive", "dives"),
   ]
   put_centered(edit frame, message_row, results.join("   "), Style {})
-  put_help(edit frame, "r: this street again   n: the next street   q: quit")
   frame
 }
 

@@ -35,7 +35,7 @@ pub fn show(edit app: App) {
       )
     } else if app.shift.phase is :over {
       if ui.after("gallery", gallery_time) { app.see_gallery() }
-      if app.has_seen_gallery { choose_street(edit app) }
+      if app.has_seen_gallery { leave_gallery(edit app) }
       ui.canvas((edit frame) => center(edit frame, screens.gallery(app)))
     } else if app.is_paused {
       wait_to_resume(edit app)
@@ -75,9 +75,9 @@ fn work(edit app: App) {
 }
 
 // None of these is in `work_keys`, so a player who's still steering can't skip the gallery.
-fn choose_street(edit app: App) {
-  if is_pressed(:char('r')) { app.play(app.street) }
-  if is_pressed(:char('n')) { app.play(app.street +% 1) }
+fn leave_gallery(edit app: App) {
+  if is_pressed(:char('r')) { app.play_again() }
+  if is_pressed(:char('n')) { app.go_on() }
   offer_to_quit()
 }
 

@@ -1,12 +1,16 @@
 // A Session runs the view with no terminal.
+import ./day { Day }
+import ./job { Job }
 import ./play
 import ./road { Cell }
+import ./samples { week_with }
 import ./sight { Sight }
+import ./week { Week }
 
 type Game { app: App, session: ui.Session }
 
-fn Game.opened(size: (Int, Int) = (80, 24)) -> Game {
-  var game = Game { app: App.new(1), session: ui.Session.new(size) }
+fn Game.opened(size: (Int, Int) = (80, 24), app: App = App.new(1)) -> Game {
+  var game = Game { app, session: ui.Session.new(size) }
   _ = game.screen()
   game
 }
@@ -184,9 +188,9 @@ fn Game.end_shift(edit self, ending: Ending) {
 }
 
 // Presses every letter on every tick of the closing view's first second, and then waits.
-fn Game.expect_view_to_stay(edit self) {
+fn Game.expect_view_to_stay(edit self, help: Str = "r: this street again") {
   view = @screen()
-  expect view.contains("r: this street again")
+  expect view.contains(help)
   for _ in 0..20 {
     expect @press("abcdefghijklmnopqrstuvwxyzABCDEFGHIJKLMNOPQRSTUVWXYZ") == view
     @wait(1)
@@ -298,4 +302,115 @@ test "no keys can break the game" (choices: List<(u8, Bool)>) {
     game.wait(if is_slow { 3 } else { 1 })
     expect not game.app.shift.traffic.covers(game.app.shift.artist.cell)
   }
+}
+
+fn Game.of_week(week: Week = Week.first()) -> Game { Game.opened(app: App.for_job(Job.new(week))) }
+
+// Has the bot mend that many holes, at eight keys a second, or stop at the tick `until`.
+fn Game.mend(edit self, holes: Int, until: Int = 4799) {
+  while @app.shift.potholes.whole_pictures() < holes and @app.shift.ticks < until {
+    if play.has_key_due(@app.shift, 8) and play.choose(@app.shift, true, holes) is some(action) {
+      @app.act(action)
+    }
+
+    @app.tick()
+  }
+}
+
+// Ends a try by `e` with that many whole pictures, and returns its closing view a second later.
+fn Game.end_with(edit self, pictures: Int) -> Text {
+  @mend(pictures)
+  @end_shift(:packed_up)
+  @wait(20)
+  expect @screen().contains("   {pictures} whole picture")
+  @screen()
+}
+
+test "each day opens paused, on its goal and what it brings" {
+  (passed, goal, brings) = each(
+    (0, "Monday of week 1. Goal: 4 whole pictures.", "Nothing new"),
+    (1, "Tuesday of week 1. Goal: 5 whole pictures.", "Rain: every tile takes twice as long"),
+    (2, "Wednesday of week 1. Goal: 6 whole pictures.", "Trucks: their rear wheels"),
+    (3, "Thursday of week 1. Goal: 6 whole pictures.", "Rush hour from the first second."),
+    (4, "Friday of week 1. Goal: 7 whole pictures.", "Rain, trucks, and rush hour"),
+  )
+
+  var game = Game.of_week(week_with(List.filled(passed, 100)))
+  game.wait(5)
+  screen = game.screen()
+  expect screen.contains(goal) and screen.contains(brings) and game.app.shift.ticks == 0
+  expect screen.contains("enter: start work on street {passed + 1} ")
+  expect game.press("\r").contains("Rush hour  4:00") == (passed >= 3)
+}
+
+test "Monday is street 1 as it has always been" {
+  var monday = Game.of_week(), single = Game.new()
+  _ = monday.press("\r")
+  for _ in 0..100 {
+    expect monday.screen().lines()[2..] == single.screen().lines()[2..]
+    monday.wait(1)
+    single.wait(1)
+  }
+
+  expect monday.app.shift.traffic.cars == single.app.shift.traffic.cars
+  expect single.screen().lines()[1].is_blank()
+}
+
+test "at work I see the day, and my whole pictures against the goal" {
+  var game = Game.of_week(week_with([100]))
+  expect game.press("\r").contains("Tuesday: 0 of 5 whole pictures")
+  game.mend(2)
+  expect game.screen().contains("Tuesday: 2 of 5 whole pictures")
+}
+
+test "short of the goal, n is neither offered nor works, and r plays the day again at once" {
+  var game = Game.of_week()
+  _ = game.press("\r")
+  view = game.end_with(each(0, 3))
+  expect view.contains("This try hasn't passed") and view.contains("r: this day again   q: quit")
+  game.wait(20)
+  expect game.press("n") == view
+  screen = game.press("r")
+  expect screen.contains("Monday: 0 of 4") and screen.contains("4:00") and game.app.street == 1
+}
+
+test "r keeps the day's rain, trucks and rush hour" {
+  var game = Game.of_week(week_with([100; 4]))
+  start = game.press("\r")
+  _ = game.end_with(0)
+  expect game.press("r") == start and game.app.shift.conditions == Day.friday.conditions()
+}
+
+test "once a try has passed, n opens the next day, even after a worse one" {
+  var game = Game.of_week()
+  _ = game.press("\r")
+  view = game.end_with(4)
+  expect view.contains("This try passed") and view.contains("n: Tuesday")
+  if each(false, true) {
+    _ = game.press("r")
+    worse = game.end_with(0)
+    expect worse.contains("This try hasn't passed") and worse.contains("n: Tuesday")
+  }
+
+  expect game.press("n").contains("Tuesday of week 1. Goal: 5") and game.app.street == 2
+}
+
+test "however a day's shift ends, it passes, and its closing view stays for a second" {
+  var game = Game.of_week()
+  _ = game.press("\r")
+  game.mend(4)
+  game.end_shift(each(Ending.time_up, :packed_up, :all_mended))
+  expect game.screen().contains("This try passed")
+  game.expect_view_to_stay("r: this day again")
+}
+
+test "a try passes by a picture that becomes whole only after packing up" {
+  var game = Game.of_week()
+  _ = game.press("\r")
+  var rehearsal = Game.of_week()
+  rehearsal.mend(4)
+  game.mend(4, until: rehearsal.app.shift.ticks - 5)
+  expect game.press("pe").contains("Monday: 3 of 4")
+  game.wait(5)
+  expect game.screen().contains("This try passed") and game.screen().contains("n: Tuesday")
 }
