@@ -14,7 +14,7 @@ pub type App {
   pub readonly job: Job? = none,
   // The game opens on its instructions.
   pub readonly is_paused: Bool = true,
-  // The player can't leave the closing view until they've had time to see it.
+  // The player can't leave the closing view, or the show, until they've had time to see it.
   pub readonly has_seen_gallery: Bool = false,
   pub readonly notice: Notice? = none,
   notice_ends: Size = 0,
@@ -47,6 +47,10 @@ pub fn App.go_on(edit self) {
   } else {
     self = App { ..App.new(@street +% 1), is_paused: false }
   }
+}
+
+pub fn App.leaf(edit self, days: Int) {
+  if edit @job is some(job) { job.leaf(days) }
 }
 
 pub fn App.act(edit self, action: Action) {

@@ -7,17 +7,16 @@ import screen_io { ScreenIo }
 import terminal
 import extra/term_ui as ui
 import ./app { App }
+import ./job { Job }
 import ./view
+import ./week { Week }
 
 // Mosaic in the Fast Lane: tile the potholes while the road stays open.
 data Options {
-  street: u64?,  // play this street again, in place of a random one
+  street: u64?,  // play single shifts from this street on, in place of the week
 }
 
 Options is cli.Cli { street as "--street N" }
-
-// A random street's number is short, so that it's easy to type again.
-const random_streets = 100_000
 
 // How long the program has to finish after a signal such as SIGTERM.
 const time_to_stop = 5s
@@ -40,7 +39,12 @@ fn run_on_screen(edit app: App) -> ui.Ending {
 
 fn main() -> u8 {
   options = cli.read<Options>("mosaic") catch e { return cli.report(e) }
-  var app = App.new(options.street else u64(Random.below(random_streets)))
+  var app = if options.street is some(street) {
+    App.new(street)
+  } else {
+    App.for_job(Job.new(Week.first()))
+  }
+
   ending = run_on_screen(edit app) catch e {
     return io.report(1, "mosaic: can't use the terminal: {e}")
   }

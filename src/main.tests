@@ -33,7 +33,7 @@ test "Ctrl-C works at once on the closing view" {
   Stdin.after(1s, "\r")
   Stdin.after(2s, "pe")
   Stdin.after(2200ms, "\x03")
-  expect main() == 130 and last_screen().text().contains("r: this street again")
+  expect main() == 130 and last_screen().text().contains("r: this day again")
 }
 
 test "the terminal is put back after SIGTERM" {
@@ -53,17 +53,10 @@ test "a street has to be a number" {
   expect main() == 2 and Terminal.mode is :normal
 }
 
-test "the street is random unless it's chosen" {
+test "the game opens on Monday of week 1 unless a street is chosen" {
   run_as_written()
-  var screens = Set<List<u8>>()
-  for _ in 0..5 {
-    Stdout.out = []
-    Stdin.after(1s, "q")
-    expect main() == 0
-    screens.add(Stdout.out)
-  }
-
-  expect screens.size > 1
+  Stdin.after(1s, "q")
+  expect main() == 0 and last_screen().text().contains("Monday of week 1. Goal: 4")
 }
 
 test "a shift on a chosen street runs to its end by itself" {

@@ -18,6 +18,7 @@ pub const rows = 24
 const day_row = 1
 const street_row = 2
 const message_row = 21
+const totals_row = 22
 const help_row = 23
 
 const banner: [Picture; 6] = [:heart, :boat, :cat, :tulip, :moon, :toadstool]
@@ -128,6 +129,19 @@ fn draw_verdict(edit frame: Frame, job: Job, outcome: Outcome) {
   next = Day.all.get(Int(job.day) + 1)?.title else "the week's show"
   offer: Text = if job.can_go_on() { "n: {next}   " } else { "" }
   put_help(edit frame, "r: this day again   {offer}q: quit")
+}
+
+pub fn show(job: Job) -> Frame {
+  require job.is_at_show
+
+  week = job.week
+  var frame = closing_view(job.street(), week.kept[Int(job.day)])
+  title = "The show of week {week.number}: {job.day.title}"
+  put_centered(edit frame, day_row, title, Style { color: palette.orange, bold: true })
+  totals = "This week's total {week.total()}   Best total {week.best_total()}"
+  put_centered(edit frame, totals_row, totals, Style { bold: true })
+  put_help(edit frame, "left and right, or a and d: leaf through   n: the next week   q: quit")
+  frame
 }
 
 fn closing_view(street: u64, outcome: Outcome) -> Frame {

@@ -7,7 +7,8 @@ import ./shift { Action, ticks_per_second }
 
 const tick_time = 1s / ticks_per_second
 
-// For this long the gallery ignores keys, since they were probably meant for the shift.
+// For this long the gallery and the show can't be left, since such a key was probably meant for
+// the screen before.
 const gallery_time = 1s
 
 const work_keys: List<(Key, Action)> = [
@@ -33,6 +34,9 @@ pub fn show(edit app: App) {
       ui.text(
         "Paused. Make the terminal at least {screens.columns} by {screens.rows}, or press q to quit."
       )
+    } else if app.job is some(job) and job.is_at_show {
+      ui.canvas((edit frame) => center(edit frame, screens.show(job)))
+      visit_show(edit app)
     } else if app.shift.phase is :over {
       if ui.after("gallery", gallery_time) { app.see_gallery() }
       if app.has_seen_gallery { leave_gallery(edit app) }
@@ -77,6 +81,15 @@ fn work(edit app: App) {
 // None of these is in `work_keys`, so a player who's still steering can't skip the gallery.
 fn leave_gallery(edit app: App) {
   if is_pressed(:char('r')) { app.play_again() }
+  if is_pressed(:char('n')) { app.go_on() }
+  offer_to_quit()
+}
+
+fn visit_show(edit app: App) {
+  if is_pressed(:left) or is_pressed(:char('a')) { app.leaf(-1) }
+  if is_pressed(:right) or is_pressed(:char('d')) { app.leaf(1) }
+  if ui.after("show", gallery_time) { app.see_gallery() }
+  if not app.has_seen_gallery { return }
   if is_pressed(:char('n')) { app.go_on() }
   offer_to_quit()
 }
