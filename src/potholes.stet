@@ -1,4 +1,5 @@
 // The street's potholes, and the tiles in them. Only this module can change a tile.
+import bytes { Bytes }
 import random { Rng }
 import ./car { Car }
 import ./conditions { Conditions }
@@ -13,6 +14,9 @@ pub data Hole { picture: Picture, lane: Lane, corner: Cell }
 pub data Spot { cell: Cell, picture: Picture, glaze: Glaze, tile: Tile = :bare }
 
 pub type Potholes { pub readonly holes: List<Hole>, pub readonly spots: List<Spot> }
+
+// A kept try is saved with its potholes, so that the show has the very same pictures.
+pub Potholes is Bytes
 
 pub fn Potholes.new(holes: List<Hole>) -> Potholes {
   claim every spot in result.spots { spot.tile is :bare }

@@ -1,4 +1,5 @@
 // The week so far: the try that's kept for each day. Only this module can change one.
+import bytes { Bytes }
 import ./day { Day }
 import ./outcome { Outcome }
 
@@ -14,12 +15,22 @@ pub type Week {
   claim every i in 0..@kept.size { @kept[i].passes(Day.all[i]) }
   claim every method { loses_nothing(old self, self) }
 
+pub Week is Bytes { is_saved = true }
+
 // It's the same week, no day has been lost, and no score is lower.
 pub spec fn loses_nothing(before: Week, after: Week) -> Bool {
   after.number == before.number
     and after.best_earlier_total >= before.best_earlier_total
     and after.kept.size >= before.kept.size
     and every i in 0..before.kept.size { after.kept[i].score >= before.kept[i].score }
+}
+
+// Nothing of `before` is lost in `after`, or else a later week has begun, which knows its total.
+pub spec fn supersedes(after: Week, before: Week) -> Bool {
+  loses_nothing(before, after)
+    or (after.number > before.number
+      and after.best_earlier_total >= before.best_earlier_total
+      and after.best_earlier_total >= before.kept.sum(outcome => outcome.score))
 }
 
 pub fn Week.first() -> Week { Week {} }
@@ -66,4 +77,23 @@ pub fn Week.next(self) -> Week {
   claim result.best_earlier_total == max(@best_earlier_total, @kept.sum(outcome => outcome.score))
 
   Week { number: @number + 1, best_earlier_total: @best_total() }
+}
+
+// Returns the better of two accounts of the player's work, day by day. A tie keeps this one's try.
+pub fn Week.merged_with(self, other: Week) -> Week {
+  claim supersedes(result, self) and supersedes(result, other)
+  claim result.number == max(@number, other.number)
+
+  if @number != other.number {
+    (earlier, later) = if @number < other.number { (self, other) } else { (other, self) }
+    return Week { ..later, best_earlier_total: max(later.best_earlier_total, earlier.best_total()) }
+  }
+
+  var merged = Week {
+    ..self,
+    best_earlier_total: max(@best_earlier_total, other.best_earlier_total),
+  }
+
+  for index, outcome in other.kept { _ = merged.keep(Day.all[index], outcome) }
+  merged
 }
