@@ -53,6 +53,10 @@ pub fn App.leaf(edit self, days: Int) {
   if edit @job is some(job) { job.leaf(days) }
 }
 
+pub fn App.mark_saved(edit self) {
+  if edit @job is some(job) { job.mark_saved() }
+}
+
 pub fn App.act(edit self, action: Action) {
   notice = @shift.act(action)
   @announce(notice)

@@ -8,6 +8,8 @@ pub type Job {
   // At the show, this is the day whose closing view is up.
   pub readonly day: Day,
   pub readonly is_at_show: Bool = false,
+  // Whether the save has all of this week.
+  pub readonly is_saved: Bool = true,
 }
   // No day opens until those before it have been passed, and nor does the show.
   claim Int(@day) <= @week.kept.size
@@ -15,6 +17,9 @@ pub type Job {
 
   // Nothing that was kept is lost until the player leaves the show for the next week.
   claim every method except [go_on] { loses_nothing(old @week, @week) }
+
+  // Only a save that works clears a change to the week.
+  claim every method except [mark_saved] { not @is_saved or (old @is_saved and @week == old @week) }
 
 pub fn Job.new(take week: Week) -> Job {
   claim result.week == old week
@@ -33,8 +38,10 @@ pub fn Job.end_try(edit self, outcome: Outcome) {
     @can_go_on() and @week.kept[Int(@day)].score >= outcome.score
   }
 
-  _ = @week.keep(@day, outcome)
+  if @week.keep(@day, outcome) { @is_saved = false }
 }
+
+pub fn Job.mark_saved(edit self) { @is_saved = true }
 
 pub fn Job.can_go_on(self) -> Bool { @week.has_passed(@day) }
 
@@ -51,7 +58,7 @@ pub fn Job.go_on(edit self) {
   }
 
   if @is_at_show {
-    self = Job { ..self, week: @week.next(), day: :monday, is_at_show: false }
+    self = Job { week: @week.next(), day: :monday, is_saved: false }
   } else if Day.all.get(Int(@day) + 1) is some(next) {
     @day = next
   } else {

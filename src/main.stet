@@ -1,22 +1,24 @@
-// mosaic [--street N]
+// mosaic [--save FILE] [--street N]
 //
 // Runs the game on the terminal until the player quits.
 import cli
 import io
 import screen_io { ScreenIo }
+import settings
 import terminal
 import extra/term_ui as ui
 import ./app { App }
 import ./job { Job }
+import ./save_file
 import ./view
-import ./week { Week }
 
 // Mosaic in the Fast Lane: tile the potholes while the road stays open.
 data Options {
-  street: u64?,  // play single shifts from this street on, in place of the week
+  save: cli.File?,  // keep the week in this file, in place of ~/.mosaic.save
+  street: u64?,     // play single shifts from this street on, in place of the week
 }
 
-Options is cli.Cli { street as "--street N" }
+Options is cli.Cli { save as "--save FILE", street as "--street N" }
 
 // How long the program has to finish after a signal such as SIGTERM.
 const time_to_stop = 5s
@@ -25,10 +27,10 @@ const time_to_stop = 5s
 const ui_options = ui.Options { uses_mouse: false, uses_alt: false }
 
 // Takes over the terminal, runs the view until it ends, and then puts the terminal back.
-fn run_on_screen(edit app: App) -> ui.Ending {
+fn run_on_screen(edit app: App, file: Path?) -> ui.Ending {
   (ending, received) = terminal.full_screen(time_to_stop, screen => with ScreenIo = screen.io() {
     ui.run(edit app, ui_options, (edit draft, edit provider) => with ui.View = edit provider {
-      view.show(edit draft)
+      view.show(edit draft, file)
     })
   })
 
@@ -39,13 +41,27 @@ fn run_on_screen(edit app: App) -> ui.Ending {
 
 fn main() -> u8 {
   options = cli.read<Options>("mosaic") catch e { return cli.report(e) }
-  var app = if options.street is some(street) {
-    App.new(street)
-  } else {
-    App.for_job(Job.new(Week.first()))
+  if options.street is some(street) { return play(App.new(street), none) }
+
+  file = choose_save(options.save) catch e { return io.report(1, "mosaic: {e}") }
+  week = save_file.load(file) catch e {
+    return match e {
+      io.Error(reason) => io.report(1, "mosaic: can't read the save: {reason}")
+      save_file.NotASave(_) => io.report(1, "mosaic: {file.display()} isn't a whole save")
+    }
   }
 
-  ending = run_on_screen(edit app) catch e {
+  play(App.for_job(Job.new(week)), file)
+}
+
+fn choose_save(option: cli.File?) -> Path {
+  option?.path()
+    else settings.path("HOME/.mosaic.save")
+    else fail settings.invalid("HOME", "it isn't set, so name a save with --save")
+}
+
+fn play(take app: App, file: Path?) -> u8 {
+  ending = run_on_screen(edit app, file) catch e {
     return io.report(1, "mosaic: can't use the terminal: {e}")
   }
 

@@ -1,12 +1,20 @@
 // These tests run the real main on a fake terminal. Time is simulated, so waiting takes no time.
 import sockets { FakeSignals }
-import system { FakeEnv, FakeLog, FakeStdin, FakeStdout }
+import system { FakeDisk, FakeEnv, FakeLog, FakeStdin, FakeStdout }
 import unix { FakeTerminal }
 import extra/tui
 import ./road { Cell }
+import ./samples { week_with }
 import ./sight { Sight }
 
-with Env = FakeEnv.new(),
+fn env_with_home() -> FakeEnv {
+  var env = FakeEnv.new()
+  env.vars["HOME"] = "/here"
+  env
+}
+
+with Env = env_with_home(),
+  Fs, Disk, FileInfo, FileControl = FakeDisk.new(),
   Log = FakeLog.new(),
   Signals = FakeSignals.new(),
   Stdin = FakeStdin { input: [], stays_open: true },
@@ -135,4 +143,63 @@ test "two keys do the same however quickly they're typed" {
   slowly = after_keys(first, 200ms, second)
   expect slowly.contains("@8") != slowly.contains("Paused")
   for gap in [0ms, 20ms] { expect after_keys(first, gap, second) == slowly }
+}
+
+fn spoiled_save(is_half: Bool) -> List<u8> {
+  if not is_half { return copy "hello".bytes }
+  save_file.store("real", week_with([100, 200]))
+  real = Fs.files["real"]
+  copy real[..real.size / 2]
+}
+
+test "a file that isn't a whole save is named and left alone, and the game doesn't start" {
+  run_as_written()
+  contents = spoiled_save(each(false, true))
+  Fs.files["spoiled"] = contents
+  Env.arguments = ["--save", "spoiled"]
+  expect main() == 1 and Log.lines.any(line => line.contains("spoiled"))
+  expect Fs.files["spoiled"] == contents and Stdout.out.is_empty()
+}
+
+test "a save that can't be read is named too" {
+  run_as_written()
+  save_file.store("locked", week_with([100]))
+  Fs.denied = ["locked"]
+  Env.arguments = ["--save", "locked"]
+  expect main() == 1 and Log.lines.any(line => line.contains("locked"))
+}
+
+test "a chosen street plays whatever the save holds, and never touches a file" {
+  run_as_written()
+  contents = spoiled_save(each(false, true))
+  Fs.files["spoiled"] = contents
+  Env.arguments = ["--street", "7", "--save", "spoiled"]
+  (files, changes) = (copy Fs.files, Fs.changes_tried)
+  Stdin.after(1s, "\r")
+  Stdin.after(2s, "pe")
+  Stdin.after(4s, "n")
+  Stdin.after(5s, "pe")
+  Stdin.after(7s, "q")
+  expect main() == 0 and last_screen().text().contains("Street 8: ")
+  expect Fs.files == files and Fs.changes_tried == changes
+}
+
+test "with no home folder the game needs a save or a street to be named" {
+  run_as_written()
+  _ = Env.vars.swap_remove("HOME")
+  Env.arguments = each(List<Text>(), ["--save", "mine"], ["--street", "7"])
+  Stdin.after(1s, "q")
+  expect main() == if Env.arguments.is_empty() { 1 } else { 0 }
+  expect Log.lines.any(line => line.contains("--save")) == Env.arguments.is_empty()
+}
+
+test "the save is under the home folder, unless another is named" {
+  run_as_written()
+  save_file.store(".mosaic.save", week_with([100]))
+  save_file.store("other", week_with([100, 100]))
+  is_named = each(false, true)
+  if is_named { Env.arguments = ["--save", "other"] }
+  Stdin.after(1s, "q")
+  expect main() == 0
+  expect last_screen().text().contains(if is_named { "Wednesday of" } else { "Tuesday of" })
 }

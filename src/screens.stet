@@ -17,6 +17,7 @@ pub const rows = 24
 
 const day_row = 1
 const street_row = 2
+const warning_row = 20
 const message_row = 21
 const totals_row = 22
 const help_row = 23
@@ -110,6 +111,7 @@ pub fn gallery(app: App) -> Frame {
   var frame = closing_view(app.street, outcome)
   if app.job is some(job) {
     draw_verdict(edit frame, job, outcome)
+    warn_if_unsaved(edit frame, job)
   } else {
     put_help(edit frame, "r: this street again   n: the next street   q: quit")
   }
@@ -141,7 +143,13 @@ pub fn show(job: Job) -> Frame {
   totals = "This week's total {week.total()}   Best total {week.best_total()}"
   put_centered(edit frame, totals_row, totals, Style { bold: true })
   put_help(edit frame, "left and right, or a and d: leaf through   n: the next week   q: quit")
+  warn_if_unsaved(edit frame, job)
   frame
+}
+
+fn warn_if_unsaved(edit frame: Frame, job: Job) {
+  if job.is_saved { return }
+  put_centered(edit frame, warning_row, "Not saved.", Style { color: :red, bold: true })
 }
 
 fn closing_view(street: u64, outcome: Outcome) -> Frame {

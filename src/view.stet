@@ -2,6 +2,7 @@
 import extra/term_ui as ui
 import extra/tui { Frame, Key }
 import ./app { App }
+import ./save_file
 import ./screens
 import ./shift { Action, ticks_per_second }
 
@@ -25,8 +26,8 @@ const work_keys: List<(Key, Action)> = [
 ]
 
 // This runs again after every key or timer, so change the state only inside a handler, such as
-// `if is_pressed(…)` or `if ui.every(…)`.
-pub fn show(edit app: App) {
+// `if is_pressed(…)` or `if ui.every(…)`. Single shifts have no `file` to save in.
+pub fn show(edit app: App, file: Path?) {
   ui.with_size((columns, rows) => {
     if columns < screens.columns or rows < screens.rows {
       // The game's timer isn't running here, so nothing happens out of sight.
@@ -36,16 +37,16 @@ pub fn show(edit app: App) {
       )
     } else if app.job is some(job) and job.is_at_show {
       ui.canvas((edit frame) => center(edit frame, screens.show(job)))
-      visit_show(edit app)
+      visit_show(edit app, file)
     } else if app.shift.phase is :over {
       if ui.after("gallery", gallery_time) { app.see_gallery() }
-      if app.has_seen_gallery { leave_gallery(edit app) }
+      if app.has_seen_gallery { leave_gallery(edit app, file) }
       ui.canvas((edit frame) => center(edit frame, screens.gallery(app)))
     } else if app.is_paused {
       wait_to_resume(edit app)
       ui.canvas((edit frame) => center(edit frame, screens.instructions(app)))
     } else {
-      work(edit app)
+      work(edit app, file)
       ui.canvas((edit frame) => center(edit frame, screens.at_work(app)))
     }
   })
@@ -67,7 +68,7 @@ fn wait_to_resume(edit app: App) {
   offer_to_quit()
 }
 
-fn work(edit app: App) {
+fn work(edit app: App, file: Path?) {
   for (key, action) in work_keys {
     if is_pressed(key) { app.act(action) }
   }
@@ -75,23 +76,39 @@ fn work(edit app: App) {
   // Since q is next to w and a, it only pauses here, so that a slip can't throw a shift away.
   if is_pressed(:char('p')) or is_pressed(:char('q')) or is_pressed(:escape) { app.pause() }
 
-  if ui.every("tick", tick_time) { app.tick() }
+  if ui.every("tick", tick_time) {
+    app.tick()
+    if app.shift.phase is :over { save(edit app, file) }
+  }
 }
 
 // None of these is in `work_keys`, so a player who's still steering can't skip the gallery.
-fn leave_gallery(edit app: App) {
+fn leave_gallery(edit app: App, file: Path?) {
   if is_pressed(:char('r')) { app.play_again() }
-  if is_pressed(:char('n')) { app.go_on() }
+  if is_pressed(:char('n')) { go_on(edit app, file) }
   offer_to_quit()
 }
 
-fn visit_show(edit app: App) {
+fn visit_show(edit app: App, file: Path?) {
   if is_pressed(:left) or is_pressed(:char('a')) { app.leaf(-1) }
   if is_pressed(:right) or is_pressed(:char('d')) { app.leaf(1) }
   if ui.after("show", gallery_time) { app.see_gallery() }
   if not app.has_seen_gallery { return }
-  if is_pressed(:char('n')) { app.go_on() }
+  if is_pressed(:char('n')) { go_on(edit app, file) }
   offer_to_quit()
+}
+
+fn go_on(edit app: App, file: Path?) {
+  app.go_on()
+  save(edit app, file)
+}
+
+// This runs before the next screen is drawn, so one that doesn't say "Not saved." has been saved.
+fn save(edit app: App, file: Path?) {
+  if file is some(path) and app.job is some(job) and not job.is_saved {
+    save_file.store(path, job.week) catch _ { return }
+    app.mark_saved()
+  }
 }
 
 fn center(edit frame: Frame, screen: Frame) {

@@ -1,12 +1,16 @@
 // A Session runs the view with no terminal.
+import system { FakeDisk }
 import ./day { Day }
 import ./job { Job }
+import ./outcome { Outcome }
 import ./play
 import ./road { Cell }
 import ./samples { week_with }
 import ./score
 import ./sight { Sight }
 import ./week { Week }
+
+with Fs, Disk, FileInfo, FileControl = FakeDisk.new()
 
 type Game { app: App, session: ui.Session }
 
@@ -24,7 +28,7 @@ fn Game.new() -> Game {
 }
 
 fn Game.frame(edit self) -> Frame {
-  @session.render((edit provider) => with ui.View = edit provider { show(edit @app) })
+  @session.render((edit provider) => with ui.View = edit provider { show(edit @app, "save") })
 }
 
 fn Game.screen(edit self) -> Text { @frame().text() }
@@ -461,6 +465,14 @@ test "a week's show leafs through its five kept closing views, and adds up their
     expect screen.lines()[0] == views[index].text().lines()[0]
     expect game.frame().runs()[2..22] == views[index].runs()[2..22]
   }
+
+  var restarted = Game.restarted()
+  _ = game.press("aaaa")
+  for _ in Day.all {
+    expect restarted.frame().runs() == game.frame().runs()
+    _ = restarted.press("d")
+    _ = game.press("d")
+  }
 }
 
 test "the show ignores n and q for its first second, and r altogether" {
@@ -494,4 +506,79 @@ test "after a week with a lower total, the show still gives the best" {
   expect game.screen().contains("This week's total 500   Best total 1500")
   expect game.press("d").contains("The show of week 2: Tuesday")
     and game.screen().contains("Street 7: ")
+}
+
+fn Game.restarted() -> Game { Game.of_week(save_file.load("save")) }
+
+test "a try that passes is saved on the tick when its closing view appears" {
+  var game = Game.of_week()
+  _ = game.press("\r")
+  _ = game.end_with(3)
+  expect Fs.files.is_empty()
+  _ = game.press("r")
+  game.mend(4)
+  game.end_shift(each(Ending.packed_up, :time_up, :all_mended))
+  expect save_file.load("save").kept.map(kept => kept.score) == [score.total(game.app.shift)]
+  expect not game.screen().contains("Not saved.")
+}
+
+test "a later try changes the save only if it passes with a higher score" {
+  (first_score, pictures, is_replaced) =
+    each((10, 0, false), (10, 3, false), (9000, 4, false), (10, 4, true))
+  week = week_with([first_score])
+  save_file.store("save", week)
+  var job = Job.new(Week.first())
+  job.end_try(week.kept[0])
+  var game = Game.opened(app: App.for_job(job))
+  _ = game.press("\r")
+  _ = game.end_with(pictures)
+  expect pictures == 0 or 10 < score.total(game.app.shift) < 9000
+  expect save_file.load("save").kept
+    == if is_replaced { [Outcome.of(game.app.shift)] } else { week.kept }
+}
+
+test "play goes on when the save can't be written, and the next closing view tries again" {
+  var game = Game.of_week()
+  _ = game.press("\r")
+  Fs.free_bytes = 0
+  expect game.end_with(4).contains("Not saved.")
+  expect game.press("n").contains("Tuesday of week 1")
+  _ = game.press("\r")
+  expect game.end_with(0).contains("Not saved.") and Game.restarted().app.street == 1
+
+  Fs.free_bytes = 1_000_000
+  _ = game.press("r")
+  expect not game.end_with(0).contains("Not saved.")
+  expect Game.restarted().screen().contains("Tuesday of week 1")
+}
+
+test "the show tries to save again, and says if it can't" {
+  week = week_with([100; 4])
+  save_file.store("save", week)
+  var game = Game.of_week(week)
+  _ = game.press("\r")
+  Fs.denied = ["save"]
+  expect game.end_with(7).contains("Not saved.")
+  is_mended = each(true, false)
+  if is_mended { Fs.denied = [] }
+  expect game.press("n").contains("Not saved.") == not is_mended
+  expect game.press("d").contains("Not saved.") == not is_mended
+
+  Fs.denied = []
+  expect Game.restarted().screen().contains(if is_mended { "The show" } else { "Friday of week 1" })
+}
+
+test "a new week that couldn't be saved as it began is saved by its first closing view" {
+  week = week_with([100; 5])
+  save_file.store("save", week)
+  var game = Game.of_week(week)
+  game.wait(20)
+  Fs.denied = ["save"]
+  expect game.press("n").contains("Monday of week 2")
+  _ = game.press("\r")
+  expect game.end_with(0).contains("Not saved.")
+
+  Fs.denied = []
+  _ = game.press("r")
+  expect not game.end_with(0).contains("Not saved.") and save_file.load("save") == week.next()
 }
