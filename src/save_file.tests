@@ -1,3 +1,4 @@
+import sim
 import system { FakeDisk }
 import tasks
 import ./samples { outcome, week_with }
@@ -86,4 +87,29 @@ test "a power cut at any point of a save leaves the old week or the new" {
   store("save", after) catch _ { is_saved = false }
   Disk.restart(each(0..10))
   expect load("save") == after or (load("save") == before and not is_saved)
+}
+
+// Remembers, through a crash, the furthest week that was reported as saved.
+port Progress {
+  note_saved(index: Int)
+}
+
+shared type FakeProgress { furthest: Int = 0 }
+
+FakeProgress is Progress {
+  fn note_saved(edit self, index: Int) { @furthest = max(@furthest, index) }
+}
+
+test "whenever the game is killed or the disk fails, no saved day is lost or lowered"
+    with Progress = FakeProgress {} {
+  weeks = [week_with([100]), week_with([200]), week_with([200, 100]), week_with([200, 300])]
+  store("save", weeks[0])
+  simulate(() => sim.with_crashes(() => {
+    for index in 1..weeks.size {
+      store("save", weeks[index]) catch _ { continue }
+      Progress.note_saved(index)
+    }
+  }))
+
+  expect weeks[Progress.furthest..].has(load("save"))
 }

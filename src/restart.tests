@@ -1,0 +1,80 @@
+// These tests run the real main on a simulated machine, where it's killed or runs twice at once.
+import tasks
+import extra/tui
+import server/scenarios { HostProcess, becomes_true, start_command }
+import ./main
+import ./play
+import ./shift { Action, Shift }
+
+fn screen_of(game: HostProcess) -> Text {
+  var pane = tui.Pane.new(80, 24, 0)
+  _ = pane.push(game.terminal_output().bytes)
+  pane.frame(0).text()
+}
+
+fn expect_shown(game: HostProcess, text: Str) {
+  expect becomes_true(1s, () => screen_of(game).contains(text))
+}
+
+fn start_game(opening: Str) -> HostProcess {
+  game = start_command("--save week", has_terminal: true)
+  expect_shown(game, opening)
+  game
+}
+
+table key_for(action: Action) -> Str {
+  :step(:up)    => "w"
+  :step(:down)  => "s"
+  :step(:left)  => "a"
+  :step(:right) => "d"
+  :lay_tile     => " "
+  :use_cone     => "c"
+}
+
+// Starts Monday, types the bot's keys between the ticks until that many pictures are whole, and
+// ends the shift. The bot watches a shift of its own, which keeps in step.
+fn play_monday(game: HostProcess, pictures: Int) {
+  var shift = Shift.new(1)
+  game.type_text("\r")
+  _ = tasks.sleep(25ms)
+  while shift.ticks == 0 or shift.potholes.whole_pictures() < pictures {
+    if play.has_key_due(shift, 8) and play.choose(shift, true, pictures) is some(action) {
+      _ = shift.act(action)
+      game.type_text(key_for(action))
+    }
+
+    _ = shift.tick()
+    _ = tasks.sleep(50ms)
+  }
+
+  game.type_text("pe")
+  expect_shown(game, "   {pictures} whole pictures")
+}
+
+test "a game that's killed just after its closing view starts again on the day that's due"
+    with scenarios {
+  run_as_written()
+  (pictures, opening) = each((0, "Monday"), (3, "Monday"), (4, "Tuesday"))
+  scenarios.run(main.main, autostart: false, () => {
+    game = start_game("Monday of week 1. Goal: 4")
+    play_monday(game, pictures)
+    _ = tasks.sleep(500ms)
+    game.signal(:kill)
+    again = start_game("{opening} of week 1")
+    expect_shown(again, "start work on street {if pictures == 4 { 2 } else { 1 }} ")
+  })
+}
+
+test "a second game that passes Monday with less doesn't lower the first one's score"
+    with scenarios {
+  run_as_written()
+  scenarios.run(main.main, autostart: false, () => {
+    (first, second) = (start_game("Monday"), start_game("Monday"))
+    play_monday(first, 5)
+    saved = scenarios.read_file_bytes("week")
+    play_monday(second, 4)
+    expect screen_of(second).contains("This try passed")
+      and not screen_of(second).contains("Not saved.")
+    expect saved is not none and scenarios.read_file_bytes("week") == saved
+  })
+}
