@@ -3,6 +3,7 @@ import ./conditions { Conditions }
 import ./job { Job }
 import ./outcome { Outcome }
 import ./shift { Action, Notice, Shift, ticks_per_second }
+import ./week { loses_nothing }
 
 const notice_ticks = 2 * ticks_per_second
 
@@ -23,6 +24,17 @@ pub type App {
   claim if @job is some(job) and not job.is_at_show {
     @street == (job.week.number - 1) * 5 + Int(job.day) + 1
       and @shift.conditions == job.day.conditions()
+  }
+
+  // Nothing that the player does loses a kept try, but for leaving the show.
+  claim every method {
+    if old @job is some(before) {
+      @job is some(after)
+        and (loses_nothing(before.week, after.week)
+          or (before.is_at_show and after.week.number == before.week.number + 1))
+    } else {
+      @job is none
+    }
   }
 
 pub fn App.new(street: u64, conditions: Conditions = Conditions {}) -> App {
@@ -73,6 +85,12 @@ pub fn App.pack_up(edit self) {
 }
 
 pub fn App.tick(edit self) {
+  // A try is judged only once it's over, and by what its closing view shows.
+  claim if @shift.phase is not :over { @job == old @job }
+  claim if @shift.phase is :over and @job is some(job) and Outcome.of(@shift).passes(job.day) {
+    job.can_go_on() and job.week.kept[Int(job.day)].score >= Outcome.of(@shift).score
+  }
+
   if @shift.ticks >= @notice_ends { @notice = none }
   notice = @shift.tick()
   @announce(notice)

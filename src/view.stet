@@ -105,6 +105,8 @@ fn go_on(edit app: App, file: Path?) {
 
 // This runs before the next screen is drawn, so one that doesn't say "Not saved." has been saved.
 fn save(edit app: App, file: Path?) {
+  claim before App.mark_saved(_) { save_file.store returned _ }
+
   if file is some(path) and app.job is some(job) and not job.is_saved {
     save_file.store(path, job.week) catch _ { return }
     app.mark_saved()
