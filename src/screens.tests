@@ -143,7 +143,7 @@ test "in rain a narrow hole's tile is stated to take 200 ticks, and does" {
     app.tick()
     expect app.shift.potholes.spot_at(cell)?.tile
       == some(if tick < 200 { :wet(200 - tick) } else { :permanent })
-    if tick is 19 | 20 and not app.shift.traffic.covers(cell) {
+    if tick is 19 | 20 {
       expect app.look_at(cell) == if tick == 19 { "10" } else { "~9" }
     }
   }

@@ -149,6 +149,13 @@ test "a shift that's all rush hour has about half as many cars again in its firs
   expect usual * 5 / 4 <= rush <= usual * 7 / 4
 }
 
+test "a shift that's all rush hour finds the street already busy" {
+  streets = List.filled_by(20, i => u64(i))
+  usual = streets.sum(street => Shift.new(street).traffic.cars.size)
+  conditions = Conditions { is_all_rush_hour: true }
+  expect streets.sum(street => Shift.new(street, conditions).traffic.cars.size) >= usual * 5 / 4
+}
+
 test "tiles that are wet at the end take their chances, without the cones" {
   var shift = heart_shift()
   _ = shift.act_at(18, 12, :use_cone)
