@@ -62,7 +62,7 @@ None.
 - A kept try is saved as its closing view appears, and a new week as it begins. Nothing is written until there's one of those.
 - The game starts on the first day not yet passed, or on the show if all five are.
 - A file that can't be read, or isn't a whole save, is named on standard error and left untouched, and the game exits with status 1. An empty file, or a save with a byte changed, isn't whole.
-- If the save can't be written, play goes on. Closing views and the show say "Not saved." until a save works. Each tries again as it appears, and so does going on by `n`.
+- If the save can't be written, play goes on. Closing views and the show say "Not saved." until a save works. Each tries again as it appears, and so does `n`.
 - A file that stops being a whole save during play is left untouched too, and counts as one that can't be written.
 - Two games may share a save. It then has the later week, each day's better try and the best total, though each game shows only what it began with and what it played.
 - `--street N` plays single shifts, with no goal, and never reads or writes a save.

@@ -1,10 +1,11 @@
 # Mosaic in the Fast Lane
 
-A terminal game. You have four minutes to fill nine potholes with mosaics while the road stays open. Carry tiles from the curb, dart between the cars, and use three cones to steer their wheels away from work that's still wet. The shift ends with a view of the pictures that survived.
+A terminal game. You have four minutes to fill nine potholes with mosaics while the road stays open. Carry tiles from the curb, dart between the cars, and use three cones to steer their wheels away from work that's still wet. The shift ends with a view of the pictures that survived. Five shifts make a week, which gets harder by the day, and the game remembers it.
 
     stet build
-    tmp/main                # a random street
-    tmp/main --street 7     # the same street each time
+    tmp/main                # the week, which is saved in ~/.mosaic.save
+    tmp/main --save FILE    # the week, saved in that file
+    tmp/main --street 7     # single shifts from that street on, with no save
 
 It needs a terminal of at least 80 by 24. It looks best in 256 colors, and is playable with 16 or none.
 
@@ -14,21 +15,35 @@ It needs a terminal of at least 80 by 24. It looks best in 256 colors, and is pl
 | space | Lay a tile in the hole underfoot. |
 | `c` | Put down a cone, or pick up one that you're on or beside. |
 | `p`, `q` or Esc | Pause and show the instructions. From there Enter or `p` goes on, `e` ends the shift and `q` quits. |
-| `r`, `n` or `q` | Once the closing view has shown for a second: play this street again, play the next, or quit. |
+| `r`, `n` or `q` | Once the closing view has shown for a second: play it again, go on, or quit. In a week, `n` needs the day to have been passed. |
+| left and right, or `a` `d` | Leaf through the week's show. After its first second, `n` begins the next week and `q` quits. |
 
 - Letters work in either case, so Caps Lock makes no difference.
-- A tile sets in 100 to 160 ticks, depending on its hole, and there are 20 ticks in a second. The line under the street states the ticks, and a wet tile shows its seconds, as in `~5`.
+- A tile sets in 100 to 160 ticks, depending on its hole, or twice that in rain, and there are 20 ticks in a second. The line under the street states the ticks, and a wet tile shows its seconds, as in `~5` or `12`.
 - Wheels run on the two dark tracks of each lane, which are marked `› › ›`. A narrow picture fits between them, until someone changes lanes over it.
 - A cone keeps cars off the dotted stretch behind it, and sends them over something else. Drivers take turns, so one who has stood at a cone for two seconds is let in. One lane always has to stay free of cones.
 - Don't put one cone's dots beside a driver who's at another. They'll be stuck until you move one, and the line under the street says so.
 - A permanent tile scores 10 in the nearest lane, 20 in the middle and 30 in the fast lane. A whole picture counts double, and mending the whole street adds 20 for each second to spare.
 
+## The week
+Week 1 is streets 1 to 5, week 2 is streets 6 to 10, and so on.
+
+| Day | Goal, in whole pictures | What it brings |
+|-|-|-|
+| Monday | 4 | Nothing new |
+| Tuesday | 5 | Rain, which doubles every setting time |
+| Wednesday | 6 | Trucks, which are hatched `╬╬`. Their rear wheels fill the lane, so narrow pictures need cones too |
+| Thursday | 6 | Rush hour from the first second |
+| Friday | 7 | All three |
+
+A try passes if its closing view has the day's goal. Try a day as often as you like: the highest score that passed is kept, and is saved as its closing view appears. After Friday comes a show of the five kept views, with the week's total and the best of any week. The game starts where you left off. NOTES.md says what happens when a save is damaged or can't be written.
+
 ## What's proved
-These hold for every tick and every action of a shift, before and after packing up.
+The rules of a shift hold for every tick and every action, before and after packing up, in rain and with trucks too.
 
 **Tiles**
 - In each tick, a wet tile is ruined if a wheel is on its cell, and otherwise gets one tick nearer to setting. No other tile changes. Moving, laying tiles, using cones and packing up can't harm or hurry one.
-- A tile is permanent after exactly its stated number of undisturbed ticks, and stays so.
+- A tile is permanent after exactly its stated number of undisturbed ticks, and stays so. That number is its picture's, or twice that in rain.
 
 **You**
 - Laying a tile uses one that you carry, and you lose tiles in no other way. You gain them only at the curb, and coming back to it always gives you eight.
@@ -38,7 +53,7 @@ These hold for every tick and every action of a shift, before and after packing 
 **Cars**
 - A car moves at most one cell along and one across between two looks at the tiles, so a wheel can't jump over one. Nothing that you do moves a car.
 - A car comes in out of sight, stays on the road, and is never lost until it has driven off the far end.
-- A car that keeps to its lane has wheels only on that lane's two outer rows.
+- A car that keeps to its lane has wheels only on that lane's two outer rows. So has a truck, but for its rear axle, which has a wheel on every row that it covers.
 - A driver begins a change of lane only where the new lane is free of cars from three cells behind to two ahead, and no cone or dotted stretch is alongside. No two cars ever overlap.
 - Whenever a driver is due to move, they move on or brake. One who's within seven cells of a cone in their lane, and isn't merging, brakes. In both cases braking means brake lights, and a speed below the slowest lane's.
 - You're never left under a car, and no car reaches the curb. You move one cell at most for each action, and otherwise only to the curb, when a car reaches you, you pack up or time is up.
@@ -51,7 +66,14 @@ These hold for every tick and every action of a shift, before and after packing 
 
 **The end**
 - No tile is laid after the four minutes (4,800 ticks) are up. Work stops sooner only if you pack up or every tile is permanent.
-- A shift is over on the first tick that finds work stopped and no tile wet, which is by tick 4,960.
+- A shift is over on the first tick that finds work stopped and no tile wet, which is by tick 4,960, or 5,120 in rain.
+
+**The week**
+- A try is kept just when it has the day's goal, and is the first to pass or scores higher than the kept one. No other day changes. Counting its whole pictures and its score is only tested.
+- A day is open only if each day before it has a kept try that met its goal, and the show only if all five have. The shift that's played has that day's street number and conditions.
+- No kept day is lost, nor its score lowered, until you leave the show for the next week. That week remembers the best total.
+- A week's bytes read back as the same week.
+- What a save writes has every day of the game's week and of the file's, at no lower a score, unless one is a later week, which then has the better total. Over a file that doesn't read as a save, there's nothing to write.
 
 ### Where the proofs stop
 - These are proved of one driver's turn, given the other cars. A driver is *waiting* once they've stood for 40 ticks, are at a cone, and have a way around it.
@@ -61,13 +83,17 @@ These hold for every tick and every action of a shift, before and after packing 
 - That the traffic as a whole keeps flowing, and that no car stands for more than 20 seconds, are only tested. So are the order among several waiting drivers, and when the open lane holds back.
 - That new cars keep coming, and that each key asks for the right action, are only tested.
 - Most of a shift's claims are on `act`, `pack_up` and `tick`, which are the only ways to change one. A new method would need its own.
-- Which cells a car covers, and which four are its wheels, are definitions that the claims share with the code. They're only tested.
+- Which cells a car covers, and which are its wheels (but for a truck's rear axle), are definitions that the claims share with the code. They're only tested.
+- That the game saves at the right moments, loads what it saved, and leaves a whole save when it's killed, are only tested.
 - The claims are about ticks. That 20 pass in a second is only tested.
 - Nothing is proved about the screen, or that the program never panics. Ranges, such as a cell being on the street, are checked at run time wherever the compiler couldn't prove them.
 
 ## What's only tested
 - The screen, which src/sight.tests reads back cell by cell, in color. During work it has to show each car, tire, brake light, cone, dotted stretch and tile where it is. The closing view has to show just the surviving tiles, in their places and colors.
 - Whole shifts, which a bot plays in src/play.tests, and can win. A referee keeps its own account of every tile, and holds the closing view and the score to it. A warden (src/traffic_warden.tests) checks every car's move and every cone, and times every stop.
-- The 20 seconds, at rush hour with cones anywhere (src/flow.tests). New cones that keep going down in a standing queue can make a stop a little longer, as NOTES.md says.
+- The 20 seconds, at rush hour with cones anywhere (src/flow.tests). New cones that keep going down in a standing queue can make a stop a little longer, as rule 8 in NOTES.md says.
 - That the traffic with no cone out hasn't changed, on three streets.
+- What each day brings, that trucks drive just as the taxis and vans would have, and that a bot at eight keys a second passes all of week 1.
+- The save (src/save_file.tests): cut short or changed at every byte, through kills, power cuts and disk faults, and with several games at once. src/restart.tests plays Monday through the real main and kills it, and test/run.stet has the built program begin a new week.
+- The days' instructions, the show, "Not saved.", and that `--street` leaves the save alone.
 - The layout of the potholes, the cars' speeds, rush hour, the keys, the messages, the closing view's first second, and the tracks in 16 colors and in none.
