@@ -70,7 +70,7 @@ The rules of a shift hold for every tick and every action, before and after pack
 
 **The week**
 - A try is kept just when it has the day's goal, and is the first to pass or scores higher than the kept one. No other day changes. Counting its whole pictures and its score is only tested.
-- A day is open only if each day before it has a kept try that met its goal, and the show only if all five have. The shift that's played has that day's street number and conditions.
+- A day is open only if each day before it has a kept try that met its goal, and the show only if all five have. The shift is played in that day's conditions. That it has the holes and cars of that day's street is only tested.
 - No kept day is lost, nor its score lowered, until you leave the show for the next week. That week remembers the best total.
 - A week's bytes read back as the same week.
 - What a save writes has every day of the game's week and of the file's, at no lower a score, unless one is a later week, which then has the better total. Over a file that doesn't read as a save, there's nothing to write.

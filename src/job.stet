@@ -1,7 +1,7 @@
 // Where the player is in the week: on one of its days, or at the show that ends it.
 import ./day { Day }
 import ./outcome { Outcome }
-import ./week { Week, loses_nothing }
+import ./week { Week, loses_nothing, supersedes }
 
 pub type Job {
   pub readonly week: Week,
@@ -49,6 +49,7 @@ pub fn Job.can_go_on(self) -> Bool { @week.has_passed(@day) }
 pub fn Job.go_on(edit self) {
   proved require @can_go_on()
 
+  claim supersedes(@week, old @week)
   claim if old @is_at_show {
     @week.number == (old @week).number + 1 and @day is :monday and not @is_at_show
   } else {
