@@ -1,19 +1,21 @@
 # Notes
 
 ## Open questions
-None.
+- Should `b` have just the three refusals that its ticket lists? It has two more, which `c` has too, since it could otherwise close every lane (rule 5) or put a cone where a merging car would drive through it (rule 4).
 
 ## Rules that must always hold
 1. My work is damaged only where a wheel touches it, in rain and under trucks too, and a wheel always ruins a wet tile. A car that straddles a narrow patch does it no harm.
 2. My tile is permanent after exactly its stated number of undisturbed ticks, in rain too, and nothing harms it after that.
 3. A driver changes lanes only into a real gap, even when somebody lets them in, so cars never run into each other.
 4. A driver who can't merge brakes. Nobody drives through my cone, or starts to cut in just behind it.
-5. I have three cones, and the road stays open: a cone is refused in the last lane that has none.
+5. I have three cones, and the road stays open: a cone is refused in the last lane that has none. `b` may bring one there only if that leaves its old lane with none.
 6. Every tile that I lay was carried from the curb.
 7. The shift ends, and shows the pictures that really survived. However it ends, that view stays for a second, whichever letters I press.
-8. Unless my cones leave a driver no way around, no car stands still for more than 20 seconds. The one exception is a driver who has already stood a long time, and then gets a new cone at their bumper. They need a real gap all over again, since rules 3 and 4 come first.
+8. Unless my cones leave a driver no way around, no car stands still for more than 20 seconds. The one exception is a driver who has already stood a long time, and then gets a new cone at their bumper, by `c` or by `b`. They need a real gap all over again, since rules 3 and 4 come first.
 9. Until I begin the next week, a saved day is never lost, nor its score lowered: not by a worse try, by quitting, or by the game being killed at any moment.
 10. No day opens until the one before it has been passed.
+11. `b` never changes how many cones are out, and moves no cone but the oldest.
+12. Bringing a cone doesn't move me or any car, and doesn't harm, hurry or cost a tile.
 
 ## Other rules
 ### A shift
@@ -29,6 +31,9 @@ None.
 - A driver who has begun to merge finishes it, even into a new cone's dots.
 - A cone can't go on a painted line, or in a part of a lane that a car is in or is merging into. It can go just ahead of a standing car.
 - Of two cones in reach, the artist picks up the one that was put down first.
+- `b` brings the cone that has been out longest to the cell underfoot, at once and from any distance. It then counts as the one put down last. Cones in hand make no difference.
+- A cone that can't be brought stays where it is, and is still the oldest. The message is the first that fits: no cone is out, I'm on or beside any cone (the oldest too), I'm not inside a lane, no lane would be left open, or a car is using that part of the lane.
+- Like `c`, `b` does nothing, and says nothing, while I'm dazed, paused or packed up.
 - Drivers see a cone 18 cells ahead, pass on the fast side if they can, and go back to their own lane afterward.
 - Once a driver has stood at a cone for two seconds, a driver in the lane that they need holds back, with brake lights on, until they begin to merge. Time that they'd already stood when the cone went down counts.
 - From the middle lane, the lane that they need is one with no cone at all, on the fast side if both are free.
