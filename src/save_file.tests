@@ -17,6 +17,15 @@ test "a week reads back as it was stored" {
   expect load("save") == week and Fs.files.keys() == ["save"]
 }
 
+// The game wrote this before cones could be brought. Players have such files, so never remake it.
+const earlier_save: [u8] = embed "two_days.save"
+
+test "a save from an earlier version opens on the same day, with the same kept tries" {
+  Fs.files["save"] = copy earlier_save
+  expect load("save") == week_with([1200, 1700])
+  expect load("save").day_to_pass() == some(:wednesday)
+}
+
 test "the largest week is far smaller than the largest file that's read" {
   var week = Week.first()
   for day in [0, 1, 2, 3, 4] {
