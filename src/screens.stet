@@ -214,6 +214,8 @@ table notice_text(notice: Notice) -> Str {
   :cannot_lay(:no_hole)         => "Stand in a pothole to lay a tile."
   :cannot_lay(:already_tiled)   => "There's a tile here already."
   :cannot_cone(:none_left)      => "All three cones are out. Stand by one and press c to lift it."
+  :cannot_cone(:none_out)       => "No cone is out. Press c to put one down."
+  :cannot_cone(:here_already)   => "There's a cone here already."
   :cannot_cone(:not_in_lane)    => "A cone has to go inside a lane."
   :cannot_cone(:last_open_lane) => "The road stays open! One lane has to be free of cones."
   :cannot_cone(:in_the_way)     => "A car is already using that part of the lane."

@@ -10,6 +10,8 @@ test "each notice says its own reason, and fits on the screen" {
     (:cannot_lay(:no_hole), "in a pothole"),
     (:cannot_lay(:already_tiled), "here already"),
     (:cannot_cone(:none_left), "three cones"),
+    (:cannot_cone(:none_out), "No cone is out"),
+    (:cannot_cone(:here_already), "a cone here"),
     (:cannot_cone(:not_in_lane), "inside a lane"),
     (:cannot_cone(:last_open_lane), "stays open"),
     (:cannot_cone(:in_the_way), "A car"),

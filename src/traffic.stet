@@ -4,6 +4,7 @@ import ./cone { Cone, max_cones }
 import ./driver { brakes_for, is_one_step, keeps_pace, leaves_gap, respects }
 import ./road { Cell, Lane }
 
+// The cones are in the order in which they were put down, so the first is the oldest.
 pub type Traffic { pub readonly cars: List<Car> = [], pub readonly cones: List<Cone> = [] }
   claim are_all_apart(@cars)
   claim are_off_cones(@cars, @cones)
@@ -136,7 +137,13 @@ pub fn Traffic.has_stuck_driver(self) -> Bool {
   @cars.any(car => driver.is_stuck(car, @cones))
 }
 
-pub type CannotCone = none_left | not_in_lane | last_open_lane | in_the_way
+pub type CannotCone =
+  | none_left
+  | none_out
+  | here_already
+  | not_in_lane
+  | last_open_lane
+  | in_the_way
 
 pub fn Traffic.place_cone(edit self, cell: Cell) {
   claim @cars == old @cars
@@ -144,13 +151,18 @@ pub fn Traffic.place_cone(edit self, cell: Cell) {
   claim succeeds == has_room_for_cone(old self, cell)
 
   if @cones.size == max_cones { fail CannotCone.none_left }
+  @cones.push(cone_for(cell, @cars, @cones))
+}
+
+// Returns a cone for that cell, or fails if one can't stand there among these cars and cones.
+fn cone_for(cell: Cell, cars: [Car], others: [Cone]) -> Cone {
   cone = Cone.at(cell) else fail CannotCone.not_in_lane
-  if road.lanes.all(lane => lane == cone.lane or @cones.any(other => other.lane == lane)) {
+  if road.lanes.all(lane => lane == cone.lane or others.any(other => other.lane == lane)) {
     fail CannotCone.last_open_lane
   }
 
-  if @cars.any(car => car.is_on(cone)) { fail CannotCone.in_the_way }
-  @cones.push(cone)
+  if cars.any(car => car.is_on(cone)) { fail CannotCone.in_the_way }
+  cone
 }
 
 pub spec fn is_one_placed(before: [Cone], after: [Cone], cell: Cell) -> Bool {
@@ -159,12 +171,40 @@ pub spec fn is_one_placed(before: [Cone], after: [Cone], cell: Cell) -> Bool {
     and after[before.size].cell == cell
 }
 
-// A cone is left, the cell is in a part of a lane that's free of cars, and another lane is open.
 pub spec fn has_room_for_cone(traffic: Traffic, cell: Cell) -> Bool {
+  traffic.cones.size < 3 and takes_cone(cell, traffic.cars, traffic.cones)
+}
+
+// The cell is in a part of a lane that's free of cars, and the other cones leave another lane open.
+spec fn takes_cone(cell: Cell, cars: [Car], others: [Cone]) -> Bool {
   lane = road.lane_at(cell.y) else return false
-  traffic.cones.size < 3
-    and (every car in traffic.cars { not car.is_in(lane, cell.x, cell.x) })
-    and (is_open((lane + 1) % 3, traffic.cones) or is_open((lane + 2) % 3, traffic.cones))
+  (every car in cars { not car.is_in(lane, cell.x, cell.x) })
+    and (is_open((lane + 1) % 3, others) or is_open((lane + 2) % 3, others))
+}
+
+// Moves the oldest cone to this cell, where it's the newest.
+pub fn Traffic.bring_cone(edit self, cell: Cell) {
+  claim @cars == old @cars
+  claim if fails { @cones == old @cones } else { is_oldest_brought(old @cones, @cones, cell) }
+  claim succeeds == can_bring_cone(old self, cell)
+
+  if @cones.is_empty() { fail CannotCone.none_out }
+  if @cones.any(cone => cone.cell.is_near(cell)) { fail CannotCone.here_already }
+  brought = cone_for(cell, @cars, @cones[1..])
+  _ = @cones.remove(0)
+  @cones.push(brought)
+}
+
+// The first cone is now the last, and in that cell. The others keep their places and their order.
+pub spec fn is_oldest_brought(before: [Cone], after: [Cone], cell: Cell) -> Bool {
+  before.size > 0 and is_one_placed(before[1..], after, cell)
+}
+
+// A cone is out, none is in reach, and one could go down here if the oldest were gone.
+pub spec fn can_bring_cone(traffic: Traffic, cell: Cell) -> Bool {
+  traffic.cones.size > 0
+    and (every cone in traffic.cones { not is_in_reach(cone, cell) })
+    and takes_cone(cell, traffic.cars, traffic.cones[1..])
 }
 
 // Picks up a cone that's in this cell or beside it, and returns false if there's none.

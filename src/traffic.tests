@@ -72,6 +72,54 @@ test "a cone can't go outside the lanes, or where a car is or is merging" {
   expect traffic.place_cone(Cell { x: 15, y: each(2, 9) }) fails :in_the_way
 }
 
+fn with_cones(cells: [Cell], cars: List<Car> = []) -> Traffic {
+  var traffic = Traffic { cars }
+  for cell in cells { traffic.place_cone(cell) }
+  traffic
+}
+
+test "the oldest cone is brought from any distance, and is then the newest" {
+  places = [Cell { x: 0, y: 1 }, Cell { x: 15, y: 2 }, Cell { x: 25, y: 2 }]
+  cells = places.first_items(each(1..=3))
+  var traffic = with_cones(cells)
+  here = each(Cell { x: 39, y: 14 }, Cell { x: 2, y: 1 }, Cell { x: 0, y: 3 })
+  traffic.bring_cone(here)
+  expect traffic.cones.map(cone => cone.cell) == cells[1..] + [here]
+}
+
+test "a cone isn't brought if none is out, or to a cell on or beside any, even outside a lane" {
+  var empty = Traffic.new()
+  expect empty.bring_cone(Cell { x: 10, y: each(13, 16) }) fails :none_out
+
+  cells = [Cell { x: 5, y: 14 }, Cell { x: 15, y: 6 }, Cell { x: 25, y: 11 }]
+  var traffic = with_cones(cells)
+  near = cells[each(0..3)]
+  here = Cell { x: near.x + each(-1..=1), y: near.y + each(-1..=1) }
+  expect traffic.bring_cone(here) fails :here_already
+  expect traffic == with_cones(cells)
+}
+
+test "a cone isn't brought outside the lanes, or to where a car is or is merging" {
+  before = with_cones([Cell { x: 30, y: 13 }], [Car { tail: 10, lane: 1, offset: -5 }])
+  var traffic = copy before
+  expect traffic.bring_cone(Cell { x: 3, y: each(0, 5, 10, 15, 16) }) fails :not_in_lane
+  expect traffic.bring_cone(Cell { x: each(10, 15), y: each(2, 9) }) fails :in_the_way
+  expect traffic == before
+}
+
+test "a cone is brought to the last open lane only if that opens the one that it leaves" {
+  (fast, other_fast, middle) = (Cell { x: 5, y: 2 }, Cell { x: 15, y: 2 }, Cell { x: 25, y: 7 })
+  here = Cell { x: 35, y: 12 }
+  cells = each([fast, other_fast, middle], [fast, middle, other_fast])
+  var traffic = with_cones(cells)
+  expect traffic.bring_cone(here) fails :last_open_lane
+  expect traffic == with_cones(cells)
+
+  traffic = with_cones([middle, fast, other_fast].first_items(each(2, 3)))
+  traffic.bring_cone(here)
+  expect traffic.cones.all(cone => cone.lane != road.middle_lane)
+}
+
 test "a car that has begun to merge goes on, into the shelter of a cone that's then put down" {
   var traffic = Traffic { cars: [Car { tail: 17, lane: 2, offset: -5 }] }
   traffic.place_cone(Cell { x: 16, y: 12 })
