@@ -138,7 +138,7 @@ fn after_keys(first: Str, gap: Duration, second: Str) -> Text {
 
 test "two keys do the same however quickly they're typed" {
   run_as_written()
-  keys = ["\x1b", "\x1b[C", "d", " ", "c", "p", "\r"]
+  keys = ["\x1b", "\x1b[C", "d", " ", "c", "b", "p", "\r"]
   (first, second) = (each(keys), each(keys))
   slowly = after_keys(first, 200ms, second)
   expect slowly.contains("@8") != slowly.contains("Paused")

@@ -29,6 +29,7 @@ table key_for(action: Action) -> Str {
   :step(:right) => "d"
   :lay_tile     => " "
   :use_cone     => "c"
+  :bring_cone   => "b"
 }
 
 // Starts Monday, types the bot's keys between the ticks until that many pictures are whole, and

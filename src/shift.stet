@@ -7,8 +7,8 @@ import ./conditions { Conditions }
 import ./potholes { CannotLay, Potholes, Spot, is_one_laid, is_ticked, takes_tile }
 import ./road { Cell }
 import ./traffic {
-  CannotCone, Traffic, has_room_for_cone, is_a_tick_later, is_in_reach, is_one_lifted,
-  is_one_placed,
+  CannotCone, Traffic, can_bring_cone, has_room_for_cone, is_a_tick_later, is_in_reach,
+  is_oldest_brought, is_one_lifted, is_one_placed,
 }
 
 pub const ticks_per_second = 20
@@ -21,7 +21,7 @@ const warm_up_ticks = 200
 // After the artist has packed up, the traffic runs on until the last wet tile is set or ruined.
 pub type Phase = working | packed_up | over
 
-pub type Action = step(Direction) | lay_tile | use_cone
+pub type Action = step(Direction) | lay_tile | use_cone | bring_cone
 
 // Something to tell the player.
 pub type Notice =
@@ -153,12 +153,14 @@ pub fn Shift.act(edit self, action: Action) -> Notice? {
     is_one_laid(spots, @potholes.spots, stood)
   }
 
-  // A cone goes down underfoot, or comes up from within reach, and only when the player asks.
+  // A cone goes down underfoot, comes up from within reach or is brought, and only when the player
+  // asks.
   spec cones = (old @traffic).cones
   claim @traffic.cones == cones
     or (action is :use_cone
       and (is_one_placed(cones, @traffic.cones, @artist.cell)
         or is_one_lifted(cones, @traffic.cones, @artist.cell)))
+    or (action is :bring_cone and is_oldest_brought(cones, @traffic.cones, @artist.cell))
 
   // The cone key lifts one if it can, and otherwise puts one down if the rules allow.
   claim if can_act and action is :use_cone {
@@ -167,6 +169,24 @@ pub fn Shift.act(edit self, action: Action) -> Notice? {
     } else if has_room_for_cone(old @traffic, stood) {
       is_one_placed(cones, @traffic.cones, stood)
     }
+  }
+
+  // The oldest cone is brought just when the rules allow, and otherwise the player is told.
+  claim if action is :bring_cone {
+    if can_act and can_bring_cone(old @traffic, stood) {
+      is_oldest_brought(cones, @traffic.cones, stood) and result is none
+    } else {
+      @traffic.cones == cones
+        and if can_act { result is some(:cannot_cone(_)) } else { result is none }
+    }
+  }
+
+  // Brought or not, no cone is gained or lost, only the oldest may move, and nothing else changes.
+  claim if action is :bring_cone {
+    @traffic.cones.size == cones.size
+      and (every i in 1..cones.size { @traffic.cones.has(cones[i]) })
+      and @artist == old @artist
+      and @potholes == old @potholes
   }
 
   if @phase is not :working or @artist.is_dazed() { return none }
@@ -184,6 +204,7 @@ pub fn Shift.act(edit self, action: Action) -> Notice? {
     :use_cone => if not @traffic.lift_cone(@artist.cell) {
       @traffic.place_cone(@artist.cell) catch reason { return :cannot_cone(reason) }
     }
+    :bring_cone => @traffic.bring_cone(@artist.cell) catch reason { return :cannot_cone(reason) }
   }
 
   none

@@ -23,6 +23,7 @@ const work_keys: List<(Key, Action)> = [
   (:char('d'), :step(:right)),
   (:char(' '), :lay_tile),
   (:char('c'), :use_cone),
+  (:char('b'), :bring_cone),
 ]
 
 // This runs again after every key or timer, so change the state only inside a handler, such as
