@@ -36,6 +36,7 @@ const how_to_play = """
 
   Cone   c        Put one just left of a hole, or pick it up again. Drivers
                   go around it when they find a gap, and over something else.
+         b        Bring the cone that has been out longest to where you stand.
 
   Tiles score 10, 20 or 30 by their lane, and a whole picture counts double.
   """
@@ -44,12 +45,7 @@ pub fn instructions(app: App) -> Frame {
   var frame = Frame.new((columns, rows))
 
   // The rest moves aside to make room for a day's briefing.
-  (title_row, banner_row, text_row, prompt_row) = if app.job is none {
-    (1, 3, 8, 22)
-  } else {
-    (0, 1, 9, 23)
-  }
-
+  (title_row, banner_row, text_row) = if app.job is none { (1, 3, 8) } else { (0, 1, 9) }
   title = "M O S A I C   I N   T H E   F A S T   L A N E"
   put_centered(edit frame, title_row, title, Style { color: palette.orange, bold: true })
   for index, picture in banner {
@@ -70,7 +66,7 @@ pub fn instructions(app: App) -> Frame {
     "enter: start work on street {app.street}   q: quit"
   }
 
-  put_centered(edit frame, prompt_row, prompt, Style { bold: true })
+  put_centered(edit frame, help_row, prompt, Style { bold: true })
   frame
 }
 
@@ -102,7 +98,10 @@ pub fn at_work(app: App) -> Frame {
     put_centered(edit frame, message_row, advice(app.shift), Style {})
   }
 
-  put_help(edit frame, "arrows or wasd: move   space: lay a tile   c: cone   p: pause")
+  put_help(
+    edit frame,
+    "arrows or wasd: move   space: lay a tile   c: cone   b: bring a cone   p: pause",
+  )
   frame
 }
 

@@ -1,6 +1,8 @@
 import ./conditions { Conditions }
+import ./job { Job }
 import ./play
 import ./road { Cell }
+import ./samples { week_with }
 import ./shift { Action }
 import ./sight { Sight }
 
@@ -163,4 +165,28 @@ test "in rain the closing view waits for a tile that's laid in the last second" 
   app.tick()
   expect app.shift.phase is :over
   Sight(gallery(app), top: street_row).expect_mosaics(app.shift.potholes.holes, [cell])
+}
+
+test "the instructions and the help line name b, with nothing cut off or overwritten" {
+  passed = each(0..=5)
+  var app = if passed == 5 {
+    App.new(7)
+  } else {
+    App.for_job(Job.new(week_with(List.filled(passed, 100))))
+  }
+
+  has_started = each(false, true)
+  if has_started { app.tick() }
+
+  // Each line of the text is there whole, with nothing else on its row, and then the prompt.
+  shown = instructions(app).text().lines().map(line => line.trim())
+  expect instructions(app).columns == 80 and shown.size == 24
+  text = how_to_play.lines().map(line => line.trim())
+  top = shown.find(text[0]) else panic("the text is missing")
+  expect shown[top..top + text.size] == text and shown[23].ends_with("q: quit")
+  expect shown.has("b        Bring the cone that has been out longest to where you stand.")
+  if app.job is some(job) { expect shown.has(briefing(job.day)) }
+
+  expect at_work(app).text().lines()[23].trim()
+    == "arrows or wasd: move   space: lay a tile   c: cone   b: bring a cone   p: pause"
 }

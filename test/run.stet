@@ -52,6 +52,7 @@ fn play_a_shift(program: Setting) {
   game.press("", "start work")
   game.press("\r", "3:59")
   game.press(" ", "Stand in a pothole")
+  game.press("b", "No cone is out")
   game.press("pe", "0 whole pictures")
   game.quit()
 }
