@@ -97,6 +97,27 @@ test "wherever the cones are, and if they're moved, no car stands for 20 seconds
   expect longest_stop(seed, cells, ticks_per_move) <= 400
 }
 
+test "no car stands for 20 seconds at rush hour, while cones are brought from lane to lane" {
+  (cones, ticks_per_move) = (each(1..=3), each(10, 45, 120, 500))
+  var rng = random.new(ticks_per_move), arrivals = Arrivals.new(random.new(cones))
+  var traffic = Traffic.new(), stopwatch = Stopwatch([]), brought = 0
+  for tick in 1..=2400 {
+    cell = cell_in(rng.below(3), edit rng)
+    if traffic.cones.size < cones {
+      _ = try_to_place(edit traffic, cell)
+    } else if tick > (brought + 1) * ticks_per_move {
+      traffic.bring_cone(cell) catch _ {}
+      if traffic.cones.last()?.cell == some(cell) { brought += 1 }
+    }
+
+    arrivals.tick(edit traffic, :rush_hour)
+    traffic.tick()
+    stopwatch.see_tick(traffic.cars, traffic.cones)
+  }
+
+  expect brought >= 2000 / ticks_per_move and stopwatch.longest <= 400
+}
+
 // This is the exception to rule 8 in NOTES.md. A very few other seeds of the test above do the
 // same.
 test "a driver who gets one new cone after another in their way can stand a little longer" {

@@ -292,22 +292,52 @@ test "the screen shows every car, cone and tile as it is, all through a minute's
   expect merging > 0 and braking > 0 and app.shift.potholes.whole_pictures() > 0
 }
 
-test "the rules hold wherever and whenever a player moves cones" (
-  street: u64,
-  errands: [(Cell, u8); 8],
-) {
+// Each errand is a cell to walk to, and how much longer than five seconds it has.
+fn run_errands(street: u64, errands: [(Cell, u8)], task_of: fn(Int) -> Action) {
   var shift = Shift.new(street), warden = Warden(shift)
-  for (goal, ticks) in errands {
+  for index, (goal, ticks) in errands {
+    task = task_of(index)
     var is_done = false
     for _ in 0..100 + Int(ticks) {
-      if not is_done and go_and(shift, goal, :use_cone) is some(action) {
+      if not is_done and go_and(shift, goal, task) is some(action) {
         _ = shift.act(action)
         warden.see_action(action, shift)
-        is_done = action is :use_cone
+        is_done = action == task
       }
 
       _ = shift.tick()
       warden.see_tick(shift)
     }
   }
+}
+
+test "the rules hold wherever and whenever a player moves cones" (
+  street: u64,
+  errands: [(Cell, u8); 8],
+) {
+  run_errands(street, errands, _ => :use_cone)
+}
+
+test "the rules hold wherever and whenever a player brings cones" (
+  street: u64,
+  errands: [(Cell, u8); 8],
+) {
+  run_errands(street, errands, index => if index is 0 | 1 | 4 { :use_cone } else { :bring_cone })
+}
+
+test "the rules hold on each day for a player who presses b at random as they work" {
+  day = each(Day.all)
+  var rng = random.new(Int(day))
+  shift = play(
+    Int(day) + 1,
+    now => match rng.below(12) {
+      0 if now.traffic.cones.size <= Int(day) % 3 => :use_cone
+      1 | 2 => :bring_cone
+      3 => :step(Direction.all[rng.below(4)])
+      else => choose(now, uses_cones: false)
+    },
+    conditions: day.conditions(),
+  )
+
+  expect shift.tiles_ruined > 0
 }

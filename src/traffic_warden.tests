@@ -30,24 +30,29 @@ fn cone_cells(shift: Shift) -> List<Cell> { shift.traffic.cones.map(cone => cone
 
 pub fn Warden.see_action(edit self, action: Action, shift: Shift) {
   here = shift.artist.cell
-  if action is :use_cone and shift.phase is :working and not shift.artist.is_dazed() {
-    in_reach = @cones.find_where(cone => max((cone.x - here.x).abs(), (cone.y - here.y).abs()) <= 1)
+  can_act = shift.phase is :working and not shift.artist.is_dazed()
+  in_reach = @cones.find_where(cone => max((cone.x - here.x).abs(), (cone.y - here.y).abs()) <= 1)
+  if can_act and action is :use_cone {
     if in_reach is some(index) {
       _ = @cones.remove(index)
-    } else if @allows_cone(here) {
+    } else if @allows_cone(here, @cones) {
       @cones.push(here)
     }
+  }
+
+  if can_act and action is :bring_cone and not @cones.is_empty() and in_reach is none {
+    if @allows_cone(here, @cones[1..]) { @cones = @cones[1..] + [here] }
   }
 
   expect cone_cells(shift) == @cones
   expect shift.traffic.cars == @cars
 }
 
-fn Warden.allows_cone(self, cell: Cell) -> Bool {
+fn Warden.allows_cone(self, cell: Cell, others: [Cell]) -> Bool {
   is_in_lane = cell.y is 1..=4 | 6..=9 | 11..=14
-  closed_lanes = Set.of((@cones + [cell]).map(cone => cone.y / 5))
+  closed_lanes = Set.of((others + [cell]).map(cone => cone.y / 5))
   is_taken = @cars.any(car => space_of(car).meets(cell.y / 5, cell.x, cell.x))
-  is_in_lane and @cones.size < 3 and closed_lanes.size < 3 and not is_taken
+  is_in_lane and others.size < 3 and closed_lanes.size < 3 and not is_taken
 }
 
 pub fn Warden.see_packing_up(edit self) { @cones.clear() }
