@@ -14,6 +14,7 @@ It needs a terminal of at least 80 by 24. It looks best in 256 colors, and is pl
 | arrows or `w` `a` `s` `d` | Move. You're the `@`, and the digit is the tiles that you carry. The curb refills you to eight. |
 | space | Lay a tile in the hole underfoot. |
 | `c` | Put down a cone, or pick up one that you're on or beside. |
+| `b` | Bring the cone that has been out longest to where you stand, from any distance. It then counts as the newest. |
 | `p`, `q` or Esc | Pause and show the instructions. From there Enter or `p` goes on, `e` ends the shift and `q` quits. |
 | `r`, `n` or `q` | Once the closing view has shown for a second: play it again, go on, or quit. In a week, `n` needs the day to have been passed. |
 | left and right, or `a` `d` | Leaf through the week's show. After its first second, `n` begins the next week and `q` quits. |
@@ -62,7 +63,9 @@ The rules of a shift hold for every tick and every action, before and after pack
 - No car is ever on a cone, and no driver enters a cone's dotted stretch, unless they had begun to merge there before it was put down.
 - At most three cones are out, and some lane has none.
 - The game finds a driver stuck just when they're at a cone, and each lane next to theirs has a cone or its dots where they'd merge. That the screen says so is only tested.
-- A cone goes down only underfoot, and the one that comes up is one that you're on or beside. The others stay where they are until you pack up or time is up.
+- A cone goes down only underfoot, and the one that comes up is one that you're on or beside. The others stay where they are until you bring them, pack up or time is up.
+- The oldest cone is brought underfoot, and becomes the newest, just when you ask for it while at work and not dazed, you're inside a lane and not on or beside a cone, no car is using that part of the lane, and some lane will still have no cone. Otherwise the cones keep their places and their order. Which message you get is only tested.
+- Asking for a cone never changes how many are out, and moves none but the oldest. It changes nothing about you, any car or any tile.
 
 **The end**
 - No tile is laid after the four minutes (4,800 ticks) are up. Work stops sooner only if you pack up or every tile is permanent.
@@ -81,7 +84,7 @@ The rules of a shift hold for every tick and every action, before and after pack
   - They merge around a cone if the next lane has a real gap that isn't being made for someone else, and it or the lane beyond has no cone in sight and no dots alongside.
   - If they're in the lane that the longest-waiting driver needs, and behind the gap, they stay out of it and brake when near, unless they've stood as long themselves. Only a waiting driver merges into a gap that's being made, and they take their own as soon as it's real.
 - That the traffic as a whole keeps flowing, and that no car stands for more than 20 seconds, are only tested. So are the order among several waiting drivers, and when the open lane holds back.
-- That new cars keep coming, and that each key asks for the right action, are only tested.
+- That new cars keep coming, and that each key asks for the right action, and not during a pause, are only tested.
 - Most of a shift's claims are on `act`, `pack_up` and `tick`, which are the only ways to change one. A new method would need its own.
 - Which cells a car covers, and which are its wheels (but for a truck's rear axle), are definitions that the claims share with the code. They're only tested.
 - That the game saves at the right moments, loads what it saved, and leaves a whole save when it's killed, are only tested.
@@ -91,9 +94,9 @@ The rules of a shift hold for every tick and every action, before and after pack
 ## What's only tested
 - The screen, which src/sight.tests reads back cell by cell, in color. During work it has to show each car, tire, brake light, cone, dotted stretch and tile where it is. The closing view has to show just the surviving tiles, in their places and colors.
 - Whole shifts, which a bot plays in src/play.tests, and can win. A referee keeps its own account of every tile, and holds the closing view and the score to it. A warden (src/traffic_warden.tests) checks every car's move and every cone, and times every stop.
-- The 20 seconds, at rush hour with cones anywhere (src/flow.tests). New cones that keep going down in a standing queue can make a stop a little longer, as rule 8 in NOTES.md says.
+- The 20 seconds, at rush hour with cones anywhere, and as they're brought from lane to lane (src/flow.tests). New cones that keep going down in a standing queue can make a stop a little longer, as rule 8 in NOTES.md says.
 - That the traffic with no cone out hasn't changed, on three streets.
 - What each day brings, that trucks drive just as the taxis and vans would have, and that a bot at eight keys a second passes all of week 1.
-- The save (src/save_file.tests): cut short or changed at every byte, through kills, power cuts and disk faults, and with several games at once. src/restart.tests plays Monday through the real main and kills it, and test/run.stet has the built program begin a new week.
+- The save (src/save_file.tests): cut short or changed at every byte, through kills, power cuts and disk faults, and with several games at once. A file that an earlier version wrote, src/two_days.save, still opens. src/restart.tests plays Monday through the real main and kills it, and test/run.stet has the built program begin a new week.
 - The days' instructions, the show, "Not saved.", and that `--street` leaves the save alone.
 - The layout of the potholes, the cars' speeds, rush hour, the keys, the messages, the closing view's first second, and the tracks in 16 colors and in none.
