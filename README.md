@@ -56,7 +56,7 @@ The rules of a shift hold for every tick and every action, before and after pack
 - A car comes in out of sight, stays on the road, and is never lost until it has driven off the far end.
 - A car that keeps to its lane has wheels only on that lane's two outer rows. So has a truck, but for its rear axle, which has a wheel on every row that it covers.
 - A driver begins a change of lane only where the new lane is free of cars from three cells behind to two ahead, and no cone or dotted stretch is alongside. No two cars ever overlap.
-- Whenever a driver is due to move, they move on or brake. One who's within seven cells of a cone in their lane, and isn't merging, brakes. In both cases braking means brake lights, and a speed below the slowest lane's.
+- Whenever a driver is due to move, they move on or brake. They always brake if a cone is within seven cells ahead in their lane and they aren't merging. Braking means brake lights, and a speed below the slowest lane's.
 - You're never left under a car, and no car reaches the curb. You move one cell at most for each action, and otherwise only to the curb, when a car reaches you, you pack up or time is up.
 
 **Cones**
@@ -64,8 +64,12 @@ The rules of a shift hold for every tick and every action, before and after pack
 - At most three cones are out, and some lane has none.
 - The game finds a driver stuck just when they're at a cone, and each lane next to theirs has a cone or its dots where they'd merge. That the screen says so is only tested.
 - A cone goes down only underfoot, and the one that comes up is one that you're on or beside. The others stay where they are until you bring them, pack up or time is up.
-- The oldest cone is brought underfoot, and becomes the newest, just when you ask for it while at work and not dazed, you're inside a lane and not on or beside a cone, no car is using that part of the lane, and some lane will still have no cone. Otherwise the cones keep their places and their order. Which message you get is only tested.
-- Asking for a cone never changes how many are out, and moves none but the oldest. It changes nothing about you, any car or any tile.
+- `b` brings the oldest cone underfoot, and makes it the newest, if all of these hold. Otherwise the cones keep their places and their order. Which message you get is only tested.
+  - You're at work, and not dazed.
+  - You're inside a lane, and not on or beside a cone.
+  - No car is using that part of the lane.
+  - Some lane will still have no cone.
+- `b` never changes how many cones are out, and moves none but the oldest. It changes nothing about you, any car or any tile.
 
 **The end**
 - No tile is laid after the four minutes (4,800 ticks) are up. Work stops sooner only if you pack up or every tile is permanent.
@@ -73,28 +77,33 @@ The rules of a shift hold for every tick and every action, before and after pack
 
 **The week**
 - A try is kept just when it has the day's goal, and is the first to pass or scores higher than the kept one. No other day changes. Counting its whole pictures and its score is only tested.
-- A day is open only if each day before it has a kept try that met its goal, and the show only if all five have. The shift is played in that day's conditions. That it has the holes and cars of that day's street is only tested.
-- No kept day is lost, nor its score lowered, until you leave the show for the next week. That week remembers the best total.
-- A week's bytes read back as the same week.
-- What a save writes has every day of the game's week and of the file's, at no lower a score, unless one is a later week, which then has the better total. Over a file that doesn't read as a save, there's nothing to write.
+- A day is open only if each day before it has a kept try that met its goal, and the show only if all five have. That a day has its own street, and the rain, trucks or rush hour that the table above gives it, is only tested.
+- While the game runs, no kept day is lost, nor its score lowered, until you leave the show for the next week. That week remembers the best total.
+
+**The save**
+
+These are proved of a save's contents. Everything about the file is only tested: writing it at the right moments, loading it, noticing damage, and leaving it whole when the game is killed.
+- A saved week reads back as the same week.
+- Merging the game's week with a save of the same week loses no day from either, and lowers no score. If the weeks differ, the later is kept, with the best total of both.
+- Nothing is merged with contents that can't be read as a save.
 
 ### Where the proofs stop
-- These are proved of one driver's turn, given the other cars. A driver is *waiting* once they've stood for 40 ticks, are at a cone, and have a way around it.
+- These rules are proved for one driver at a time, and not for the traffic as a whole. A driver is *waiting* once they've stood for 40 ticks, are at a cone, and have a way around it.
   - They stop only for a car within two cells or a cone within five, in a lane that they're using, or to let in a waiting driver. That's just behind the gap, or in the open lane 16 cells before a cone whose lane the waiting driver has to cross.
   - They merge around a cone if the next lane has a real gap that isn't being made for someone else, and it or the lane beyond has no cone in sight and no dots alongside.
   - If they're in the lane that the longest-waiting driver needs, and behind the gap, they stay out of it and brake when near, unless they've stood as long themselves. Only a waiting driver merges into a gap that's being made, and they take their own as soon as it's real.
-- That the traffic as a whole keeps flowing, and that no car stands for more than 20 seconds, are only tested. So are the order among several waiting drivers, and when the open lane holds back.
+- That the traffic keeps flowing is only tested. So are the order among several waiting drivers, and when the open lane holds back.
+- That no car stands for more than 20 seconds (rule 8 in NOTES.md) isn't proved, and doesn't always hold. REVIEWS.md has the cases.
 - That new cars keep coming, and that each key asks for the right action, and not during a pause, are only tested.
 - Most of a shift's claims are on `act`, `pack_up` and `tick`, which are the only ways to change one. A new method would need its own.
 - Which cells a car covers, and which are its wheels (but for a truck's rear axle), are definitions that the claims share with the code. They're only tested.
-- That the game saves at the right moments, loads what it saved, and leaves a whole save when it's killed, are only tested.
 - The claims are about ticks. That 20 pass in a second is only tested.
 - Nothing is proved about the screen, or that the program never panics. Ranges, such as a cell being on the street, are checked at run time wherever the compiler couldn't prove them.
 
 ## What's only tested
 - The screen, which src/sight.tests reads back cell by cell, in color. During work it has to show each car, tire, brake light, cone, dotted stretch and tile where it is. The closing view has to show just the surviving tiles, in their places and colors.
 - Whole shifts, which a bot plays in src/play.tests, and can win. A referee keeps its own account of every tile, and holds the closing view and the score to it. A warden (src/traffic_warden.tests) checks every car's move and every cone, and times every stop.
-- The 20 seconds, at rush hour with cones anywhere, and as they're brought from lane to lane (src/flow.tests). New cones that keep going down in a standing queue can make a stop a little longer, as rule 8 in NOTES.md says.
+- The 20 seconds, at rush hour with cones anywhere, and as they're brought from lane to lane (src/flow.tests). Cones that go down or are brought while a queue stands can make a stop longer, even twice as long.
 - That the traffic with no cone out hasn't changed, on three streets.
 - What each day brings, that trucks drive just as the taxis and vans would have, and that a bot at eight keys a second passes all of week 1.
 - The save (src/save_file.tests): cut short or changed at every byte, through kills, power cuts and disk faults, and with several games at once. A file that an earlier version wrote, src/two_days.save, still opens. src/restart.tests plays Monday through the real main and kills it, and test/run.stet has the built program begin a new week.
