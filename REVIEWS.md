@@ -27,3 +27,37 @@ All in the built program, on a terminal of 80 by 24.
 - **Saves at the start:** empty, cut short, doubled, all zeros, too large, a folder, a device and a loop of links. Each is refused by name, and the files are left alone. `--street` starts beside a damaged save.
 - **Saves during play:** through a link and a dangling link, with a long name and an odd one, in a folder that appears later, replaced by junk or by a save that's further on, and shared by two games at once.
 - **Keys and the terminal:** a flood of keys for ten seconds, a paste, keys that aren't ASCII, shrinking the terminal, stopping and continuing the process, keys in the closing view's first second, and street 0 and the largest street.
+
+## 2027-01-09, second review, at d3f1137
+One more bug, which is small, and needs a slow disk or a busy save. I didn't try the first review's findings again.
+
+### Bug: a slow save uses up the closing view's first second
+Rule 7 in NOTES.md says that the closing view stays for a second, whichever letters I press. Its other rules say that `q`, `r` and `n` are ignored for that second, and aren't acted on later. But the view loses as much of its second as the save takes. If that's a second or more, a key that was pressed before the view appeared closes it at once.
+
+To see it, run the built program with no save yet, and with each of the save's two syncs slowed to 0.6 s, as a busy disk or a network home could be:
+
+    strace -f -o /dev/null -e trace=fsync -e inject=fsync:delay_enter=600000 tmp/main --save s
+
+Make four whole pictures, let every tile set, and press `p` and `e`. The street stays on the screen while the game saves. Press one more key 0.3 s after `e`.
+
+| The save | The key | The closing view was up for |
+|-|-|-|
+| Is as quick as usual | `n` | As long as I watched. The key was ignored, which is right. |
+| Takes 1.2 s | `n`, `r` or `q` | Under 5 ms. Then Tuesday opened, Monday began again, or the game quit. After `n` there's no way back to Monday. |
+| Takes 0.5 s | `n`, held | 0.5 s |
+| Takes 0.2 s | `n`, held | 0.74 s |
+| Waits for a second game, which is slowly saving to the same file | `q` | Under 10 ms, with "Not saved." Then the game quit. |
+
+The last row is the worst, since the try that passed is lost, and its warning can't be read. I saw the same while a script held the save's lock, and then no save was left at all.
+
+### For the owner to decide
+1. **Alt-E ends the shift, and Alt-Q quits it, in one stroke.** NOTES.md has Alt with a key count as Esc and then that key, so they pause and then act. Both letters are next to `w`. Should they only pause?
+2. **A terminal that's too small says "Paused", but it isn't the usual pause.** `p` does nothing there, and the traffic moves again the moment that the terminal is large enough. One `q` throws the shift away, though the screen does say that `q` quits. Coming back from Ctrl-Z doesn't pause either.
+3. **With 16 colors, orange, yellow and the artist's green are all one yellow.** With `TERM=xterm`, the artist's vest can't show that they hide a cone, and the pictures lose their orange parts against yellow, such as the duck's wing.
+
+### Tried, and found right
+All in the built program.
+- **The clock:** a whole shift took 240.0 to 240.1 s, when idle, at 20 keys a second, and on a terminal of 500 by 150. It kept time while the terminal took no output for 40 s, and stood still during Ctrl-Z.
+- **Finding the save:** a HOME that's empty, missing, relative, a link or oddly named, a `.mosaic.save` that's a link, `--save` with no HOME, and `--save` with `-`, nothing, `=` or `..`. Streets that are negative or too large are refused.
+- **A sync that fails as the disk is full:** the closing view says "Not saved." and keeps its second, and `n` then saves.
+- **The terminal:** arrows in both forms and split between reads, function keys, Esc before other keys, Ctrl-S, a hangup, a size of 0 by 0, and no TERM. Cars, holes and the artist are distinct in 16 colors and in none.
