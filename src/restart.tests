@@ -16,8 +16,8 @@ fn expect_shown(game: HostProcess, text: Str) {
   expect becomes_true(1s, () => screen_of(game).contains(text))
 }
 
-fn start_game(opening: Str) -> HostProcess {
-  game = start_command("--save week", has_terminal: true)
+fn start_game(opening: Str, save: Str = "week") -> HostProcess {
+  game = start_command("--save {save}", has_terminal: true)
   expect_shown(game, opening)
   game
 }
@@ -77,5 +77,37 @@ test "a second game that passes Monday with less doesn't lower the first one's s
     expect screen_of(second).contains("This try passed")
       and not screen_of(second).contains("Not saved.")
     expect saved is not none and scenarios.read_file_bytes("week") == saved
+  })
+}
+
+// Passes Monday with a save whose folder is missing, and waits out the closing view's first second.
+fn game_with_unsaved_monday() -> HostProcess {
+  game = start_game("Monday", "no/s")
+  play_monday(game, 4)
+  expect_shown(game, "Not saved.")
+  _ = tasks.sleep(1500ms)
+  game
+}
+
+test "q saves a day that couldn't be saved until its folder was made" with scenarios {
+  run_as_written()
+  scenarios.run(main.main, autostart: false, () => {
+    game = game_with_unsaved_monday()
+    scenarios.write_file("no/other", "")
+    game.type_text("q")
+    expect game.wait_for_exit(1s) == 0 and game.stderr() == ""
+    _ = start_game("Tuesday of week 1", "no/s")
+  })
+}
+
+test "if q still can't save, it names the file and the reason, and isn't a success" with scenarios {
+  run_as_written()
+  scenarios.run(main.main, autostart: false, () => {
+    game = game_with_unsaved_monday()
+    game.type_text("n")
+    expect_shown(game, "Tuesday of week 1")
+    game.type_text("q")
+    expect game.wait_for_exit(1s) == 1
+    expect game.stderr().contains("no/s") and game.stderr().contains("no such file or folder")
   })
 }
