@@ -41,7 +41,10 @@ fn run_on_screen(edit app: App, file: Path?) -> ui.Ending {
 
 fn main() -> u8 {
   options = cli.read<Options>("mosaic") catch e { return cli.report(e) }
-  if options.street is some(street) { return play(App.new(street), none) }
+  if options.street is some(street) {
+    var single = App.new(street)
+    return play(edit single, none)
+  }
 
   file = choose_save(options.save) catch e { return io.report(1, "mosaic: {e}") }
   week = save_file.load(file) catch e {
@@ -51,7 +54,8 @@ fn main() -> u8 {
     }
   }
 
-  play(App.for_job(Job.new(week)), file)
+  var app = App.for_job(Job.new(week))
+  play(edit app, file)
 }
 
 fn choose_save(option: cli.File?) -> Path {
@@ -60,7 +64,12 @@ fn choose_save(option: cli.File?) -> Path {
     else fail settings.invalid("HOME", "it isn't set, so name a save with --save")
 }
 
-fn play(take app: App, file: Path?) -> u8 {
+fn play(edit app: App, file: Path?) -> u8 {
+  // Only Ctrl-C or a signal leaves something unsaved without a word.
+  claim if file is not none and app.job is some(job) and not job.is_saved {
+    result == 130 or (result == 1 and io.report called)
+  }
+
   ending = run_on_screen(edit app, file) catch e {
     return io.report(1, "mosaic: can't use the terminal: {e}")
   }

@@ -1,6 +1,7 @@
 // These tests run the real main on a fake terminal. Time is simulated, so waiting takes no time.
 import sockets { FakeSignals }
 import system { FakeDisk, FakeEnv, FakeLog, FakeStdin, FakeStdout }
+import tasks
 import unix { FakeTerminal }
 import extra/tui
 import ./road { Cell }
@@ -202,4 +203,54 @@ test "the save is under the home folder, unless another is named" {
   Stdin.after(1s, "q")
   expect main() == 0
   expect last_screen().text().contains(if is_named { "Wednesday of" } else { "Tuesday of" })
+}
+
+// A game whose last day of these has just been passed, and isn't in the save.
+fn app_with_unsaved_day(scores: [Int]) -> App {
+  var job = Job.new(week_with(scores[..scores.size - 1]))
+  job.end_try(week_with(scores).kept[scores.size - 1])
+  job.go_on()
+  App.for_job(job)
+}
+
+type Screen = opening | at_work | paused | closing | show | new_week | too_small
+
+// Returns a game with something unsaved, and types what takes it to that screen within 4 seconds.
+fn unsaved_at(screen: Screen) -> App {
+  match screen {
+    :opening | :show => {}
+    :at_work => Stdin.after(3s, "\r")
+    :paused | :closing => {
+      Stdin.after(1s, "\r")
+      Stdin.after(1200ms, if screen is :paused { "p" } else { "pe" })
+    }
+    :new_week => Stdin.after(2s, "n")
+    :too_small => Terminal.after(1s, 60, 20)
+  }
+
+  app_with_unsaved_day(List.filled(if screen is :show | :new_week { 5 } else { 1 }, 100))
+}
+
+test "on every screen, q either saves all my work, or says which file it couldn't write and why" {
+  run_as_written()
+  (screen, is_mended) = (each(Screen.all), each(false, true))
+  var app = unsaved_at(screen)
+  week = (app.job else panic("it's a week")).week
+  Stdin.after(4s, "qq")
+  (status, _) = tasks.all(
+    () => play(edit app, "no/s"),
+    () => {
+      _ = tasks.sleep(3500ms)
+      if is_mended { io.make_folders("no") }
+    },
+  )
+
+  expect Terminal.mode is :normal
+  if is_mended {
+    expect status == 0 and Log.lines.is_empty()
+    expect save_file.load("no/s") == if screen is :new_week { week.next() } else { week }
+  } else {
+    expect status == 1 and Log.lines.size == 1
+    expect Log.lines[0].contains("no/s") and Log.lines[0].contains("no such file or folder")
+  }
 }
