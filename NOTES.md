@@ -16,6 +16,7 @@
 10. No day opens until the one before it has been passed.
 11. `b` never changes how many cones are out, and moves no cone but the oldest.
 12. Bringing a cone doesn't move me or any car, and doesn't harm, hurry or cost a tile.
+13. `q` never leaves a passed day unsaved without telling me.
 
 ## Other rules
 ### A shift
@@ -68,6 +69,7 @@
 - The game starts on the first day not yet passed, or on the show if all five are.
 - A file that can't be read, or isn't a whole save, is named on standard error and left untouched, and the game exits with status 1. An empty file, or a save with a byte changed, isn't whole.
 - If the save can't be written, play goes on. Closing views and the show say "Not saved." until a save works. Each tries again as it appears, and so does `n`.
+- Whenever `q` quits with something unsaved, on any screen, it tries the save once more. If that fails, it names the file and the reason on standard error, and exits with status 1. Ctrl-C and signals don't try.
 - A file that stops being a whole save during play is left untouched too, and counts as one that can't be written.
 - Two games may share a save. It then has the later week, each day's better try and the best total, though each game shows only what it began with and what it played.
 - `--street N` plays single shifts, with no goal, and never reads or writes a save.

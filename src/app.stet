@@ -69,6 +69,10 @@ pub fn App.mark_saved(edit self) {
   if edit @job is some(job) { job.mark_saved() }
 }
 
+pub fn App.note_failed_save(edit self, take reason: Text) {
+  if edit @job is some(job) { job.note_failed_save(reason) }
+}
+
 pub fn App.act(edit self, action: Action) {
   notice = @shift.act(action)
   @announce(notice)

@@ -10,6 +10,8 @@ pub type Job {
   pub readonly is_at_show: Bool = false,
   // Whether the save has all of this week.
   pub readonly is_saved: Bool = true,
+  // If it hasn't, this is why the latest save failed.
+  pub readonly why_unsaved: Text = "",
 }
   // No day opens until those before it have been passed, and nor does the show.
   claim Int(@day) <= @week.kept.size
@@ -42,6 +44,7 @@ pub fn Job.end_try(edit self, outcome: Outcome) {
 }
 
 pub fn Job.mark_saved(edit self) { @is_saved = true }
+pub fn Job.note_failed_save(edit self, take reason: Text) { @why_unsaved = reason }
 
 pub fn Job.can_go_on(self) -> Bool { @week.has_passed(@day) }
 

@@ -5,6 +5,7 @@ import cli
 import io
 import screen_io { ScreenIo }
 import settings
+import system
 import terminal
 import extra/term_ui as ui
 import ./app { App }
@@ -74,8 +75,11 @@ fn play(edit app: App, file: Path?) -> u8 {
     return io.report(1, "mosaic: can't use the terminal: {e}")
   }
 
-  match ending {
-    :quit => 0
-    :interrupted => 130  // as a shell reports Ctrl-C
+  if ending is :interrupted { return 130 }  // as a shell reports Ctrl-C
+  if file is some(path) and app.job is some(job) and not job.is_saved {
+    reason = system.unquoted_line(job.why_unsaved)
+    return io.report(1, "mosaic: can't save to {path.display()}: {reason}")
   }
+
+  0
 }

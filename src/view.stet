@@ -1,4 +1,5 @@
 // Which screen is shown, and what each key does.
+import io
 import extra/term_ui as ui
 import extra/tui { Frame, Key }
 import ./app { App }
@@ -32,7 +33,7 @@ pub fn show(edit app: App, file: Path?) {
   ui.with_size((columns, rows) => {
     if columns < screens.columns or rows < screens.rows {
       // The game's timer isn't running here, so nothing happens out of sight.
-      offer_to_quit()
+      offer_to_quit(edit app, file)
       ui.text(
         "Paused. Make the terminal at least {screens.columns} by {screens.rows}, or press q to quit."
       )
@@ -44,7 +45,7 @@ pub fn show(edit app: App, file: Path?) {
       if app.has_seen_gallery { leave_gallery(edit app, file) }
       ui.canvas((edit frame) => center(edit frame, screens.gallery(app)))
     } else if app.is_paused {
-      wait_to_resume(edit app)
+      wait_to_resume(edit app, file)
       ui.canvas((edit frame) => center(edit frame, screens.instructions(app)))
     } else {
       work(edit app, file)
@@ -58,15 +59,21 @@ fn is_pressed(key: Key) -> Bool {
   ui.is_pressed(key) or (key is :char(letter) and ui.is_pressed(:char(letter.upper_ascii())))
 }
 
-fn offer_to_quit() {
-  if is_pressed(:char('q')) { ui.quit() }
+fn offer_to_quit(edit app: App, file: Path?) {
+  if is_pressed(:char('q')) { quit(edit app, file) }
 }
 
-fn wait_to_resume(edit app: App) {
+// If this last save fails too, main says so once the terminal has been put back.
+fn quit(edit app: App, file: Path?) {
+  save(edit app, file)
+  ui.quit()
+}
+
+fn wait_to_resume(edit app: App, file: Path?) {
   // Space isn't one of these, since a player who's just paused may still be tapping it.
   if is_pressed(:enter) or is_pressed(:char('p')) { app.resume() }
   if app.has_started() and is_pressed(:char('e')) { app.pack_up() }
-  offer_to_quit()
+  offer_to_quit(edit app, file)
 }
 
 fn work(edit app: App, file: Path?) {
@@ -87,7 +94,7 @@ fn work(edit app: App, file: Path?) {
 fn leave_gallery(edit app: App, file: Path?) {
   if is_pressed(:char('r')) { app.play_again() }
   if is_pressed(:char('n')) { go_on(edit app, file) }
-  offer_to_quit()
+  offer_to_quit(edit app, file)
 }
 
 fn visit_show(edit app: App, file: Path?) {
@@ -96,7 +103,7 @@ fn visit_show(edit app: App, file: Path?) {
   if ui.after("show", gallery_time) { app.see_gallery() }
   if not app.has_seen_gallery { return }
   if is_pressed(:char('n')) { go_on(edit app, file) }
-  offer_to_quit()
+  offer_to_quit(edit app, file)
 }
 
 fn go_on(edit app: App, file: Path?) {
@@ -109,7 +116,15 @@ fn save(edit app: App, file: Path?) {
   claim before App.mark_saved(_) { save_file.store returned _ }
 
   if file is some(path) and app.job is some(job) and not job.is_saved {
-    save_file.store(path, job.week) catch _ { return }
+    save_file.store(path, job.week) catch e {
+      app.note_failed_save(match e {
+        io.Error(error) => "{error.reason}"
+        save_file.NotASave(_) => "the file isn't a whole save"
+      })
+
+      return
+    }
+
     app.mark_saved()
   }
 }
