@@ -84,7 +84,7 @@ test "a second game that passes Monday with less doesn't lower the first one's s
 fn game_with_unsaved_monday() -> HostProcess {
   game = start_game("Monday", "no/s")
   play_monday(game, 4)
-  expect_shown(game, "Not saved.")
+  expect_shown(game, "Not saved. Reason: no such file or folder")
   _ = tasks.sleep(1500ms)
   game
 }
@@ -106,6 +106,7 @@ test "if q still can't save, it names the file and the reason, and isn't a succe
     game = game_with_unsaved_monday()
     game.type_text("n")
     expect_shown(game, "Tuesday of week 1")
+    expect_shown(game, "Not saved. Reason: no such file or folder")
     game.type_text("q")
     expect game.wait_for_exit(1s) == 1
     expect game.stderr().contains("no/s") and game.stderr().contains("no such file or folder")

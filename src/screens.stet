@@ -1,5 +1,5 @@
 // What each screen shows. They're all the same size.
-import extra/tui { Frame, Style }
+import extra/tui { Frame, Style, truncate }
 import ./app { App }
 import ./artist { max_tiles }
 import ./cone { max_cones }
@@ -56,6 +56,7 @@ pub fn instructions(app: App) -> Frame {
     goal = "{day_and_week(job)}. Goal: {job.day.goal} whole pictures."
     put_centered(edit frame, text_row - 3, goal, Style { color: palette.orange, bold: true })
     put_centered(edit frame, text_row - 2, briefing(job.day), Style { bold: true })
+    warn_if_unsaved(edit frame, text_row - 1, job)
   }
 
   for index, line in how_to_play.lines() { frame.put(2, text_row + index, line, Style {}) }
@@ -110,7 +111,7 @@ pub fn gallery(app: App) -> Frame {
   var frame = closing_view(app.street, outcome)
   if app.job is some(job) {
     draw_verdict(edit frame, job, outcome)
-    warn_if_unsaved(edit frame, job)
+    warn_if_unsaved(edit frame, warning_row, job)
   } else {
     put_help(edit frame, "r: this street again   n: the next street   q: quit")
   }
@@ -142,13 +143,14 @@ pub fn show(job: Job) -> Frame {
   totals = "This week's total {week.total()}   Best total {week.best_total()}"
   put_centered(edit frame, totals_row, totals, Style { bold: true })
   put_help(edit frame, "left and right, or a and d: leaf through   n: the next week   q: quit")
-  warn_if_unsaved(edit frame, job)
+  warn_if_unsaved(edit frame, warning_row, job)
   frame
 }
 
-fn warn_if_unsaved(edit frame: Frame, job: Job) {
+fn warn_if_unsaved(edit frame: Frame, row: Int, job: Job) {
   if job.is_saved { return }
-  put_centered(edit frame, warning_row, "Not saved.", Style { color: :red, bold: true })
+  warning = truncate("Not saved. Reason: {job.why_unsaved}", columns)
+  put_centered(edit frame, row, warning, Style { color: :red, bold: true })
 }
 
 fn closing_view(street: u64, outcome: Outcome) -> Frame {

@@ -190,3 +190,35 @@ test "the instructions and the help line name b, with nothing cut off or overwri
   expect at_work(app).text().lines()[23].trim()
     == "arrows or wasd: move   space: lay a tile   c: cone   b: bring a cone   p: pause"
 }
+
+// Returns the lines of each screen that can say "Not saved.", on the day after the last kept one.
+fn screens_that_warn(job: Job) -> List<List<Text>> {
+  var app = App.for_job(job)
+  var frames: List<Frame> = [instructions(app), gallery(app)]
+  app.resume()
+  app.tick()
+  app.pause()
+  frames.push(instructions(app))
+  if job.is_at_show { frames.push(show(job)) }
+  frames.map(frame => frame.text().lines().map(line => Text(line.trim())))
+}
+
+test "the reason for an unsaved day is cut to fit a line that was blank, and nothing else changes" {
+  passed = each(1..=5)
+  var job = Job.new(week_with(List.filled(passed - 1, 100)))
+  job.end_try(week_with([100; 5]).kept[passed - 1])
+  job.go_on()
+  (reason, warning) = each(
+    (Text("the disk is full"), Text("Not saved. Reason: the disk is full")),
+    ("x".repeat(61), "Not saved. Reason: {"x".repeat(61)}"),
+    ("x".repeat(62), "Not saved. Reason: {"x".repeat(60)}…"),
+  )
+
+  job.note_failed_save(reason)
+  unsaved = screens_that_warn(job)
+  job.mark_saved()
+  for index, saved in screens_that_warn(job) {
+    expect unsaved[index].count(line => line == warning) == 1
+    expect unsaved[index].map(line => if line == warning { Text() } else { line }) == saved
+  }
+}

@@ -552,6 +552,17 @@ test "play goes on when the save can't be written, and the next closing view tri
   expect Game.restarted().screen().contains("Tuesday of week 1")
 }
 
+test "the reason that's shown is the latest save's" {
+  var game = Game.of_week()
+  _ = game.press("\r")
+  Fs.denied = ["save"]
+  expect game.end_with(4).contains("Not saved. Reason: access is denied")
+
+  Fs.denied = []
+  Fs.files["save"] = copy "hello".bytes
+  expect game.press("n").contains("Not saved. Reason: the file isn't a whole save")
+}
+
 test "the show tries to save again, and says if it can't" {
   week = week_with([100; 4])
   save_file.store("save", week)
