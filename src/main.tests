@@ -70,6 +70,7 @@ test "the game opens on Monday of week 1 unless a street is chosen" {
 
 test "a shift on a chosen street runs to its end by itself" {
   run_as_written()
+  set_time_limit(120s)
   Env.arguments = ["--street", "7"]
   Stdin.after(1s, "\r")
   Stdin.after(243s, "q")
@@ -78,6 +79,7 @@ test "a shift on a chosen street runs to its end by itself" {
 
 test "q half a second into the closing view is ignored, and a later one quits" {
   run_as_written()
+  set_time_limit(120s)
   Env.arguments = ["--street", "7"]
   Stdin.after(1s, "\r")
   (ends_early, ends_at) = each((true, 2s), (false, 241s))

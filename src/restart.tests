@@ -55,6 +55,7 @@ fn play_monday(game: HostProcess, pictures: Int) {
 test "a game that's killed just after its closing view starts again on the day that's due"
     with scenarios {
   run_as_written()
+  set_time_limit(120s)
   (pictures, opening) = each((0, "Monday"), (3, "Monday"), (4, "Tuesday"))
   scenarios.run(main.main, autostart: false, () => {
     game = start_game("Monday of week 1. Goal: 4")
@@ -69,6 +70,7 @@ test "a game that's killed just after its closing view starts again on the day t
 test "a second game that passes Monday with less doesn't lower the first one's score"
     with scenarios {
   run_as_written()
+  set_time_limit(120s)
   scenarios.run(main.main, autostart: false, () => {
     (first, second) = (start_game("Monday"), start_game("Monday"))
     play_monday(first, 5)
@@ -91,6 +93,7 @@ fn game_with_unsaved_monday() -> HostProcess {
 
 test "q saves a day that couldn't be saved until its folder was made" with scenarios {
   run_as_written()
+  set_time_limit(120s)
   scenarios.run(main.main, autostart: false, () => {
     game = game_with_unsaved_monday()
     scenarios.write_file("no/other", "")
@@ -102,6 +105,7 @@ test "q saves a day that couldn't be saved until its folder was made" with scena
 
 test "if q still can't save, it names the file and the reason, and isn't a success" with scenarios {
   run_as_written()
+  set_time_limit(120s)
   scenarios.run(main.main, autostart: false, () => {
     game = game_with_unsaved_monday()
     game.type_text("n")
