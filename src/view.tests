@@ -750,3 +750,21 @@ test "b does nothing once I've packed up" {
   screen = game.press(" cpe")
   expect screen.contains("The cones are packed") and game.press("b") == screen
 }
+
+// Repeats a key on every tick, as holding it down does. Like main, it reads Alt as Esc and a key.
+fn Game.hold(edit self, key: Str, ticks: Int) {
+  for _ in 0..ticks {
+    @session.send_keys(key, uses_alt: false)
+    _ = @screen()
+    @wait(1)
+  }
+}
+
+test "holding n on Friday's closing view doesn't wipe the week's pictures" {
+  var game = Game.of_week(week_with([100; 4]))
+  _ = game.press("\r")
+  _ = game.end_with(7)
+  game.hold("n", 100)
+  expect game.screen().contains("The show of week 1: Monday")
+  expect save_file.load("save").kept.size == 5
+}
