@@ -768,3 +768,40 @@ test "holding n on Friday's closing view doesn't wipe the week's pictures" {
   expect game.screen().contains("The show of week 1: Monday")
   expect save_file.load("save").kept.size == 5
 }
+
+// Every key that types a character, the others that the game knows, and each letter with Alt.
+fn all_keys() -> List<Text> {
+  characters = List.filled_by(95, i => "{Char(u8(32 + i))}")
+  others: List<Text> = ["\r", "\t", "\x1b\x1b", "\x1b[A", "\x1b[B", "\x1b[C", "\x1b[D"]
+  characters + others + "abcdefghijklmnopqrstuvwxyz".char_list().map(letter => "\x1b{letter}")
+}
+
+// Presses a key again and again, with time for any screen's first second to pass in between.
+fn Game.repeat(edit self, key: Str) {
+  for _ in 0..4 {
+    if @session.has_quit() { return }
+    @hold(key, 2)
+    @session.advance(1s)
+    @wait(1)
+  }
+}
+
+test "no one key, however often it's repeated, throws away the week's pictures" {
+  set_time_limit(120s)
+  week = week_with([100; 5])
+  save_file.store("save", week)
+  var game = Game.of_week(week)
+  if each(false, true) {
+    var friday = Job.new(week_with([100; 4]))
+    friday.end_try(week.kept[4])
+    game = Game.opened(app: App.for_job(friday))
+    _ = game.press("\r")
+    game.end_shift(:packed_up)
+  }
+
+  for key in all_keys() {
+    var held = copy game
+    held.repeat(key)
+    expect held.app.job is some(job) and job.week == week and save_file.load("save") == week
+  }
+}
