@@ -17,6 +17,7 @@
 11. `b` never changes how many cones are out, and moves no cone but the oldest.
 12. Bringing a cone doesn't move me or any car, and doesn't harm, hurry or cost a tile.
 13. `q` never leaves a passed day unsaved without telling me.
+14. No one key, however often repeated, throws away my week's pictures.
 
 ## Other rules
 ### A shift
@@ -61,6 +62,7 @@
 - Of a day's tries that passed, the one with the highest score is kept, and a tie keeps the earlier.
 - Each day opens paused, but `r` starts at once. `n` is offered and works only once some try at this day has passed, and there's no way back to an earlier day.
 - After Friday, `n` opens the week's show, on Monday. It ignores `n` and `q` for its first second, even when the game starts on it, but leafing works at once.
+- `n` on the show only asks whether to begin the next week. Nothing is replaced before `y`.
 - The best total counts this week's too.
 
 ### Saving

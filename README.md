@@ -17,7 +17,8 @@ It needs a terminal of at least 80 by 24. It looks best in 256 colors, and is pl
 | `b` | Bring the cone that has been out longest to where you stand, from any distance. It then counts as the newest. |
 | `p`, `q` or Esc | Pause and show the instructions. From there Enter or `p` goes on, `e` ends the shift and `q` quits. |
 | `r`, `n` or `q` | Once the closing view has shown for a second: play it again, go on, or quit. In a week, `n` needs the day to have been passed. |
-| left and right, or `a` `d` | Leaf through the week's show. After its first second, `n` begins the next week and `q` quits. |
+| left and right, or `a` `d` | Leaf through the week's show. After its first second, `n` asks whether to begin the next week, and `q` quits. |
+| `y` or Esc | Answer the question on the bottom line: do it, or stay. Other keys do nothing there. |
 
 - Letters work in either case, so Caps Lock makes no difference.
 - A tile sets in 100 to 160 ticks, depending on its hole, or twice that in rain, and there are 20 ticks in a second. The line under the street states the ticks, and a wet tile shows its seconds, as in `~5` or `12`.

@@ -7,6 +7,9 @@ import ./week { loses_nothing }
 
 const notice_ticks = 2 * ticks_per_second
 
+// What the player is asked before they throw any work away.
+pub type Question = begin_week(Int)
+
 pub type App {
   // The seed of the shift, which the player sees as the street's number.
   pub readonly street: u64,
@@ -17,6 +20,7 @@ pub type App {
   pub readonly is_paused: Bool = true,
   // The player can't leave the closing view, or the show, until they've had time to see it.
   pub readonly has_seen_gallery: Bool = false,
+  pub readonly question: Question? = none,
   pub readonly notice: Notice? = none,
   notice_ends: Size = 0,
 }
@@ -26,12 +30,14 @@ pub type App {
       and @shift.conditions == job.day.conditions()
   }
 
-  // Nothing that the player does loses a kept try, but for leaving the show.
+  // Nothing that the player does loses a kept try, but for leaving the show after being asked.
   claim every method {
     if old @job is some(before) {
       @job is some(after)
         and (loses_nothing(before.week, after.week)
-          or (before.is_at_show and after.week.number == before.week.number + 1))
+          or (before.is_at_show
+            and after.week.number == before.week.number + 1
+            and old @question is some(:begin_week(_))))
     } else {
       @job is none
     }
@@ -50,10 +56,15 @@ pub fn App.play_again(edit self) {
 }
 
 // A single shift's next street starts at once. A week's next day opens on its instructions, and
-// only if this one has been passed.
+// only if this one has been passed. At the show, the first call only asks.
 pub fn App.go_on(edit self) {
   if edit @job is some(job) {
     if not job.can_go_on() { return }
+    if job.is_at_show and @question is not some(:begin_week(_)) {
+      @question = :begin_week(job.week.number + 1)
+      return
+    }
+
     job.go_on()
     self = App.for_job(job)
   } else {
@@ -82,6 +93,7 @@ pub fn App.has_started(self) -> Bool { @shift.ticks > 0 }
 pub fn App.pause(edit self) { @is_paused = true }
 pub fn App.resume(edit self) { @is_paused = false }
 pub fn App.see_gallery(edit self) { @has_seen_gallery = true }
+pub fn App.drop_question(edit self) { @question = none }
 
 pub fn App.pack_up(edit self) {
   @shift.pack_up()

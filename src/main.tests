@@ -226,7 +226,7 @@ fn unsaved_at(screen: Screen) -> App {
       Stdin.after(1s, "\r")
       Stdin.after(1200ms, if screen is :paused { "p" } else { "pe" })
     }
-    :new_week => Stdin.after(2s, "n")
+    :new_week => Stdin.after(2s, "ny")
     :too_small => Terminal.after(1s, 60, 20)
   }
 

@@ -1,6 +1,6 @@
 // What each screen shows. They're all the same size.
 import extra/tui { Frame, Style, truncate }
-import ./app { App }
+import ./app { App, Question }
 import ./artist { max_tiles }
 import ./cone { max_cones }
 import ./day { Day }
@@ -145,6 +145,21 @@ pub fn show(job: Job) -> Frame {
   put_help(edit frame, "left and right, or a and d: leaf through   n: the next week   q: quit")
   warn_if_unsaved(edit frame, warning_row, job)
   frame
+}
+
+// A question takes the bottom line of the screen that it was asked on.
+pub fn asking(app: App, question: Question) -> Frame {
+  var frame = if app.job is some(job) and job.is_at_show { show(job) } else { instructions(app) }
+  frame.put(0, help_row, " ".repeat(columns), Style {})
+  put_centered(edit frame, help_row, question_text(question), Style { bold: true })
+  frame
+}
+
+fn question_text(question: Question) -> Text {
+  match question {
+    :begin_week(number) =>
+      "Begin week {number}? This week's pictures won't be kept.   y: begin   esc: stay"
+  }
 }
 
 fn warn_if_unsaved(edit frame: Frame, row: Int, job: Job) {

@@ -2,7 +2,7 @@
 import io
 import extra/term_ui as ui
 import extra/tui { Frame, Key }
-import ./app { App }
+import ./app { App, Question }
 import ./save_file
 import ./screens
 import ./shift { Action, ticks_per_second }
@@ -37,6 +37,9 @@ pub fn show(edit app: App, file: Path?) {
       ui.text(
         "Paused. Make the terminal at least {screens.columns} by {screens.rows}, or press q to quit."
       )
+    } else if app.question is some(question) {
+      ui.canvas((edit frame) => center(edit frame, screens.asking(app, question)))
+      wait_for_answer(edit app, question, file)
     } else if app.job is some(job) and job.is_at_show {
       ui.canvas((edit frame) => center(edit frame, screens.show(job)))
       visit_show(edit app, file)
@@ -67,6 +70,15 @@ fn offer_to_quit(edit app: App, file: Path?) {
 fn quit(edit app: App, file: Path?) {
   save(edit app, file)
   ui.quit()
+}
+
+// No key that asks a question also answers it, so none can do harm by being held.
+fn wait_for_answer(edit app: App, question: Question, file: Path?) {
+  if is_pressed(:escape) { app.drop_question() }
+  if not is_pressed(:char('y')) { return }
+  match question {
+    :begin_week(_) => go_on(edit app, file)
+  }
 }
 
 fn wait_to_resume(edit app: App, file: Path?) {
@@ -102,7 +114,7 @@ fn visit_show(edit app: App, file: Path?) {
   if is_pressed(:right) or is_pressed(:char('d')) { app.leaf(1) }
   if ui.after("show", gallery_time) { app.see_gallery() }
   if not app.has_seen_gallery { return }
-  if is_pressed(:char('n')) { go_on(edit app, file) }
+  if is_pressed(:char('n')) { app.go_on() }
   offer_to_quit(edit app, file)
 }
 

@@ -494,7 +494,7 @@ test "the show ignores n and q for its first second, and r altogether" {
 
   expect game.press("rpe\r ") == view and not game.session.has_quit()
   if each(true, false) {
-    expect game.press("n").contains("Monday of week 2. Goal: 4") and game.app.street == 6
+    expect game.press("ny").contains("Monday of week 2. Goal: 4") and game.app.street == 6
   } else {
     _ = game.press("q")
     expect game.session.has_quit()
@@ -585,7 +585,7 @@ test "a new week that couldn't be saved as it began is saved by its first closin
   var game = Game.of_week(week)
   game.wait(20)
   Fs.denied = ["save"]
-  expect game.press("n").contains("Monday of week 2")
+  expect game.press("ny").contains("Monday of week 2")
   _ = game.press("\r")
   expect game.end_with(0).contains("Not saved.")
 
@@ -760,13 +760,33 @@ fn Game.hold(edit self, key: Str, ticks: Int) {
   }
 }
 
+fn Game.escape(edit self) { @session.send_event(:key(:escape, :plain)) }
+
+fn Game.bottom_line(edit self) -> Text { @screen().lines()[23].trim() }
+
 test "holding n on Friday's closing view doesn't wipe the week's pictures" {
   var game = Game.of_week(week_with([100; 4]))
   _ = game.press("\r")
   _ = game.end_with(7)
   game.hold("n", 100)
   expect game.screen().contains("The show of week 1: Monday")
-  expect save_file.load("save").kept.size == 5
+  asking = "Begin week 2? This week's pictures won't be kept.   y: begin   esc: stay"
+  expect game.bottom_line() == asking and save_file.load("save").kept.size == 5
+
+  game.escape()
+  _ = game.press("dn\rd")
+  expect game.bottom_line() == asking
+  game.escape()
+  expect game.screen().contains("The show of week 1: Tuesday")
+  expect game.bottom_line().starts_with("left and right")
+
+  expect game.press("nY").contains("Monday of week 2") and save_file.load("save").number == 2
+}
+
+test "the show asks about the week that would come next" {
+  var game = Game.of_week(week_with([100; 5], week_with([100; 5]).next()))
+  game.wait(20)
+  expect game.press("n").contains("Begin week 3? ") and Fs.files.is_empty()
 }
 
 // Every key that types a character, the others that the game knows, and each letter with Alt.

@@ -77,7 +77,8 @@ fn begin_the_next_week(command: exec.Command, file: Path) {
   game.press("", "Best total 20000")
   game.press("dddd", "The show of week 1: Friday")
   _ = tasks.sleep(2s)
-  game.press("n", "Monday of week 2")
+  game.press("nn", "Begin week 2?")
+  game.press("y", "Monday of week 2")
 
   var again = start(command)
   again.press("", "start work on street 6")
