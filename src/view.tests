@@ -825,3 +825,42 @@ test "no one key, however often it's repeated, throws away the week's pictures" 
     expect held.app.job is some(job) and job.week == week and save_file.load("save") == week
   }
 }
+
+const quit_question = "Quit, and lose this shift?   y: quit   esc: stay"
+const end_question = "End the shift now?   y: end it   esc: stay"
+
+test "holding q at work only asks, and the shift goes on from where it stopped" {
+  var game = Game.on_street_7()
+  game.wait(10)
+  game.hold("q", 60)
+  expect not game.session.has_quit() and game.bottom_line() == quit_question
+  _ = game.press("\rpe")
+  expect game.bottom_line() == quit_question
+
+  game.escape()
+  expect game.bottom_line().starts_with("Paused.")
+  expect game.press("\r").contains("Tiles ■") and game.app.shift.ticks == 10
+  game.wait(1)
+  expect game.app.shift.ticks == 11
+  _ = game.press("qqy")
+  expect game.session.has_quit()
+}
+
+test "Alt-Q and Alt-E at work only ask" {
+  var game = Game.of_week()
+  _ = game.press("\r")
+  game.wait(10)
+  game.hold("\x1bq", 1)
+  expect not game.session.has_quit() and game.bottom_line() == quit_question
+
+  game.escape()
+  expect game.press("p").contains("Tiles ■")
+  for _ in 0..2 {
+    game.hold("\x1be", 1)
+    expect game.bottom_line() == end_question and game.app.shift.phase is :working
+  }
+
+  _ = game.press("y")
+  game.wait(1)
+  expect game.screen().contains("This try hasn't passed")
+}
