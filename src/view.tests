@@ -800,7 +800,7 @@ fn all_keys() -> List<Text> {
 fn Game.repeat(edit self, key: Str) {
   for _ in 0..4 {
     if @session.has_quit() { return }
-    @hold(key, 2)
+    @hold(key.repeat(2), 1)
     @session.advance(1s)
     @wait(1)
   }
@@ -863,4 +863,40 @@ test "Alt-Q and Alt-E at work only ask" {
   _ = game.press("y")
   game.wait(1)
   expect game.screen().contains("This try hasn't passed")
+}
+
+type Stage = just_begun | played_again | at_work | paused | packed_up
+
+fn Game.in_a_shift(stage: Stage) -> Game {
+  var game = Game.of_week()
+  _ = game.press("\r")
+  match stage {
+    :just_begun => {}
+    :played_again => {
+      _ = game.end_with(0)
+      _ = game.press("r")
+    }
+    :at_work | :paused => {
+      game.wait(1)
+      if stage is :paused { _ = game.press("p") }
+    }
+    :packed_up => {
+      game.walk_to_a_hole()
+      _ = game.press(" ")
+      game.app.pack_up()
+    }
+  }
+
+  _ = game.screen()
+  game
+}
+
+test "no one key, however often it's repeated, throws away or ends my shift" {
+  set_time_limit(120s)
+  game = Game.in_a_shift(each(Stage.all))
+  for key in all_keys() {
+    var held = copy game
+    held.repeat(key)
+    expect not held.session.has_quit() and held.app.shift.phase == game.app.shift.phase
+  }
 }
