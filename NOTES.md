@@ -17,7 +17,7 @@
 11. `b` never changes how many cones are out, and moves no cone but the oldest.
 12. Bringing a cone doesn't move me or any car, and doesn't harm, hurry or cost a tile.
 13. `q` never leaves a passed day unsaved without telling me.
-14. No one key, however often repeated, throws away my week's pictures.
+14. No one key, however often repeated, throws away my shift or my week's pictures. The two exceptions are Ctrl-C, and `q` in a terminal that's too small, which quit at once.
 
 ## Other rules
 ### A shift
@@ -47,6 +47,8 @@
 - Closing two lanes can fill the third with cars, which makes it hard to cross.
 - A message, such as why a key was refused, takes over the line under the street for two seconds.
 - Enter and `p` start the shift and end a pause. Space does neither.
+- A shift has begun as soon as I leave its first instructions. In its pause, `q` and `e` only ask. Before that, and on a closing view or the show, `q` asks nothing.
+- A question takes the bottom line, and no game time passes. `y` does it, Esc goes back to the same screen, and other keys do nothing. Elsewhere `y` does nothing.
 - The closing view ignores `q`, `r` and `n` for its first second, and doesn't act on them later. Ctrl-C works at once.
 - Every letter key works in either case, on every screen.
 - The wheel tracks have a quiet mark, so they show with 16 colors and with none. A cone's dots take its place.

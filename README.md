@@ -15,7 +15,7 @@ It needs a terminal of at least 80 by 24. It looks best in 256 colors, and is pl
 | space | Lay a tile in the hole underfoot. |
 | `c` | Put down a cone, or pick up one that you're on or beside. |
 | `b` | Bring the cone that has been out longest to where you stand, from any distance. It then counts as the newest. |
-| `p`, `q` or Esc | Pause and show the instructions. From there Enter or `p` goes on, `e` ends the shift and `q` quits. |
+| `p`, `q` or Esc | Pause and show the instructions. From there Enter or `p` goes on, `e` asks whether to end the shift, and `q` whether to quit. Before the shift has begun, `q` just quits. |
 | `r`, `n` or `q` | Once the closing view has shown for a second: play it again, go on, or quit. In a week, `n` needs the day to have been passed. |
 | left and right, or `a` `d` | Leaf through the week's show. After its first second, `n` asks whether to begin the next week, and `q` quits. |
 | `y` or Esc | Answer the question on the bottom line: do it, or stay. Other keys do nothing there. |

@@ -8,7 +8,7 @@ import ./week { loses_nothing }
 const notice_ticks = 2 * ticks_per_second
 
 // What the player is asked before they throw any work away.
-pub type Question = begin_week(Int)
+pub type Question = quit | end_shift | begin_week(Int)
 
 pub type App {
   // The seed of the shift, which the player sees as the street's number.
@@ -18,6 +18,8 @@ pub type App {
   pub readonly job: Job? = none,
   // The game opens on its instructions.
   pub readonly is_paused: Bool = true,
+  // Whether the player has left those instructions, even if no tick has passed yet.
+  pub readonly has_started: Bool = false,
   // The player can't leave the closing view, or the show, until they've had time to see it.
   pub readonly has_seen_gallery: Bool = false,
   pub readonly question: Question? = none,
@@ -52,7 +54,8 @@ pub fn App.for_job(take job: Job) -> App {
 }
 
 pub fn App.play_again(edit self) {
-  self = App { ..App.new(@street, @shift.conditions), job: @job, is_paused: false }
+  self = App { ..App.new(@street, @shift.conditions), job: @job }
+  @resume()
 }
 
 // A single shift's next street starts at once. A week's next day opens on its instructions, and
@@ -68,7 +71,8 @@ pub fn App.go_on(edit self) {
     job.go_on()
     self = App.for_job(job)
   } else {
-    self = App { ..App.new(@street +% 1), is_paused: false }
+    self = App.new(@street +% 1)
+    @resume()
   }
 }
 
@@ -89,14 +93,16 @@ pub fn App.act(edit self, action: Action) {
   @announce(notice)
 }
 
-pub fn App.has_started(self) -> Bool { @shift.ticks > 0 }
 pub fn App.pause(edit self) { @is_paused = true }
-pub fn App.resume(edit self) { @is_paused = false }
+pub fn App.resume(edit self) { (@is_paused, @has_started) = (false, true) }
 pub fn App.see_gallery(edit self) { @has_seen_gallery = true }
+pub fn App.ask_to_quit(edit self) { @question = :quit }
+pub fn App.ask_to_end_shift(edit self) { @question = :end_shift }
 pub fn App.drop_question(edit self) { @question = none }
 
 pub fn App.pack_up(edit self) {
   @shift.pack_up()
+  @drop_question()
   @resume()
 }
 

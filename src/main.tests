@@ -26,7 +26,7 @@ test "q quits, and the terminal is put back" {
   // If the q were lost, the program would rightly keep running.
   run_as_written()
   Stdin.after(1s, "\rw")
-  Stdin.after(2s, "qq")
+  Stdin.after(2s, "qqy")
   expect main() == 0 and Terminal.mode is :normal
   expect Stdout.out.contains("Tiles")
 }
@@ -37,10 +37,17 @@ test "Ctrl-C isn't a success" {
   expect main() == 130
 }
 
+test "Ctrl-C doesn't wait for a question to be answered" {
+  run_as_written()
+  Stdin.after(1s, each("\rpq", "\rpe"))
+  Stdin.after(2s, "\x03")
+  expect main() == 130 and last_screen().text().contains("esc: stay")
+}
+
 test "Ctrl-C works at once on the closing view" {
   run_as_written()
   Stdin.after(1s, "\r")
-  Stdin.after(2s, "pe")
+  Stdin.after(2s, "pey")
   Stdin.after(2200ms, "\x03")
   expect main() == 130 and last_screen().text().contains("r: this day again")
 }
@@ -83,7 +90,7 @@ test "q half a second into the closing view is ignored, and a later one quits" {
   Env.arguments = ["--street", "7"]
   Stdin.after(1s, "\r")
   (ends_early, ends_at) = each((true, 2s), (false, 241s))
-  if ends_early { Stdin.after(2s, "pe") }
+  if ends_early { Stdin.after(2s, "pey") }
   Stdin.after(ends_at + 500ms, "q")
   Stdin.after(ends_at + 3500ms, "q")
   started = Clock.monotonic()
@@ -179,9 +186,9 @@ test "a chosen street plays whatever the save holds, and never touches a file" {
   Env.arguments = ["--street", "7", "--save", "spoiled"]
   (files, changes) = (copy Fs.files, Fs.changes_tried)
   Stdin.after(1s, "\r")
-  Stdin.after(2s, "pe")
+  Stdin.after(2s, "pey")
   Stdin.after(4s, "n")
-  Stdin.after(5s, "pe")
+  Stdin.after(5s, "pey")
   Stdin.after(7s, "q")
   expect main() == 0 and last_screen().text().contains("Street 8: ")
   expect Fs.files == files and Fs.changes_tried == changes
@@ -224,7 +231,7 @@ fn unsaved_at(screen: Screen) -> App {
     :at_work => Stdin.after(3s, "\r")
     :paused | :closing => {
       Stdin.after(1s, "\r")
-      Stdin.after(1200ms, if screen is :paused { "p" } else { "pe" })
+      Stdin.after(1200ms, if screen is :paused { "p" } else { "pey" })
     }
     :new_week => Stdin.after(2s, "ny")
     :too_small => Terminal.after(1s, 60, 20)
@@ -238,7 +245,7 @@ test "on every screen, q either saves all my work, or says which file it couldn'
   (screen, is_mended) = (each(Screen.all), each(false, true))
   var app = unsaved_at(screen)
   week = (app.job else panic("it's a week")).week
-  Stdin.after(4s, "qq")
+  Stdin.after(4s, "qqy")
   (status, _) = tasks.all(
     () => play(edit app, "no/s"),
     () => {

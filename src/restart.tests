@@ -48,7 +48,7 @@ fn play_monday(game: HostProcess, pictures: Int) {
     _ = tasks.sleep(50ms)
   }
 
-  game.type_text("pe")
+  game.type_text("pey")
   expect_shown(game, "   {pictures} whole pictures")
 }
 
@@ -98,6 +98,22 @@ test "q saves a day that couldn't be saved until its folder was made" with scena
     game = game_with_unsaved_monday()
     scenarios.write_file("no/other", "")
     game.type_text("q")
+    expect game.wait_for_exit(1s) == 0 and game.stderr() == ""
+    _ = start_game("Tuesday of week 1", "no/s")
+  })
+}
+
+test "quitting in the middle of Tuesday saves Monday, once its folder has been made"
+    with scenarios {
+  run_as_written()
+  set_time_limit(120s)
+  scenarios.run(main.main, autostart: false, () => {
+    game = game_with_unsaved_monday()
+    game.type_text("n\rp")
+    expect_shown(game, "Paused.")
+    expect_shown(game, "Not saved. Reason: no such file or folder")
+    scenarios.write_file("no/other", "")
+    game.type_text("qy")
     expect game.wait_for_exit(1s) == 0 and game.stderr() == ""
     _ = start_game("Tuesday of week 1", "no/s")
   })

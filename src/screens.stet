@@ -61,7 +61,7 @@ pub fn instructions(app: App) -> Frame {
 
   for index, line in how_to_play.lines() { frame.put(2, text_row + index, line, Style {}) }
 
-  prompt: Text = if app.has_started() {
+  prompt: Text = if app.has_started {
     "Paused.   enter: go on   e: end the shift   q: quit"
   } else {
     "enter: start work on street {app.street}   q: quit"
@@ -157,6 +157,8 @@ pub fn asking(app: App, question: Question) -> Frame {
 
 fn question_text(question: Question) -> Text {
   match question {
+    :quit => "Quit, and lose this shift?   y: quit   esc: stay"
+    :end_shift => "End the shift now?   y: end it   esc: stay"
     :begin_week(number) =>
       "Begin week {number}? This week's pictures won't be kept.   y: begin   esc: stay"
   }

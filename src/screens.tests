@@ -176,7 +176,7 @@ test "the instructions and the help line name b, with nothing cut off or overwri
   }
 
   has_started = each(false, true)
-  if has_started { app.tick() }
+  if has_started { app.resume() }
 
   // Each line of the text is there whole, with nothing else on its row, and then the prompt.
   shown = instructions(app).text().lines().map(line => line.trim())
@@ -196,7 +196,6 @@ fn screens_that_warn(job: Job) -> List<List<Text>> {
   var app = App.for_job(job)
   var frames: List<Frame> = [instructions(app), gallery(app)]
   app.resume()
-  app.tick()
   app.pause()
   frames.push(instructions(app))
   if job.is_at_show { frames.push(show(job)) }

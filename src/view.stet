@@ -77,6 +77,8 @@ fn wait_for_answer(edit app: App, question: Question, file: Path?) {
   if is_pressed(:escape) { app.drop_question() }
   if not is_pressed(:char('y')) { return }
   match question {
+    :quit => quit(edit app, file)
+    :end_shift => app.pack_up()
     :begin_week(_) => go_on(edit app, file)
   }
 }
@@ -84,8 +86,12 @@ fn wait_for_answer(edit app: App, question: Question, file: Path?) {
 fn wait_to_resume(edit app: App, file: Path?) {
   // Space isn't one of these, since a player who's just paused may still be tapping it.
   if is_pressed(:enter) or is_pressed(:char('p')) { app.resume() }
-  if app.has_started() and is_pressed(:char('e')) { app.pack_up() }
-  offer_to_quit(edit app, file)
+  if app.has_started {
+    if is_pressed(:char('e')) { app.ask_to_end_shift() }
+    if is_pressed(:char('q')) { app.ask_to_quit() }
+  } else {
+    offer_to_quit(edit app, file)
+  }
 }
 
 fn work(edit app: App, file: Path?) {

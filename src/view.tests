@@ -138,7 +138,7 @@ test "the shift ends with a view of what survived, which work keys don't dismiss
   game.walk_to_a_hole()
   _ = game.press(" ")
   game.wait(1)
-  _ = game.press("pe")
+  _ = game.press("pey")
   expect game.screen().contains("Will the last tiles survive?")
   game.wait(180)
   picture = game.app.shift.potholes.holes[2].picture
@@ -156,7 +156,7 @@ test "the closing view has the surviving tile where it was laid, on a larger ter
   laid = game.app.shift.artist.cell
   _ = game.press(" ")
   game.wait(1)
-  _ = game.press("pe")
+  _ = game.press("pey")
   game.wait(160)
   Sight(game.frame(), left, top).expect_mosaics(game.app.shift.potholes.holes, [laid])
 }
@@ -164,7 +164,7 @@ test "the closing view has the surviving tile where it was laid, on a larger ter
 test "after a shift, r starts the same street and n the next" {
   var game = Game.new()
   game.wait(1)
-  _ = game.press("pe")
+  _ = game.press("pey")
   game.wait(21)
   (key, street) = each(("r", u64(1)), ("n", 2))
   expect game.press(key).contains("4:00")
@@ -178,10 +178,10 @@ fn Game.end_shift(edit self, ending: Ending) {
   @wait(1)
   match ending {
     :time_up => while @app.shift.seconds_left() > 1 { @app.tick() }
-    :packed_up => _ = @press("pe")
+    :packed_up => _ = @press("pey")
     :packed_up_with_wet_tile => {
       @walk_to_a_hole()
-      _ = @press(" pe")
+      _ = @press(" pey")
     }
     :all_mended => while @app.shift.potholes.spots.any(spot => spot.tile.needs_work()) {
       if play.choose(@app.shift, uses_cones: true) is some(action) { @app.act(action) }
@@ -268,7 +268,7 @@ test "a shift can be played and ended with Caps Lock on" {
   _ = game.press("DDD")
   expect game.app.shift.artist.cell == Cell { x: 7, y: 16 }
   expect game.press("P").contains("Paused")
-  _ = game.press("E")
+  _ = game.press("EY")
   game.wait(40)
   expect game.press("N").contains("4:00") and game.app.street == 2
 }
@@ -290,7 +290,7 @@ fn Game.showing(screen: Screen) -> Game {
   game.wait(1)
   _ = game.press(match screen {
     :paused => "p"
-    :closing => "pe"
+    :closing => "pey"
     else => "w"
   })
 
@@ -422,7 +422,7 @@ test "a try passes by a picture that becomes whole only after packing up" {
   var rehearsal = Game.of_week()
   rehearsal.mend(4)
   game.mend(4, until: rehearsal.app.shift.ticks - 5)
-  expect game.press("pe").contains("Monday: 3 of 4")
+  expect game.press("pey").contains("Monday: 3 of 4")
   game.wait(5)
   expect game.screen().contains("This try passed") and game.screen().contains("n: Tuesday")
 }
@@ -747,7 +747,7 @@ test "b does nothing once I've packed up" {
   var game = Game.new()
   game.walk_to_a_hole()
   game.wait(1)
-  screen = game.press(" cpe")
+  screen = game.press(" cpey")
   expect screen.contains("The cones are packed") and game.press("b") == screen
 }
 
@@ -899,4 +899,54 @@ test "no one key, however often it's repeated, throws away or ends my shift" {
     held.repeat(key)
     expect not held.session.has_quit() and held.app.shift.phase == game.app.shift.phase
   }
+}
+
+test "y does nothing where nothing has been asked" {
+  var game = Game.showing(each(Screen.all))
+  screen = game.screen()
+  expect game.press("yY") == screen and not game.session.has_quit()
+}
+
+// Returns a game on a screen where a question can be asked, and the key that asks it.
+fn Game.about_to_ask() -> (Game, Str) {
+  (screen, key) = each((Screen.paused, "q"), (:paused, "e"), (:show, "n"))
+  (Game.showing(screen), key)
+}
+
+test "a question takes the bottom line, and nothing but y and Esc, not even time, changes it" {
+  (ready, asks) = Game.about_to_ask()
+  var game = copy ready
+  before = game.screen()
+  asking = game.press(asks)
+  expect asking.lines()[..23] == before.lines()[..23] and game.bottom_line().ends_with("esc: stay")
+  for key in all_keys() {
+    is_esc = key.starts_with("\x1b") and not key.starts_with("\x1b[")
+    if is_esc or key is "y" | "Y" { continue }
+    game.hold(key, 1)
+    expect game.screen() == asking and not game.session.has_quit()
+  }
+
+  game.escape()
+  expect game.screen() == before and game.app.shift.ticks == ready.app.shift.ticks
+}
+
+test "y answers a question in either case" {
+  (ready, asks) = Game.about_to_ask()
+  var lower = copy ready, upper = copy ready
+  expect upper.press("{asks}Y") == lower.press("{asks}y")
+  expect upper.session.has_quit() == (asks == "q") and lower.session.has_quit() == (asks == "q")
+}
+
+test "in a terminal that's too small, q quits at once, and y answers no hidden question" {
+  (ready, asks) = Game.about_to_ask()
+  var game = copy ready
+  asking = game.press(each(asks, ""))
+  game.session.resize((60, 20))
+  _ = game.press("y")
+  game.session.resize((80, 24))
+  expect game.screen() == asking and not game.session.has_quit()
+
+  game.session.resize((60, 20))
+  _ = game.press("q")
+  expect game.session.has_quit()
 }

@@ -53,7 +53,7 @@ fn play_a_shift(program: Setting) {
   game.press("\r", "3:59")
   game.press(" ", "Stand in a pothole")
   game.press("b", "No cone is out")
-  game.press("pe", "0 whole pictures")
+  game.press("pey", "0 whole pictures")
   game.quit()
 }
 
