@@ -33,8 +33,8 @@ table key_for(action: Action) -> Str {
 }
 
 // Starts Monday, types the bot's keys between the ticks until that many pictures are whole, and
-// ends the shift. The bot watches a shift of its own, which keeps in step.
-fn play_monday(game: HostProcess, pictures: Int) {
+// pauses. The bot watches a shift of its own, which keeps in step.
+fn work_on_monday(game: HostProcess, pictures: Int) {
   var shift = Shift.new(1)
   game.type_text("\r")
   _ = tasks.sleep(25ms)
@@ -48,7 +48,12 @@ fn play_monday(game: HostProcess, pictures: Int) {
     _ = tasks.sleep(50ms)
   }
 
-  game.type_text("pey")
+  game.type_text("p")
+}
+
+fn play_monday(game: HostProcess, pictures: Int) {
+  work_on_monday(game, pictures)
+  game.type_text("ey")
   expect_shown(game, "   {pictures} whole pictures")
 }
 
@@ -130,5 +135,33 @@ test "if q still can't save, it names the file and the reason, and isn't a succe
     game.type_text("q")
     expect game.wait_for_exit(1s) == 1
     expect game.stderr().contains("no/s") and game.stderr().contains("no such file or folder")
+  })
+}
+
+fn stall(folder: Text?) {
+  scenarios.main_host().edit_disk(disk => _ = disk.stall(folder))
+}
+
+test "after a save of 1.2 seconds, the closing view still ignores n for a second" with scenarios {
+  run_as_written()
+  set_time_limit(120s)
+  scenarios.run(main.main, autostart: false, () => {
+    scenarios.write_file("slow/other", "")
+    game = start_game("Monday", "slow/s")
+    work_on_monday(game, 4)
+    stall("slow")
+    game.type_text("ey")
+    _ = tasks.sleep(300ms)
+    game.type_text("n")
+    _ = tasks.sleep(950ms)
+    expect not screen_of(game).contains("This try passed")
+    stall(none)
+
+    _ = tasks.sleep(500ms)
+    game.type_text("n")
+    _ = tasks.sleep(1s)
+    expect screen_of(game).contains("This try passed")
+    game.type_text("n")
+    expect_shown(game, "Tuesday of week 1")
   })
 }
