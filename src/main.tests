@@ -1,6 +1,7 @@
 // These tests run the real main on a fake terminal. Time is simulated, so waiting takes no time.
+import sim
 import sockets { FakeSignals }
-import system { FakeDisk, FakeEnv, FakeLog, FakeStdin, FakeStdout }
+import system { FakeDisk, FakeEnv, FakeLog, FakeStdin, FakeStdout, OpenFile }
 import tasks
 import unix { FakeTerminal }
 import extra/tui
@@ -262,4 +263,64 @@ test "on every screen, q either saves all my work, or says which file it couldn'
     expect status == 1 and Log.lines.size == 1
     expect Log.lines[0].contains("no/s") and Log.lines[0].contains("no such file or folder")
   }
+}
+
+// The save that's due at that moment takes that long, and may then fail. Earlier ones fail at once,
+// and later ones are as usual.
+type SlowDisk { due: MonotonicTime, time: Duration, works: Bool }
+
+SlowDisk is Disk {
+  fn publish(self, draft: OpenFile, even_if_canceled: Bool, stays_open: Bool) -> Disk.publish {
+    if Clock.monotonic() < @due { return :failed(:full) }
+    if Clock.monotonic() < @due + 100ms {
+      _ = tasks.sleep(@time)
+      if not @works { return :failed(:busy) }
+    }
+
+    Disk.publish(draft, even_if_canceled, stays_open)
+  }
+
+  forward open, open_like, open_to_change, open_above, save_target, draft, draft_in_turn, draft_like
+  forward create_to_replace, copy_range, read_at, read_at_yielding, write_at, sync, sync_yielding
+  forward resize, reserve, truncate_and_reopen, size, stat_file, lock, is_locked, sync_parent
+  forward unlink, keep_open, free_space, close, real_path
+}
+
+// Waits for the text to be on the terminal, and returns how long it stays there.
+fn time_on_screen(text: Str) -> Duration {
+  var pane = tui.Pane.new(80, 24, 0), read = 0, shown_for = 0ms
+  for _ in 0..1500 {
+    _ = tasks.sleep(10ms)
+    _ = pane.push(Stdout.out[read..])
+    read = Stdout.out.size
+    if pane.frame(0).text().contains(text) { shown_for += 10ms } else if shown_for > 0ms { break }
+  }
+
+  shown_for
+}
+
+test "however slow the save, a held letter leaves a closing view or the show after just a second" {
+  run_as_written()
+  set_time_limit(120s)
+  sim.set_max_delay(0ms)  // The screen is timed by counting sleeps, which mustn't run late.
+  (time, works) = (each(0ms, 200ms, 1200ms, 4s), each(true, false))
+  (is_show, key) = each((false, "r"), (false, "n"), (false, "q"), (true, "n"), (true, "q"))
+  var job = Job.new(week_with([100; 4]))
+  job.end_try(week_with([100; 5]).kept[4])
+  var app = App.for_job(job)
+
+  // Friday's closing view is due at 150 ms. The show saves only if that view couldn't.
+  Stdin.after(100ms, "\rpey")
+  if is_show { Stdin.after(1500ms, "n") }
+  held_from = if is_show { 1500ms } else { 160ms }
+  for repeat in 0..(time + 1200ms).ms() / 40 { Stdin.after(held_from + 40ms * repeat, key) }
+  Stdin.after(held_from + time + 1300ms, "\x03")
+  due = Clock.monotonic() + if is_show { 1500ms } else { 150ms }
+
+  (_, shown_for) = tasks.all(
+    () => with Disk = SlowDisk { due, time, works } { play(edit app, "save") },
+    () => time_on_screen(if is_show { "n: the next week" } else { "r: this day again" }),
+  )
+
+  expect 1s <= shown_for <= 1100ms
 }
