@@ -10,7 +10,7 @@
 4. A driver who can't merge brakes. Nobody drives through my cone, or starts to cut in just behind it.
 5. I have three cones, and the road stays open: a cone is refused in the last lane that has none. `b` may bring one there only if that leaves its old lane with none.
 6. Every tile that I lay was carried from the curb.
-7. The shift ends, and shows the pictures that really survived. However it ends, that view stays for a second, whichever letters I press.
+7. The shift ends, and shows the pictures that really survived. However it ends, that view stays on the screen for a second, whichever letters I press, however slow the save.
 8. Unless my cones leave a driver no way around, no car stands still for more than 20 seconds. The one exception is a driver who has already stood a long time, and then gets a new cone at their bumper, by `c` or by `b`. They need a real gap all over again, since rules 3 and 4 come first.
 9. Until I begin the next week, a saved day is never lost, nor its score lowered: not by a worse try, by quitting, or by the game being killed at any moment.
 10. No day opens until the one before it has been passed.
@@ -50,6 +50,7 @@
 - A shift has begun as soon as I leave its first instructions. In its pause, `q` and `e` only ask. Before that, and on a closing view or the show, `q` asks nothing.
 - A question takes the bottom line, and no game time passes. `y` does it, Esc goes back to the same screen, and other keys do nothing. Elsewhere `y` does nothing.
 - The closing view ignores `q`, `r` and `n` for its first second, and doesn't act on them later. Ctrl-C works at once.
+- That second, and the show's, counts from when the view is on the screen. An `r`, `n` or `q` that I press while the game is still saving is dropped too.
 - Every letter key works in either case, on every screen.
 - The wheel tracks have a quiet mark, so they show with 16 colors and with none. A cone's dots take its place.
 - Keys are read one by one, so Alt with a key counts as Esc and then that key.

@@ -6,6 +6,7 @@ import ./app { App, Question }
 import ./save_file
 import ./screens
 import ./shift { Action, ticks_per_second }
+import ./week { Week }
 
 const tick_time = 1s / ticks_per_second
 
@@ -134,17 +135,25 @@ fn save(edit app: App, file: Path?) {
   claim before App.mark_saved(_) { save_file.store returned _ }
 
   if file is some(path) and app.job is some(job) and not job.is_saved {
-    save_file.store(path, job.week) catch e {
-      app.note_failed_save(match e {
-        io.Error(error) => "{error.reason}"
-        save_file.NotASave(_) => "the file isn't a whole save"
-      })
+    store(edit app, path, job.week)
 
-      return
-    }
-
-    app.mark_saved()
+    // The screen was frozen meanwhile. This keeps that time off the timers, so that the next
+    // screen's first second starts when it's drawn.
+    ui.repaint()
   }
+}
+
+fn store(edit app: App, file: Path, week: Week) {
+  save_file.store(file, week) catch e {
+    app.note_failed_save(match e {
+      io.Error(error) => "{error.reason}"
+      save_file.NotASave(_) => "the file isn't a whole save"
+    })
+
+    return
+  }
+
+  app.mark_saved()
 }
 
 fn center(edit frame: Frame, screen: Frame) {

@@ -8,7 +8,6 @@ import ./road { Cell, Column, Row }
 import ./samples { week_with }
 import ./score
 import ./sight { Sight }
-import ./week { Week }
 
 with Fs, Disk, FileInfo, FileControl = FakeDisk.new()
 
