@@ -44,6 +44,7 @@
 - Whoever has stood longer goes first. A driver doesn't hold back if they've stood as long themselves, or if that would block an earlier driver's gap.
 - A driver whose only way around is through another cone or its dots waits, with those queued behind, until a cone is moved. Nobody holds back for them.
 - While such a driver stands there, the line under the street says "Drivers are stuck behind your cones. Move one." Messages, and the words about the hole underfoot, come first.
+- While a car in sight has stood for more than 20 seconds in all, whether or not cones were moved meanwhile, that line says "Drivers are queuing. Leave your cones be, and they'll clear." Messages, the hole underfoot, the words about stuck drivers and those about having packed up come first.
 - Closing two lanes can fill the third with cars, which makes it hard to cross.
 - A message, such as why a key was refused, takes over the line under the street for two seconds.
 - Enter and `p` start the shift and end a pause. Space does neither.

@@ -248,6 +248,10 @@ fn advice(shift: Shift) -> Text {
 
   spot = shift.potholes.spot_at(shift.artist.cell) else {
     if shift.traffic.has_stuck_driver() { return "Drivers are stuck behind your cones. Move one." }
+    if shift.has_long_queue() {
+      return "Drivers are queuing. Leave your cones be, and they'll clear."
+    }
+
     return "Wheels run on the dark tracks. A cone keeps cars off the dots behind it."
   }
 

@@ -1,10 +1,12 @@
 import ./conditions { Conditions }
+import ./darts { Dart }
 import ./job { Job }
 import ./play
 import ./road { Cell }
 import ./samples { week_with }
 import ./shift { Action }
 import ./sight { Sight }
+import ./stopwatch { Stopwatch }
 
 test "each notice says its own reason, and fits on the screen" {
   (notice, words) = each(
@@ -107,9 +109,11 @@ test "messages and the hole underfoot come before the words about stuck drivers"
 
 test "when the cone in their way is lifted, the words go and the stuck driver moves" {
   var app = app_with_dead_end()
-  app.wait(each(0, 1200, 3700))
+  wait = each(0, 1200, 3700)
+  app.wait(wait)
   app.go(7, 8, :use_cone)
-  expect app.shift.traffic.cones.size == 1 and app.line().starts_with("Wheels run")
+  expect app.shift.traffic.cones.size == 1
+  expect app.line().starts_with(if wait == 0 { "Wheels run" } else { queuing_words })
 
   lifted_at = app.shift.ticks
   while app.is_car_at(0, 13) and app.shift.ticks <= lifted_at + 400 { app.tick() }
@@ -220,4 +224,88 @@ test "the reason for an unsaved day is cut to fit a line that was blank, and not
     expect unsaved[index].count(line => line == warning) == 1
     expect unsaved[index].map(line => if line == warning { Text() } else { line }) == saved
   }
+}
+
+const queuing_words = "Drivers are queuing. Leave your cones be, and they'll clear."
+
+fn App.dart_until(edit self, tick: Int, moves: [Dart]) {
+  while @shift.ticks < tick { darts.tick(edit self, moves) }
+}
+
+// Returns the ticks for which the car at these columns has stood, in or leaving the fast lane.
+fn App.stop_at(self, tail: Int, nose: Int) -> Int? {
+  @shift.traffic.cars.first_where(
+    car => car.is_in(0, tail, tail) and car.nose() == nose
+  )?.ticks_stood
+}
+
+const spoiled_gap: List<Dart> = [
+  (567, :use_cone, 38, 8),
+  (674, :use_cone, 35, 3),
+  (1584, :use_cone, 24, 3),
+  (1763, :bring_cone, 17, 3),
+]
+
+test "once a car in sight has stood for more than 20 seconds, the line says drivers are queuing" {
+  var app = App.new(7)
+  var stopwatch = Stopwatch(app.shift.traffic.cars)
+  while app.shift.ticks < 1900 {
+    darts.tick(edit app, spoiled_gap)
+    stopwatch.see_tick(app.shift.traffic.cars, app.shift.traffic.cones)
+    is_due = stopwatch.cars.any(timed => timed.stood > 400 and timed.car.nose() >= 0)
+    expect (advice(app.shift) == queuing_words) == is_due
+
+    tick = app.shift.ticks
+    if tick is 1393..=1866 { expect app.stop_at(3, 7) == tick - 1393 }
+    if tick == 1867 { expect app.stop_at(3, 7) is none }
+    if tick == 1700 { expect app.line().starts_with("Wheels run") }
+    if tick == 1830 { expect app.line() == queuing_words }
+  }
+}
+
+test "the line says so however often the cones move, and stops when the queue has cleared" {
+  moves: List<Dart> = [
+    (252, :use_cone, 35, 3),
+    (293, :use_cone, 33, 8),
+    (1042, :use_cone, 22, 3),
+    (1166, :bring_cone, 24, 8),
+    (1246, :bring_cone, 10, 3),
+    (1306, :bring_cone, 16, 3),
+    (1658, :bring_cone, 16, 8),
+  ]
+
+  var app = App.new(7)
+  for tick in [1400, 1600, 1631] {
+    app.dart_until(tick, moves)
+    expect app.stop_at(11, 15) == tick - 921 and app.line() == queuing_words
+  }
+
+  app.dart_until(2200, moves)
+  expect app.line().starts_with("Wheels run")
+}
+
+test "messages, the hole underfoot and packing up come before the words about queuing" {
+  var app = App.new(7)
+  app.dart_until(1800, spoiled_gap)
+  app.act(:lay_tile)
+  expect app.line() == "Stand in a pothole to lay a tile."
+  app.wait(41)
+  expect app.line() == queuing_words
+
+  hole = app.shift.potholes.holes[2]
+  darts.run_to(edit app, Cell { x: road.Column(hole.corner.x + 1), y: road.Row(hole.corner.y + 1) })
+  expect app.line().starts_with("The {hole.picture.name} (0 of")
+  app.pack_up()
+  expect app.line().starts_with("The cones are packed") and app.shift.has_long_queue()
+}
+
+test "the words about stuck drivers come first, and a long stop out of sight gets none" {
+  var app = App.new(7)
+  nose = each(-1, 0)
+  app.dart_until(900, [(0, :use_cone, nose + 5, 3), (25, :use_cone, 0, 8)])
+  expect app.line() == stuck_words
+
+  app.dart_until(901, [(900, :use_cone, 0, 8)])
+  expect app.shift.traffic.cars.any(car => car.nose() == nose and car.ticks_stood > 400)
+  expect app.line().starts_with(if nose == 0 { queuing_words } else { "Wheels run" })
 }

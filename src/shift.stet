@@ -86,6 +86,11 @@ pub fn Shift.seconds_to_spare(self) -> Int {
   if @potholes.are_all_mended() { max(shift_ticks - @ticks, 0) / ticks_per_second } else { 0 }
 }
 
+// Returns whether a car in sight has stood for more than 20 seconds in all.
+pub fn Shift.has_long_queue(self) -> Bool {
+  @traffic.cars.any(car => car.nose() >= 0 and car.ticks_stood > 20 * ticks_per_second)
+}
+
 pub fn Shift.flow(self) -> Flow { flow_at(@ticks, @conditions) }
 
 fn flow_at(ticks: Int, conditions: Conditions) -> Flow {
