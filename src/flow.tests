@@ -1,7 +1,9 @@
 // Whether the traffic keeps moving around the player's cones. A Warden times every car.
 import random { Rng }
+import ./app { App }
 import ./arrivals { Arrivals }
 import ./conditions { Conditions }
+import ./darts
 import ./day { Day }
 import ./play
 import ./road { Cell, curb_row }
@@ -123,4 +125,13 @@ test "no car stands for 20 seconds at rush hour, while cones are brought from la
 test "a driver who gets one new cone after another in their way can stand a little longer" {
   cells: List<Cell> = [Cell { x: 26, y: 13 }, Cell { x: 1, y: 3 }, Cell { x: 6, y: 3 }]
   expect longest_stop(300199, cells, 120) == 407
+}
+
+test "on Thursday, nobody stands for 20 seconds between two cones that are left alone" {
+  var app = App.new(4, Day.thursday.conditions())
+  while app.shift.ticks < 1300 {
+    darts.tick(edit app, [(20, :use_cone, 38, 8), (228, :use_cone, 39, 3), (696, :use_cone, 28, 3)])
+    expect not app.shift.traffic.has_stuck_driver()
+    expect app.shift.traffic.cars.all(car => min(car.ticks_stood, app.shift.ticks - 696) <= 400)
+  }
 }
