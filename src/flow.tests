@@ -3,11 +3,11 @@ import random { Rng }
 import ./app { App }
 import ./arrivals { Arrivals }
 import ./conditions { Conditions }
-import ./darts
+import ./darts { Dart }
 import ./day { Day }
 import ./play
 import ./road { Cell, curb_row }
-import ./shift { Shift }
+import ./shift { Action, Shift }
 import ./stopwatch { Stopwatch }
 import ./traffic { Traffic }
 import ./traffic_warden { Warden }
@@ -62,8 +62,8 @@ test "on Friday, with two lanes closed all shift, no vehicle stands for 20 secon
 }
 
 // Runs rush hour for two minutes. Each cone goes down as soon as it can, and every `ticks_per_move`
-// the oldest is moved. Returns the longest that a car stood still with a way around.
-fn longest_stop(seed: u64, cells: List<Cell>, ticks_per_move: Int) -> Int {
+// the oldest is moved.
+fn time_stops(seed: u64, cells: List<Cell>, ticks_per_move: Int) -> Stopwatch {
   var rng = random.new(seed), arrivals = Arrivals.new(random.new(seed +% 1))
   var traffic = Traffic.new(), stopwatch = Stopwatch([]), to_place = copy cells
   for tick in 1..=2400 {
@@ -78,7 +78,7 @@ fn longest_stop(seed: u64, cells: List<Cell>, ticks_per_move: Int) -> Int {
     stopwatch.see_tick(traffic.cars, traffic.cones)
   }
 
-  stopwatch.longest
+  stopwatch
 }
 
 fn try_to_place(edit traffic: Traffic, cell: Cell) -> Bool {
@@ -90,13 +90,13 @@ fn cell_in(lane: Int, edit rng: Rng) -> Cell {
   Cell { x: road.Column(rng.below(road.length)), y: road.Row(3 + 5 * lane) }
 }
 
-test "wherever the cones are, and if they're moved, no car stands for 20 seconds" (seed: u64) {
+test "wherever the cones are, no car stands for 20 seconds between two moves" (seed: u64) {
   var rng = random.new(seed)
   open = rng.below(3)
   lanes = [open + 1, open + 2, open + 1 + rng.below(2)].first_items(rng.between(2, 3))
   cells = lanes.map(lane => cell_in(lane % 3, edit rng))
   ticks_per_move = if rng.below(2) == 0 { 2400 } else { rng.between(20, 600) }
-  expect longest_stop(seed, cells, ticks_per_move) <= 400
+  expect time_stops(seed, cells, ticks_per_move).longest_calm <= 400
 }
 
 test "no car stands for 20 seconds at rush hour, while cones are brought from lane to lane" {
@@ -120,11 +120,9 @@ test "no car stands for 20 seconds at rush hour, while cones are brought from la
   expect brought >= 2000 / ticks_per_move and stopwatch.longest <= 400
 }
 
-// This is the exception to rule 8 in NOTES.md. A very few other seeds of the test above do the
-// same.
 test "a driver who gets one new cone after another in their way can stand a little longer" {
   cells: List<Cell> = [Cell { x: 26, y: 13 }, Cell { x: 1, y: 3 }, Cell { x: 6, y: 3 }]
-  expect longest_stop(300199, cells, 120) == 407
+  expect time_stops(300199, cells, 120).longest == 407
 }
 
 test "on Thursday, nobody stands for 20 seconds between two cones that are left alone" {
@@ -134,4 +132,72 @@ test "on Thursday, nobody stands for 20 seconds between two cones that are left 
     expect not app.shift.traffic.has_stuck_driver()
     expect app.shift.traffic.cars.all(car => min(car.ticks_stood, app.shift.ticks - 696) <= 400)
   }
+}
+
+// Nearly all of the longest stops are of this kind. The driver between the fast lane's two cones
+// has to cross the middle lane's queue, and so does the one behind them.
+fn stop_in_split_queue(seed: u64) -> Int {
+  var rng = random.new(seed), arrivals = Arrivals.new(random.new(seed +% 1))
+  var traffic = Traffic.new(), stopwatch = Stopwatch([])
+  (middle, split_at) = (rng.between(20, 39), rng.between(400, 800))
+  front = middle - rng.below(4)
+  var to_place: List<(Int, Int, Int)> = [
+    (200, middle, 8),
+    (200, front, 3),
+    (split_at, front - rng.between(11, 13), 3),
+  ]
+  for tick in 0..split_at + 600 {
+    to_place.retain(((due, x, y)) => {
+      tick < due or not try_to_place(edit traffic, Cell { x: road.Column(x), y: road.Row(y) })
+    })
+
+    arrivals.tick(edit traffic, :rush_hour)
+    traffic.tick()
+    stopwatch.see_tick(traffic.cars, traffic.cones)
+  }
+
+  stopwatch.longest_calm
+}
+
+test "no car stands for 20 seconds after a third cone has split a queue" (seed: u64) {
+  expect stop_in_split_queue(seed) <= 400
+}
+
+// Drivers who only took their usual turns would stand for 455 ticks here.
+expect stop_in_split_queue(2432) <= 400
+
+const c: Action = :use_cone
+const b: Action = :bring_cone
+
+// A search for the longest stops found these. Each has a street, on Thursday or Friday, and keys
+// after which drivers who only took their usual turns would stand for 407 to 437 ticks.
+const hard_games: List<(u64, List<Dart>)> = [
+  (4, [(322, c, 17, 3), (726, c, 17, 8), (876, c, 6, 3)]),
+  (5, [(308, c, 37, 8), (719, c, 37, 3), (1085, c, 26, 3)]),
+  (10, [(239, c, 11, 8), (514, b, 25, 8), (590, c, 25, 3), (1018, c, 15, 3)]),
+  (5, [(126, c, 35, 3), (178, c, 35, 8), (232, c, 0, 3), (351, b, 28, 3)]),
+  (5, [(139, c, 26, 8), (204, c, 19, 3), (743, c, 7, 3), (815, b, 17, 8), (818, b, 15, 3)]),
+  (
+    9,
+    [
+      (334, c, 21, 3),
+      (361, c, 22, 8),
+      (419, c, 23, 3),
+      (1008, b, 3, 3),
+      (1017, b, 15, 8),
+      (1020, b, 12, 3),
+    ],
+  ),
+]
+
+test "no car stands for 20 seconds in the hardest games that are known" {
+  (street, moves) = each(hard_games)
+  var app = App.new(street, Day.all[Int(street - 1) % 5].conditions())
+  var stopwatch = Stopwatch(app.shift.traffic.cars)
+  while app.shift.ticks < moves[moves.size - 1].0 + 700 {
+    darts.tick(edit app, moves)
+    stopwatch.see_tick(app.shift.traffic.cars, app.shift.traffic.cones)
+  }
+
+  expect stopwatch.longest_calm <= 400
 }

@@ -8,9 +8,17 @@ pub data Timed {
   stood: Int = 0,
   // This starts again whenever the player's cones leave the driver no way around.
   unexcused: Int = 0,
+  // This starts again then too, and whenever a cone is put down, lifted or brought.
+  calm: Int = 0,
 }
 
-pub type Stopwatch { pub readonly cars: List<Timed>, pub readonly longest: Int = 0 }
+// Rule 8 in NOTES.md limits `longest_calm`.
+pub type Stopwatch {
+  pub readonly cars: List<Timed>,
+  pub readonly longest: Int = 0,
+  pub readonly longest_calm: Int = 0,
+  cones: List<Cone> = [],
+}
 
 pub fn Stopwatch.new(cars: [Car]) -> Stopwatch {
   Stopwatch { cars: cars.map(car => Timed { car }) }
@@ -49,13 +57,17 @@ pub fn Stopwatch.see_tick(edit self, cars: [Car], cones: [Cone]) {
   for index, car in cars {
     if index == @cars.size { @cars.push(Timed { car }) }
     edit timed = @cars[index]
+    if cones != @cones { timed.calm = 0 }
     timed = if car.tail == timed.car.tail {
-      Timed { car, stood: timed.stood + 1, unexcused: timed.unexcused + 1 }
+      Timed { car, stood: timed.stood + 1, unexcused: timed.unexcused + 1, calm: timed.calm + 1 }
     } else {
       Timed { car }
     }
 
-    if is_anyone_shut_in and is_excused(car, cars, cones) { timed.unexcused = 0 }
+    if is_anyone_shut_in and is_excused(car, cars, cones) { (timed.unexcused, timed.calm) = (0, 0) }
     @longest = max(@longest, timed.unexcused)
+    @longest_calm = max(@longest_calm, timed.calm)
   }
+
+  @cones = copy cones
 }

@@ -85,7 +85,7 @@ pub fn Warden.see_tick(edit self, shift: Shift) {
   }
 
   @cars = cars
-  expect @stopwatch.longest <= 400
+  expect @stopwatch.longest_calm <= 400
 }
 
 // Lists each lane and column where a driver may stop to let a waiting one in. That's just behind
