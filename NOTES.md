@@ -11,7 +11,7 @@
 5. I have three cones, and the road stays open: a cone is refused in the last lane that has none. `b` may bring one there only if that leaves its old lane with none.
 6. Every tile that I lay was carried from the curb.
 7. The shift ends, and shows the pictures that really survived. However it ends, that view stays on the screen for a second, whichever letters I press, however slow the save.
-8. Unless my cones leave a driver no way around, no car stands still for more than 20 seconds. The one exception is a driver who has already stood a long time, and then gets a new cone at their bumper, by `c` or by `b`. They need a real gap all over again, since rules 3 and 4 come first.
+8. Unless my cones leave a driver no way around, no car stands (fails to go forward) for more than 20 seconds during which no cone was put down, lifted or brought.
 9. Until I begin the next week, a saved day is never lost, nor its score lowered: not by a worse try, by quitting, or by the game being killed at any moment.
 10. No day opens until the one before it has been passed.
 11. `b` never changes how many cones are out, and moves no cone but the oldest.
@@ -42,6 +42,7 @@
 - A driver who has to cross a closed lane needs that lane, and also the open one while a queue fills their gap. Then a driver in the open lane holds back too, short of the closed lane's cone, so that the queue can clear.
 - A driver who hasn't yet waited two seconds doesn't take a gap that's being made for one who has.
 - Whoever has stood longer goes first. A driver doesn't hold back if they've stood as long themselves, or if that would block an earlier driver's gap.
+- That order changes only when it would break rule 8 within the next 15 seconds, if I left the cones alone. Then the driver at one cone goes first, and the open lane holds back for anyone who has to cross a closed one, queue or not.
 - A driver whose only way around is through another cone or its dots waits, with those queued behind, until a cone is moved. Nobody holds back for them.
 - While such a driver stands there, the line under the street says "Drivers are stuck behind your cones. Move one." Messages, and the words about the hole underfoot, come first.
 - While a car in sight has stood for more than 20 seconds in all, whether or not cones were moved meanwhile, that line says "Drivers are queuing. Leave your cones be, and they'll clear." Messages, the hole underfoot, the words about stuck drivers and those about having packed up come first.

@@ -24,6 +24,7 @@ It needs a terminal of at least 80 by 24. It looks best in 256 colors, and is pl
 - A tile sets in 100 to 160 ticks, depending on its hole, or twice that in rain, and there are 20 ticks in a second. The line under the street states the ticks, and a wet tile shows its seconds, as in `~5` or `12`.
 - Wheels run on the two dark tracks of each lane, which are marked `› › ›`. A narrow picture fits between them, until someone changes lanes over it.
 - A cone keeps cars off the dotted stretch behind it, and sends them over something else. Drivers take turns, so one who has stood at a cone for two seconds is let in. One lane always has to stay free of cones.
+- Unless your cones leave a driver no way around, no car stands for more than 20 seconds during which no cone was put down, lifted or brought. Moving a cone can spoil a gap, and starts that time again. Once a car in sight has stood for more than 20 seconds in all, the line under the street tells you to leave your cones be.
 - Don't put one cone's dots beside a driver who's at another. They'll be stuck until you move one, and the line under the street says so.
 - A permanent tile scores 10 in the nearest lane, 20 in the middle and 30 in the fast lane. A whole picture counts double, and mending the whole street adds 20 for each second to spare.
 
@@ -92,9 +93,9 @@ These are proved of a save's contents. Everything about the file is only tested:
 - These rules are proved for one driver at a time, and not for the traffic as a whole. A driver is *waiting* once they've stood for 40 ticks, are at a cone, and have a way around it.
   - They stop only for a car within two cells or a cone within five, in a lane that they're using, or to let in a waiting driver. That's just behind the gap, or in the open lane 16 cells before a cone whose lane the waiting driver has to cross.
   - They merge around a cone if the next lane has a real gap that isn't being made for someone else, and it or the lane beyond has no cone in sight and no dots alongside.
-  - If they're in the lane that the longest-waiting driver needs, and behind the gap, they stay out of it and brake when near, unless they've stood as long themselves. Only a waiting driver merges into a gap that's being made, and they take their own as soon as it's real.
+  - The first turn goes to the longest-waiting driver, unless one has been given priority to keep a stop within 20 seconds. If they're in the lane that this driver needs, and behind the gap, they stay out of it and brake when near, unless they've stood as long themselves and the driver has no priority. Only a waiting driver merges into a gap that's being made, and they take their own as soon as it's real.
 - That the traffic keeps flowing is only tested. So are the order among several waiting drivers, and when the open lane holds back.
-- That no car stands for more than 20 seconds (rule 8 in NOTES.md) isn't proved, and doesn't always hold. REVIEWS.md has the cases.
+- The limit of 20 seconds (rule 8 in NOTES.md) is only tested. The game rehearses the next 15 seconds of traffic, and gives a driver priority if a stop would be too long. Nothing proves that this is always enough.
 - That new cars keep coming, and that each key asks for the right action, and not during a pause, are only tested.
 - Most of a shift's claims are on `act`, `pack_up` and `tick`, which are the only ways to change one. A new method would need its own.
 - Which cells a car covers, and which are its wheels (but for a truck's rear axle), are definitions that the claims share with the code. They're only tested.
@@ -104,7 +105,7 @@ These are proved of a save's contents. Everything about the file is only tested:
 ## What's only tested
 - The screen, which src/sight.tests reads back cell by cell, in color. During work it has to show each car, tire, brake light, cone, dotted stretch and tile where it is. The closing view has to show just the surviving tiles, in their places and colors.
 - Whole shifts, which a bot plays in src/play.tests, and can win. A referee keeps its own account of every tile, and holds the closing view and the score to it. A warden (src/traffic_warden.tests) checks every car's move and every cone, and times every stop.
-- The 20 seconds, at rush hour with cones anywhere, and as they're brought from lane to lane (src/flow.tests). Cones that go down or are brought while a queue stands can make a stop longer, even twice as long.
+- The 20 seconds, at rush hour with cones anywhere, and as they're brought from lane to lane (src/flow.tests). That includes queues that a third cone splits, and the hardest games that a search found. Drivers take just their usual turns where those keep the limit.
 - That the traffic with no cone out hasn't changed, on three streets.
 - What each day brings, that trucks drive just as the taxis and vans would have, and that a bot at eight keys a second passes all of week 1.
 - The save (src/save_file.tests): cut short or changed at every byte, through kills, power cuts and disk faults, and with several games at once. A file that an earlier version wrote, src/two_days.save, still opens. src/restart.tests plays Monday through the real main and kills it, and test/run.stet has the built program begin a new week.

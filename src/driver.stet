@@ -35,8 +35,8 @@ table braking_pace(room: Int) -> Pace {
   else => 6
 }
 
-// Returns the car as it is a tick later.
-pub fn drive(car: Car, others: [Car], cones: [Cone]) -> Car {
+// Returns the car as it is a tick later. A driver who's waiting at the `priority` cone goes first.
+pub fn drive(car: Car, others: [Car], cones: [Cone], priority: Cone? = none) -> Car {
   require car.tail < road.length
 
   claim is_one_step(car, result)
@@ -81,10 +81,10 @@ pub fn drive(car: Car, others: [Car], cones: [Cone]) -> Car {
   claim result.ticks_stood == if result.tail > car.tail { 0 } else { car.ticks_stood + 1 }
   claim if result.lane != car.lane { not is_kept_for_another(car, result.lane, others, cones) }
 
-  // One who's behind the gap of the longest-waiting driver stays out of it, and brakes when near.
+  // One who's behind the gap of the driver whose turn it is stays out of it, and brakes when near.
   claim every other in others {
     every lane: Lane {
-      if result.holds(lane) and must_let_in(car, other, lane, others, cones) {
+      if result.holds(lane) and must_let_in(car, other, lane, others, cones, priority) {
         result.nose() + 3 < other.tail
           and (not acts or car.nose() + 6 < other.tail or has_braked(result))
       }
@@ -110,7 +110,12 @@ pub fn drive(car: Car, others: [Car], cones: [Cone]) -> Car {
   }
 
   steered = steer(car, others, cones)
-  roll(steered, min(room_ahead(steered, others, cones), room_to_let_in(steered, others, cones)))
+  room = room_to_let_in(steered, others, cones, priority)
+  roll(steered, min(room_ahead(steered, others, cones), room))
+}
+
+pub fn is_queued_behind(car: Car, next: Car) -> Bool {
+  next.lane == car.lane and 0 < next.tail - car.nose() <= bumper_gap + 1
 }
 
 // It's the same car, and it hasn't skipped a cell, so its wheels can't have jumped over a tile.

@@ -114,6 +114,14 @@ test "a driver who has stood for longer than the waiting one goes first" {
   expect (drive(held, [waiting(100)], [cone(30, 0)]).tail > 11) == (held.ticks_stood == 100)
 }
 
+test "a waiting driver who has priority is let in even by one who has stood for longer" {
+  held = Car { tail: 11, lane: 1, pace: 6, ticks_waited: 5, ticks_stood: 300 }
+  cones = [cone(30, 0), cone(10, 0)]
+  has_priority = each(true, false)
+  priority = cones[if has_priority { 0 } else { 1 }]
+  expect (drive(held, [waiting(100)], cones, priority).tail == 11) == has_priority
+}
+
 test "a driver doesn't hold back in the gap of one who has stood for longer" {
   (held, cones) = (Car { tail: 11, lane: 1, pace: 6, ticks_waited: 5 }, [cone(30, 0), cone(20, 2)])
   beside = Car { tail: 10, lane: 2, pace: 6, ticks_stood: each(99, 101) }

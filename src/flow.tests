@@ -5,6 +5,7 @@ import ./arrivals { Arrivals }
 import ./conditions { Conditions }
 import ./darts { Dart }
 import ./day { Day }
+import ./foresight
 import ./play
 import ./road { Cell, curb_row }
 import ./shift { Action, Shift }
@@ -61,6 +62,16 @@ test "on Friday, with two lanes closed all shift, no vehicle stands for 20 secon
   }
 }
 
+// Unless it `looks_ahead`, the drivers only ever take their usual turns.
+fn rush_hour_tick(edit traffic: Traffic, edit arrivals: Arrivals, looks_ahead: Bool = true) {
+  if looks_ahead {
+    foresight.look_ahead(edit traffic, arrivals, _ => :rush_hour)
+  }
+
+  arrivals.tick(edit traffic, :rush_hour)
+  traffic.tick()
+}
+
 // Runs rush hour for two minutes. Each cone goes down as soon as it can, and every `ticks_per_move`
 // the oldest is moved.
 fn time_stops(seed: u64, cells: List<Cell>, ticks_per_move: Int) -> Stopwatch {
@@ -73,8 +84,7 @@ fn time_stops(seed: u64, cells: List<Cell>, ticks_per_move: Int) -> Stopwatch {
     }
 
     to_place.retain(cell => not try_to_place(edit traffic, cell))
-    arrivals.tick(edit traffic, :rush_hour)
-    traffic.tick()
+    rush_hour_tick(edit traffic, edit arrivals)
     stopwatch.see_tick(traffic.cars, traffic.cones)
   }
 
@@ -112,8 +122,7 @@ test "no car stands for 20 seconds at rush hour, while cones are brought from la
       if traffic.cones.last()?.cell == some(cell) { brought += 1 }
     }
 
-    arrivals.tick(edit traffic, :rush_hour)
-    traffic.tick()
+    rush_hour_tick(edit traffic, edit arrivals)
     stopwatch.see_tick(traffic.cars, traffic.cones)
   }
 
@@ -136,7 +145,7 @@ test "on Thursday, nobody stands for 20 seconds between two cones that are left 
 
 // Nearly all of the longest stops are of this kind. The driver between the fast lane's two cones
 // has to cross the middle lane's queue, and so does the one behind them.
-fn stop_in_split_queue(seed: u64) -> Int {
+fn split_queue(seed: u64, looks_ahead: Bool = true) -> Stopwatch {
   var rng = random.new(seed), arrivals = Arrivals.new(random.new(seed +% 1))
   var traffic = Traffic.new(), stopwatch = Stopwatch([])
   (middle, split_at) = (rng.between(20, 39), rng.between(400, 800))
@@ -151,20 +160,37 @@ fn stop_in_split_queue(seed: u64) -> Int {
       tick < due or not try_to_place(edit traffic, Cell { x: road.Column(x), y: road.Row(y) })
     })
 
-    arrivals.tick(edit traffic, :rush_hour)
-    traffic.tick()
+    rush_hour_tick(edit traffic, edit arrivals, looks_ahead)
     stopwatch.see_tick(traffic.cars, traffic.cones)
   }
 
-  stopwatch.longest_calm
+  stopwatch
 }
 
 test "no car stands for 20 seconds after a third cone has split a queue" (seed: u64) {
-  expect stop_in_split_queue(seed) <= 400
+  expect split_queue(seed).longest_calm <= 400
 }
 
-// Drivers who only took their usual turns would stand for 455 ticks here.
-expect stop_in_split_queue(2432) <= 400
+test "drivers take just their usual turns, unless that would make a stop too long" {
+  (seed, ticks) = each((u64(10224), 398), (14092, 399), (4990, 401), (2432, 455))
+  (usual, actual) = (split_queue(seed, looks_ahead: false), split_queue(seed))
+  expect usual.longest_calm == ticks and actual.longest_calm <= 400
+  expect (actual.cars == usual.cars) == (ticks <= 400)
+}
+
+test "a driver who's stuck doesn't change how the others drive" {
+  var usual = Traffic.new(), arrivals = Arrivals.new(random.new(7))
+  usual.place_cone(Cell { x: 18, y: 3 })
+  usual.place_cone(Cell { x: 7, y: 8 })
+  var actual = copy usual, same_arrivals = copy arrivals
+  for _ in 0..1000 {
+    rush_hour_tick(edit usual, edit arrivals, looks_ahead: false)
+    rush_hour_tick(edit actual, edit same_arrivals)
+    expect actual == usual
+  }
+
+  expect actual.has_stuck_driver() and actual.cars.any(car => car.ticks_stood > 800)
+}
 
 const c: Action = :use_cone
 const b: Action = :bring_cone

@@ -4,6 +4,7 @@ import random
 import ./arrivals { Arrivals, Flow }
 import ./artist { Artist, Direction }
 import ./conditions { Conditions }
+import ./foresight
 import ./potholes { CannotLay, Potholes, Spot, is_one_laid, is_ticked, takes_tile }
 import ./road { Cell }
 import ./traffic {
@@ -274,7 +275,8 @@ pub fn Shift.tick(edit self) -> Notice? {
 
   if @phase is :over { return none }
   if @ticks + 1 == shift_ticks { @pack_up() }
-  flow = @flow()
+  (ticks, conditions, flow) = (@ticks, @conditions, @flow())
+  foresight.look_ahead(edit @traffic, @arrivals, later => flow_at(ticks + later, conditions))
   @ticks += 1
   @arrivals.tick(edit @traffic, flow)
   @traffic.tick()

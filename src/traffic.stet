@@ -5,7 +5,14 @@ import ./driver { brakes_for, is_one_step, keeps_pace, leaves_gap, respects }
 import ./road { Cell, Lane }
 
 // The cones are in the order in which they were put down, so the first is the oldest.
-pub type Traffic { pub readonly cars: List<Car> = [], pub readonly cones: List<Cone> = [] }
+pub type Traffic {
+  pub readonly cars: List<Car> = [],
+  pub readonly cones: List<Cone> = [],
+  // The ticks since a cone was last put down, lifted or brought.
+  pub readonly calm_ticks: Size = 0,
+  // The driver who's waiting at this cone goes first, however long the others have stood.
+  priority: Cone? = none,
+}
   claim are_all_apart(@cars)
   claim are_off_cones(@cars, @cones)
   claim every car in @cars { is_on_road(car) }
@@ -78,13 +85,17 @@ pub fn Traffic.tick(edit self) {
 
     car = @cars.remove(0)
     if car.tail < road.length {
-      driven = driver.drive(car, @cars, @cones)
+      driven = driver.drive(car, @cars, @cones, @priority)
       spec before = before + [car]
       spec after = after + [driven]
       @cars.push(driven)
     }
   }
+
+  @calm_ticks += 1
 }
+
+pub fn Traffic.give_priority(edit self, cone: Cone?) { @priority = cone }
 
 spec fn staying(cars: [Car]) -> [Car] { cars.filter(car => car.tail < road.length) }
 
@@ -137,6 +148,23 @@ pub fn Traffic.has_stuck_driver(self) -> Bool {
   @cars.any(car => driver.is_stuck(car, @cones))
 }
 
+// Returns the most ticks that any car has now stood with the cones as they are. It leaves out the
+// drivers who are stuck, and those who are queued behind them.
+pub fn Traffic.longest_stop(self) -> Int {
+  var longest = 0
+  for car in @cars {
+    stop = min(car.ticks_stood, @calm_ticks)
+    if stop > longest and not @is_stuck_in_queue(car) { longest = stop }
+  }
+
+  longest
+}
+
+fn Traffic.is_stuck_in_queue(self, car: Car) -> Bool {
+  driver.is_stuck(car, @cones)
+    or @cars.any(next => driver.is_queued_behind(car, next) and @is_stuck_in_queue(next))
+}
+
 pub type CannotCone =
   | none_left
   | none_out
@@ -152,6 +180,7 @@ pub fn Traffic.place_cone(edit self, cell: Cell) {
 
   if @cones.size == max_cones { fail CannotCone.none_left }
   @cones.push(cone_for(cell, @cars, @cones))
+  @calm_ticks = 0
 }
 
 // Returns a cone for that cell, or fails if one can't stand there among these cars and cones.
@@ -193,6 +222,7 @@ pub fn Traffic.bring_cone(edit self, cell: Cell) {
   brought = cone_for(cell, @cars, @cones[1..])
   _ = @cones.remove(0)
   @cones.push(brought)
+  @calm_ticks = 0
 }
 
 // The first cone is now the last, and in that cell. The others keep their places and their order.
@@ -215,6 +245,7 @@ pub fn Traffic.lift_cone(edit self, cell: Cell) -> Bool {
 
   index = @cones.find_where(cone => cone.cell.is_near(cell)) else return false
   _ = @cones.remove(index)
+  @calm_ticks = 0
   true
 }
 
@@ -233,4 +264,5 @@ pub fn Traffic.lift_all_cones(edit self) {
   claim @cars == old @cars and @cones.is_empty()
 
   @cones.clear()
+  @calm_ticks = 0
 }

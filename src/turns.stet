@@ -5,7 +5,18 @@ part of driver
 const patience = 40
 
 // A waiting driver's need for the cars in `lane` to stay short of the column `line`.
-data Request { lane: Lane, line: Int, ticks_stood: Size }
+data Request { lane: Lane, line: Int, turn: Turn }
+
+// A waiting driver's place in the order. It's by how long they've stood, unless one has priority.
+data Turn { has_priority: Bool, ticks_stood: Size }
+
+fn turn_of(car: Car, priority: Cone?) -> Turn {
+  Turn { has_priority: priority is some(cone) and is_at(car, cone), ticks_stood: car.ticks_stood }
+}
+
+fn Turn.is_before(self, other: Turn) -> Bool {
+  if @has_priority != other.has_priority { @has_priority } else { @ticks_stood > other.ticks_stood }
+}
 
 // The driver has stood for two seconds, and is at a cone. That lane is their way around it, and no
 // other cone or its dots is in the way there.
@@ -44,15 +55,31 @@ spec fn is_asked_to_stop(car: Car, cells: Int, others: [Car], cones: [Cone]) -> 
   }
 }
 
-// The other driver is waiting for that lane, and the car is behind their gap. They've stood
-// longer than its driver, and nobody who's waiting has stood longer than they have.
-spec fn must_let_in(car: Car, other: Car, lane: Lane, others: [Car], cones: [Cone]) -> Bool {
+// The other driver is waiting for that lane, and the car is behind their gap. They have priority
+// or have stood longer than its driver, and nobody who's waiting goes before them.
+spec fn must_let_in(
+  car: Car,
+  other: Car,
+  lane: Lane,
+  others: [Car],
+  cones: [Cone],
+  priority: Cone?,
+) -> Bool {
   is_waiting_for(other, lane, cones)
     and car.nose() + 3 < other.tail
-    and car.ticks_stood < other.ticks_stood
+    and (has_priority(other, priority) or car.ticks_stood < other.ticks_stood)
     and every rival in others {
-      rival.ticks_stood <= other.ticks_stood or not is_waiting(rival, cones)
+      not is_waiting(rival, cones)
+        or if has_priority(rival, priority) == has_priority(other, priority) {
+          rival.ticks_stood <= other.ticks_stood
+        } else {
+          has_priority(other, priority)
+        }
     }
+}
+
+spec fn has_priority(car: Car, priority: Cone?) -> Bool {
+  priority is some(cone) and is_ahead(cone, car, car.lane, 5)
 }
 
 // The driver isn't yet waiting, and is beside the gap of one who is.
@@ -65,9 +92,11 @@ spec fn is_kept_for_another(car: Car, lane: Lane, others: [Car], cones: [Cone]) 
 }
 
 fn is_at_cone(car: Car, cones: [Cone]) -> Bool {
-  not car.is_merging() and cones.any(cone => {
-    cone.lane == car.lane and 0 < cone.cell.x - car.nose() <= cone_gap + 1
-  })
+  not car.is_merging() and cones.any(cone => is_at(car, cone))
+}
+
+fn is_at(car: Car, cone: Cone) -> Bool {
+  cone.lane == car.lane and 0 < cone.cell.x - car.nose() <= cone_gap + 1
 }
 
 // From the middle, it's a lane with no cone at all, since one that only looks open may be jammed.
@@ -114,10 +143,10 @@ fn would_jump_queue(car: Car, lane: Lane, others: [Car], cones: [Cone]) -> Bool 
   })
 }
 
-fn requests_of(cars: [Car], cones: [Cone]) -> List<Request> {
+fn requests_of(cars: [Car], cones: [Cone], priority: Cone?) -> List<Request> {
   claim every request in result {
     any car in cars {
-      may_need(car, request.lane, request.line, cones) and request.ticks_stood == car.ticks_stood
+      may_need(car, request.lane, request.line, cones) and request.turn == turn_of(car, priority)
     }
   }
 
@@ -127,7 +156,7 @@ fn requests_of(cars: [Car], cones: [Cone]) -> List<Request> {
         any request in result {
           request.lane == lane
             and request.line == car.tail - 3
-            and request.ticks_stood == car.ticks_stood
+            and request.turn == turn_of(car, priority)
         }
       }
     }
@@ -136,42 +165,48 @@ fn requests_of(cars: [Car], cones: [Cone]) -> List<Request> {
   var requests = List<Request>()
   for car in cars {
     lane = awaited_lane(car, cones) else continue
-    requests.push(Request { lane, line: car.tail - gap_behind, ticks_stood: car.ticks_stood })
+    turn = turn_of(car, priority)
+    requests.push(Request { lane, line: car.tail - gap_behind, turn })
 
     // A driver who has to cross a queue needs the open lane too, for that queue to clear into.
-    // Letting its cars out one by one, after two seconds each, can take over 20 seconds.
-    if lane == road.middle_lane and cone_of_queue(car, cars, cones) is some(cone) {
+    // Letting its cars out one by one, after two seconds each, can take over 20 seconds. While
+    // anyone has priority, time is short, so the open lane is held even between two of the queue's
+    // cars.
+    needs_open_lane =
+      lane == road.middle_lane and (priority is not none or is_beside_queue(car, cars))
+    if needs_open_lane and next_middle_cone(car, cones) is some(cone) {
       line = cone.cell.x - cone_gap - Model.van.length - gap_behind
-      requests.push(Request { lane: road.slow_lane - car.lane, line, ticks_stood: car.ticks_stood })
+      requests.push(Request { lane: road.slow_lane - car.lane, line, turn })
     }
   }
 
   requests
 }
 
-// Returns the middle lane's next cone, if that lane is crawling where the driver needs a gap.
-fn cone_of_queue(car: Car, cars: [Car], cones: [Cone]) -> Cone? {
+// Returns whether the middle lane is crawling where the driver needs a gap.
+fn is_beside_queue(car: Car, cars: [Car]) -> Bool {
   lane = road.middle_lane
-  if not cars.any(other => fills_gap(car, lane, other) and other.pace > cruising_pace(lane)) {
-    return none
-  }
+  cars.any(other => fills_gap(car, lane, other) and other.pace > cruising_pace(lane))
+}
 
+fn next_middle_cone(car: Car, cones: [Cone]) -> Cone? {
+  lane = road.middle_lane
   cones.filter(cone => cone.lane == lane and cone.cell.x > car.nose()).min_by(cone => cone.cell.x)
 }
 
 // Returns how far the driver can go and still let in those whose turn it is.
-fn room_to_let_in(car: Car, others: [Car], cones: [Cone]) -> Int {
+fn room_to_let_in(car: Car, others: [Car], cones: [Cone], priority: Cone?) -> Int {
   claim 0 <= result <= 5
   claim result == 5 or is_asked_to_stop(car, result + 1, others, cones)
   claim every other in others {
     every lane: Lane {
-      if car.holds(lane) and must_let_in(car, other, lane, others, cones) {
+      if car.holds(lane) and must_let_in(car, other, lane, others, cones, priority) {
         car.nose() + result + 3 < other.tail
       }
     }
   }
 
-  requests = requests_of(others, cones)
+  requests = requests_of(others, cones, priority)
   var room = open_road
   for at, request in requests {
     invariant every seen in requests[..at] {
@@ -188,11 +223,11 @@ fn room_to_let_in(car: Car, others: [Car], cones: [Cone]) -> Int {
   room
 }
 
-// Whoever has stood longer goes first. So a driver doesn't hold back if they've stood as long
-// themselves, or if that would keep them in the way of an earlier request.
+// But for priority, whoever has stood longer goes first. So a driver doesn't hold back if they've
+// stood as long themselves, or if that would keep them in the way of an earlier request.
 fn has_turn(request: Request, car: Car, requests: [Request]) -> Bool {
-  request.ticks_stood > car.ticks_stood and not requests.any(earlier => {
-    earlier.ticks_stood > request.ticks_stood
+  request.turn.is_before(turn_of(car, none)) and not requests.any(earlier => {
+    earlier.turn.is_before(request.turn)
       and earlier.lane == request.lane
       and earlier.line <= car.nose()
   })
