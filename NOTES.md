@@ -1,7 +1,7 @@
 # Notes
 
 ## Open questions
-- Should `b` have just the three refusals that its ticket lists? It has two more, which `c` has too, since it could otherwise close every lane (rule 5) or put a cone where a merging car would drive through it (rule 4).
+None.
 
 ## Rules that must always hold
 1. My work is damaged only where a wheel touches it, in rain and under trucks too, and a wheel always ruins a wet tile. A car that straddles a narrow patch does it no harm.
