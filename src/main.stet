@@ -68,7 +68,7 @@ fn choose_save(option: cli.File?) -> Path {
 fn play(edit app: App, file: Path?) -> u8 {
   // Only Ctrl-C or a signal leaves something unsaved without a word.
   claim if file is not none and app.job is some(job) and not job.is_saved {
-    result == 130 or (result == 1 and io.report called)
+    run_on_screen returned :interrupted or (result == 1 and io.report called)
   }
 
   ending = run_on_screen(edit app, file) catch e {

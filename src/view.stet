@@ -31,6 +31,8 @@ const work_keys: List<(Key, Action)> = [
 // This runs again after every key or timer, so change the state only inside a handler, such as
 // `if is_pressed(…)` or `if ui.every(…)`. Single shifts have no `file` to save in.
 pub fn show(edit app: App, file: Path?) {
+  claim before App.mark_saved(_) { save_file.store returned _ }
+
   ui.with_size((columns, rows) => {
     if columns < screens.columns or rows < screens.rows {
       // The game's timer isn't running here, so nothing happens out of sight.
@@ -132,8 +134,6 @@ fn go_on(edit app: App, file: Path?) {
 
 // This runs before the next screen is drawn, so one that doesn't say "Not saved." has been saved.
 fn save(edit app: App, file: Path?) {
-  claim before App.mark_saved(_) { save_file.store returned _ }
-
   if file is some(path) and app.job is some(job) and not job.is_saved {
     store(edit app, path, job.week)
 
