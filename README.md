@@ -39,7 +39,7 @@ Week 1 is streets 1 to 5, week 2 is streets 6 to 10, and so on.
 | Thursday | 6 | Rush hour from the first second |
 | Friday | 7 | All three |
 
-A try passes if its closing view has the day's goal. Try a day as often as you like: the highest score that passed is kept, and is saved as its closing view appears. After Friday comes a show of the five kept views, with the week's total and the best of any week. The game starts where you left off. NOTES.md says what happens when a save is damaged or can't be written.
+A try passes if its closing view has the day's goal. Try a day as often as you like: the highest score that passed is kept, and is saved as its closing view appears. After Friday comes a show of the five kept views, with the week's total and the best of any week. The game starts where you left off. If a save fails, the screen says "Not saved." and why, and `q` tries once more. NOTES.md says more about what happens when a save is damaged or can't be written.
 
 ## What's proved
 The rules of a shift hold for every tick and every action, before and after packing up, in rain and with trucks too.
@@ -80,7 +80,7 @@ The rules of a shift hold for every tick and every action, before and after pack
 **The week**
 - A try is kept just when it has the day's goal, and is the first to pass or scores higher than the kept one. No other day changes. Counting its whole pictures and its score is only tested.
 - A day is open only if each day before it has a kept try that met its goal, and the show only if all five have. That a day has its own street, and the rain, trucks or rush hour that the table above gives it, is only tested.
-- While the game runs, no kept day is lost, nor its score lowered, until you leave the show for the next week. That week remembers the best total.
+- While the game runs, no kept day is lost, nor its score lowered, until you leave the show for the next week, and you can't do that before you've been asked. That only `y` answers is only tested. The new week remembers the best total.
 
 **The save**
 
@@ -88,6 +88,9 @@ These are proved of a save's contents. Everything about the file is only tested:
 - A saved week reads back as the same week.
 - Merging the game's week with a save of the same week loses no day from either, and lowers no score. If the weeks differ, the later is kept, with the best total of both.
 - Nothing is merged with contents that can't be read as a save.
+
+**Quitting**
+- The game counts a kept try or a new week as saved only once a save has worked. If it ends with one unsaved, then it prints an error and exits with status 1, unless Ctrl-C, a signal or the end of the input stopped it. That `q` first tries the save again, and what the error says, are only tested.
 
 ### Where the proofs stop
 - These rules are proved for one driver at a time, and not for the traffic as a whole. A driver is *waiting* once they've stood for 40 ticks, are at a cone, and have a way around it.
@@ -109,5 +112,8 @@ These are proved of a save's contents. Everything about the file is only tested:
 - That the traffic with no cone out hasn't changed, on three streets.
 - What each day brings, that trucks drive just as the taxis and vans would have, and that a bot at eight keys a second passes all of week 1.
 - The save (src/save_file.tests): cut short or changed at every byte, through kills, power cuts and disk faults, and with several games at once. A file that an earlier version wrote, src/two_days.save, still opens. src/restart.tests plays Monday through the real main and kills it, and test/run.stet has the built program begin a new week.
-- The days' instructions, the show, "Not saved.", and that `--street` leaves the save alone.
-- The layout of the potholes, the cars' speeds, rush hour, the keys, the messages, the closing view's first second, and the tracks in 16 colors and in none.
+- That `q` on every screen either saves your work, or names the file and the reason.
+- The three questions, and that no one key, however often it's repeated, throws away a shift or the week's pictures. Ctrl-C, and `q` in a terminal that's too small, do quit at once.
+- That a closing view and the show stay for a second under a held letter, with saves of up to four seconds that work or fail.
+- The days' instructions, the show, "Not saved.", the words about queuing, and that `--street` leaves the save alone.
+- The layout of the potholes, the cars' speeds, rush hour, the keys, the messages, and the tracks in 16 colors and in none.
