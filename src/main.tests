@@ -265,6 +265,29 @@ test "on every screen, q either saves all my work, or says which file it couldn'
   }
 }
 
+test "Ctrl-C doesn't try the save again, and says nothing of it" {
+  run_as_written()
+  io.make_folders("home")
+  save_file.store("home/save", week_with([100; 5]))
+  before = io.read("home/save")
+  Env.arguments = ["--save", "home/save"]
+  Stdin.after(2s, "ny")
+  Stdin.after(4s, "\x03")
+  (status, _) = tasks.all(
+    () => main(),
+    () => {
+      _ = tasks.sleep(1s)
+      io.rename("home", "away")
+      _ = tasks.sleep(2s)
+      io.rename("away", "home")
+    },
+  )
+
+  screen = last_screen().text()
+  expect screen.contains("Monday of week 2") and screen.contains("Not saved.")
+  expect status == 130 and Log.lines.is_empty() and io.read("home/save") == before
+}
+
 // The save that's due at that moment takes that long, and may then fail. Earlier ones fail at once,
 // and later ones are as usual.
 type SlowDisk { due: MonotonicTime, time: Duration, works: Bool }

@@ -1,14 +1,22 @@
+import extra/tui { Color }
+import ./app { app_with_notice }
 import ./conditions { Conditions }
 import ./darts { Dart }
 import ./job { Job }
 import ./play
-import ./road { Cell }
+import ./potholes { Hole, Potholes }
+import ./road { Cell, Column, Row }
 import ./samples { week_with }
 import ./shift { Action }
 import ./sight { Sight }
 import ./stopwatch { Stopwatch }
 
-test "each notice says its own reason, and fits on the screen" {
+// Returns the color of that text, or none if it isn't on that row.
+fn color_of(frame: Frame, row: Int, text: Str) -> Color? {
+  frame.runs()[row].first_where(run => run.text.contains(text))?.style.color
+}
+
+test "each notice says its own reason, fits on the screen, and is red unless it's praise" {
   (notice, words) = each(
     (Notice.out_of_tiles, "out of tiles"),
     (:cannot_lay(:no_hole), "in a pothole"),
@@ -25,14 +33,24 @@ test "each notice says its own reason, and fits on the screen" {
   )
 
   expect notice_text(notice).contains(words) and notice_text(notice).char_count() <= columns
+  expect color_of(at_work(app_with_notice(notice)), 21, notice_text(notice))
+    == some(if notice is :picture_whole { :green } else { :red })
 }
 
-test "rush hour is announced when a minute is left" {
+expect notice_text(:picture_whole) == "Bravo! That picture is whole, and counts double."
+
+test "the advice has the terminal's usual color" {
+  expect color_of(at_work(App.new(1)), 21, "Wheels run") == some(:usual)
+}
+
+test "rush hour is announced when a minute is left, and turns the clock red" {
   var app = App.new(1)
   for _ in 0..3599 { app.tick() }
   expect not at_work(app).text().contains("Rush hour")
+  expect color_of(at_work(app), 0, "1:01") == some(:usual)
   app.tick()
   expect at_work(app).text().contains("Rush hour  1:00")
+  expect color_of(at_work(app), 0, "1:00") == some(:red)
 }
 
 test "a shift that's all rush hour says so from the start" {
@@ -46,12 +64,50 @@ test "the potholes win only if no picture is whole" {
   expect review(whole).contains("potholes win") == (whole == 0)
 }
 
+test "a closing view is headed by what the street makes of its whole pictures" {
+  (whole, words) = each(
+    (1, "A passer-by stops to take a photo."),
+    (2, "A passer-by stops to take a photo."),
+    (3, "The neighbors come out to look."),
+    (5, "The neighbors come out to look."),
+    (6, "You make the evening news."),
+    (8, "You make the evening news."),
+  )
+
+  expect closing_view(7, samples.outcome(whole, 0)).text().lines()[0].trim() == "Street 7: {words}"
+}
+
+test "a closing view counts one of each thing in the singular" {
+  outcome = Outcome { ..samples.outcome(1, 100), tiles_ruined: 1, near_misses: 1 }
+  results = closing_view(7, outcome).text().lines()[21]
+  expect results.ends_with("   1 whole picture   1 tile ruined   1 dive")
+}
+
+test "a day's verdict is green if the try passed, and red if it didn't" {
+  (whole, words, color) = each((4, "This try passed", Color.green), (3, "hasn't passed", :red))
+  var frame = Frame.new((columns, rows))
+  draw_verdict(edit frame, Job.new(week_with([])), samples.outcome(whole, 100))
+  expect color_of(frame, 1, words) == color
+}
+
+test "under their title, the instructions show six whole pictures in their own colors" {
+  (app, title, top) = each((App.new(7), 1, 3), (App.for_job(Job.new(week_with([100]))), 0, 1))
+  var holes = List<Hole>()
+  for index, picture in [Picture.heart, :boat, :cat, :tulip, :moon, :toadstool] {
+    holes.push(Hole { picture, lane: 0, corner: Cell { x: Column(3 + index * 6), y: Row(top) } })
+  }
+
+  frame = instructions(app)
+  expect frame.text().lines()[title].contains("M O S A I C")
+  Sight(frame).expect_mosaics(holes, Potholes.new(holes).spots.map(spot => spot.cell))
+}
+
 const stuck_words = "Drivers are stuck behind your cones. Move one."
 
 fn App.line(self) -> Text { at_work(self).text().lines()[message_row].trim() }
 
 // Walks to that cell as quickly as is safe, and then takes any action.
-fn App.go(edit self, x: road.Column, y: road.Row, action: Action? = none) {
+fn App.go(edit self, x: Column, y: Row, action: Action? = none) {
   goal = Cell { x, y }
   while @shift.artist.cell != goal {
     if play.walk(@shift, goal) is some(step) { @act(step) } else { @tick() }
@@ -103,7 +159,7 @@ test "messages and the hole underfoot come before the words about stuck drivers"
   expect app.line() == stuck_words
 
   hole = app.shift.potholes.holes[2]
-  app.go(road.Column(hole.corner.x + 1), road.Row(hole.corner.y + 1))
+  app.go(Column(hole.corner.x + 1), Row(hole.corner.y + 1))
   expect app.line().starts_with("The {hole.picture.name} (0 of") and app.is_car_at(0, 13)
 }
 
@@ -293,7 +349,7 @@ test "messages, the hole underfoot and packing up come before the words about qu
   expect app.line() == queuing_words
 
   hole = app.shift.potholes.holes[2]
-  darts.run_to(edit app, Cell { x: road.Column(hole.corner.x + 1), y: road.Row(hole.corner.y + 1) })
+  darts.run_to(edit app, Cell { x: Column(hole.corner.x + 1), y: Row(hole.corner.y + 1) })
   expect app.line().starts_with("The {hole.picture.name} (0 of")
   app.pack_up()
   expect app.line().starts_with("The cones are packed") and app.shift.has_long_queue()

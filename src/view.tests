@@ -949,3 +949,60 @@ test "in a terminal that's too small, q quits at once, and y answers no hidden q
   _ = game.press("q")
   expect game.session.has_quit()
 }
+
+test "after the largest street comes street 0" {
+  var game = Game.opened(app: App.new(18446744073709551615))
+  for street in ["18446744073709551615", "0"] {
+    expect game.press(if street == "0" { "n" } else { "\r" }).contains("4:00")
+    _ = game.press("pey")
+    game.wait(21)
+    expect game.screen().lines()[0].trim() == "Street {street}: The potholes win this round."
+  }
+}
+
+test "a pause doesn't use up a message's two seconds" {
+  var game = Game.on_street_7()
+  _ = game.press(" ")
+  game.wait(20)
+  _ = game.press("p")
+  game.wait(100)
+  _ = game.press("\r")
+  game.wait(10)
+  expect game.line() == "Stand in a pothole to lay a tile."
+  game.wait(20)
+  expect game.line() == "Wheels run on the dark tracks. A cone keeps cars off the dots behind it."
+}
+
+test "ending a shift again, while its last tile sets, just goes back to waiting" {
+  waiting = "The cones are packed. Will the last tiles survive?"
+  var game = Game.on_street_7()
+  game.press_at(8, 12, " ")
+  laid_at = game.app.shift.ticks
+  expect game.press("pey").lines()[0].ends_with("0:00") and game.line() == waiting
+
+  game.wait(20)
+  _ = game.press("pe")
+  expect game.bottom_line() == end_question
+  _ = game.press("y")
+  game.wait(139)
+  expect game.line() == waiting
+  game.wait(1)
+  expect game.line().starts_with("Score 10 ") and game.app.shift.ticks == laid_at + 160
+}
+
+test "a closing view's first second starts again after the terminal has been too small" {
+  var game = Game.on_street_7()
+  game.end_shift(:packed_up)
+  view = game.screen()
+  game.wait(8)
+  game.session.resize((60, 20))
+  _ = game.screen()
+  game.wait(40)
+  game.session.resize((80, 24))
+  _ = game.screen()
+
+  game.wait(16)
+  expect game.press("r") == view
+  game.wait(14)
+  expect game.press("r").contains("4:00") and game.app.street == 7
+}
