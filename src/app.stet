@@ -1,4 +1,5 @@
-// The state of the interface around a shift. It knows nothing about the screen or the keys.
+// The state of the interface around a shift: which screen is up, and how one leads to another. It
+// knows nothing about drawing or the keys.
 import ./conditions { Conditions }
 import ./job { Job }
 import ./outcome { Outcome }
@@ -10,19 +11,24 @@ const notice_ticks = 2 * ticks_per_second
 // What the player is asked before they throw any work away.
 pub type Question = quit | end_shift | begin_week(Int)
 
+// The player can't leave a closing view or the show until they've had time to see it.
+pub type Viewing = first_second | seen
+
+pub type Screen =
+  | opening  // the instructions, before the shift has begun
+  | at_work  // the street, even after packing up
+  | paused   // the instructions again
+  | closing_view(Viewing)
+  | show(Viewing)
+  | asking(Question)
+
 pub type App {
   // The seed of the shift, which the player sees as the street's number.
   pub readonly street: u64,
   pub readonly shift: Shift,
   // This is none if the player chose a street, and is playing single shifts.
   pub readonly job: Job? = none,
-  // The game opens on its instructions.
-  pub readonly is_paused: Bool = true,
-  // Whether the player has left those instructions, even if no tick has passed yet.
-  pub readonly has_started: Bool = false,
-  // The player can't leave the closing view, or the show, until they've had time to see it.
-  pub readonly has_seen_gallery: Bool = false,
-  pub readonly question: Question? = none,
+  pub readonly screen: Screen = :opening,
   pub readonly notice: Notice? = none,
   notice_ends: Size = 0,
 }
@@ -32,6 +38,10 @@ pub type App {
       and @shift.conditions == job.day.conditions()
   }
 
+  // The screen is always one that suits the shift and the job.
+  claim (@screen is :closing_view(_)) == (@shift.phase is :over)
+  claim (@screen is :show(_) | :asking(:begin_week(_))) == (@job is some(job) and job.is_at_show)
+
   // Nothing that the player does loses a kept try, but for leaving the show after being asked.
   claim every method {
     if old @job is some(before) {
@@ -39,42 +49,55 @@ pub type App {
         and (loses_nothing(before.week, after.week)
           or (before.is_at_show
             and after.week.number == before.week.number + 1
-            and old @question is some(:begin_week(_))))
+            and old @screen is :asking(:begin_week(_))))
     } else {
       @job is none
     }
   }
+
+// The shift isn't over, though it may not have begun.
+spec fn is_in_shift(screen: Screen) -> Bool {
+  screen is :opening | :at_work | :paused | :asking(:quit | :end_shift)
+}
 
 pub fn App.new(street: u64, conditions: Conditions = Conditions {}) -> App {
   App { street, shift: Shift.new(street, conditions) }
 }
 
 pub fn App.for_job(take job: Job) -> App {
-  App { ..App.new(job.street(), job.day.conditions()), job }
+  screen: Screen = if job.is_at_show { :show(:first_second) } else { :opening }
+  App { ..App.new(job.street(), job.day.conditions()), job, screen }
 }
 
 pub fn App.play_again(edit self) {
-  self = App { ..App.new(@street, @shift.conditions), job: @job }
-  @resume()
+  proved require @screen is :closing_view(:seen)
+
+  self = App { ..App.new(@street, @shift.conditions), job: @job, screen: :at_work }
 }
 
-// A single shift's next street starts at once. A week's next day opens on its instructions, and
-// only if this one has been passed. At the show, the first call only asks.
+// A single shift's next street starts at once. A week's next day, or its show, opens only if this
+// day has been passed.
 pub fn App.go_on(edit self) {
+  proved require @screen is :closing_view(:seen)
+
   if edit @job is some(job) {
     if not job.can_go_on() { return }
-    if job.is_at_show and @question is not some(:begin_week(_)) {
-      @question = :begin_week(job.week.number + 1)
-      return
-    }
-
     job.go_on()
     self = App.for_job(job)
   } else {
-    self = App.new(@street +% 1)
-    @resume()
+    self = App { ..App.new(@street +% 1), screen: :at_work }
   }
 }
+
+pub fn App.begin_next_week(edit self) {
+  proved require @screen is :asking(:begin_week(_))
+
+  var job = copy @job_at_show()
+  job.go_on()
+  self = App.for_job(job)
+}
+
+pub fn App.job_at_show(self) -> read Job { @job else panic("only a week has a show") }
 
 pub fn App.leaf(edit self, days: Int) {
   if edit @job is some(job) { job.leaf(days) }
@@ -93,20 +116,58 @@ pub fn App.act(edit self, action: Action) {
   @announce(notice)
 }
 
-pub fn App.pause(edit self) { @is_paused = true }
-pub fn App.resume(edit self) { (@is_paused, @has_started) = (false, true) }
-pub fn App.see_gallery(edit self) { @has_seen_gallery = true }
-pub fn App.ask_to_quit(edit self) { @question = :quit }
-pub fn App.ask_to_end_shift(edit self) { @question = :end_shift }
-pub fn App.drop_question(edit self) { @question = none }
+pub fn App.pause(edit self) {
+  proved require @screen is :at_work
+
+  @screen = :paused
+}
+
+pub fn App.resume(edit self) {
+  proved require @screen is :opening | :paused
+
+  @screen = :at_work
+}
+
+pub fn App.end_first_second(edit self) {
+  proved require @screen is :closing_view(_) | :show(_)
+
+  @screen = if @screen is :show(_) { :show(:seen) } else { :closing_view(:seen) }
+}
+
+pub fn App.ask_to_quit(edit self) {
+  proved require @screen is :paused
+
+  @screen = :asking(:quit)
+}
+
+pub fn App.ask_to_end_shift(edit self) {
+  proved require @screen is :paused
+
+  @screen = :asking(:end_shift)
+}
+
+pub fn App.ask_to_begin_week(edit self) {
+  proved require @screen is :show(:seen)
+
+  @screen = :asking(:begin_week(@job_at_show().week.number + 1))
+}
+
+pub fn App.drop_question(edit self) {
+  proved require @screen is :asking(_)
+
+  @screen = if @screen is :asking(:begin_week(_)) { :show(:seen) } else { :paused }
+}
 
 pub fn App.pack_up(edit self) {
+  proved require is_in_shift(@screen)
+
   @shift.pack_up()
-  @drop_question()
-  @resume()
+  @screen = :at_work
 }
 
 pub fn App.tick(edit self) {
+  proved require is_in_shift(@screen)
+
   // A try is judged only once it's over, and by what its closing view shows.
   claim if @shift.phase is not :over { @job == old @job }
   claim if @shift.phase is :over and @job is some(job) and Outcome.of(@shift).passes(job.day) {
@@ -115,8 +176,12 @@ pub fn App.tick(edit self) {
 
   if @shift.ticks >= @notice_ends { @notice = none }
   notice = @shift.tick()
+  if @shift.phase is :over {
+    @screen = :closing_view(:first_second)
+    if edit @job is some(job) { job.end_try(Outcome.of(@shift)) }
+  }
+
   @announce(notice)
-  if @shift.phase is :over and edit @job is some(job) { job.end_try(Outcome.of(@shift)) }
 }
 
 fn App.announce(edit self, notice: Notice?) {

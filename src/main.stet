@@ -31,7 +31,7 @@ const ui_options = ui.Options { uses_mouse: false, uses_alt: false }
 fn run_on_screen(edit app: App, file: Path?) -> ui.Ending {
   (ending, received) = terminal.full_screen(time_to_stop, screen => with ScreenIo = screen.io() {
     ui.run(edit app, ui_options, (edit draft, edit provider) => with ui.View = edit provider {
-      view.show(edit draft, file)
+      view.draw_and_respond(edit draft, file)
     })
   })
 

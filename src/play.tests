@@ -208,7 +208,7 @@ fn play(
     expect app.shift.ticks <= 4800 + if conditions.has_rain { 320 } else { 160 }
   }
 
-  referee.see_closing_view(screens.gallery(app), app.shift)
+  referee.see_closing_view(screens.draw(app), app.shift)
   app.shift
 }
 
@@ -277,11 +277,12 @@ test "the screen shows every car, cone and tile as it is, all through a minute's
   (street, is_hard) = each((1, false), (2, false), (5, true))
   conditions = Conditions { has_rain: is_hard, has_trucks: is_hard }
   var app = App.new(u64(street), conditions), merging = 0, braking = 0
+  app.resume()
   for tick in 0..1200 {
     if tick % 4 == 0 and choose(app.shift, uses_cones: true) is some(action) { app.act(action) }
     app.tick()
     if tick % 13 != 0 { continue }
-    frame = screens.at_work(app)
+    frame = screens.draw(app)
     Sight(frame, top: 2).expect_street(app.shift)
     expect frame.text().contains("Score {score.total(app.shift)} ")
     visible = app.shift.traffic.cars.filter(car => 0 <= car.tail < road.length)

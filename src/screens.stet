@@ -41,7 +41,18 @@ const how_to_play = """
   Tiles score 10, 20 or 30 by their lane, and a whole picture counts double.
   """
 
-pub fn instructions(app: App) -> Frame {
+pub fn draw(app: App) -> Frame {
+  match app.screen {
+    :opening | :paused => instructions(app)
+    :at_work => at_work(app)
+    :closing_view(_) => closing_view(app)
+    :show(_) => show(app.job_at_show())
+    :asking(:begin_week(number)) => with_question(show(app.job_at_show()), :begin_week(number))
+    :asking(question) => with_question(instructions(app), question)
+  }
+}
+
+fn instructions(app: App) -> Frame {
   var frame = Frame.new((columns, rows))
 
   // The rest moves aside to make room for a day's briefing.
@@ -61,10 +72,10 @@ pub fn instructions(app: App) -> Frame {
 
   for index, line in how_to_play.lines() { frame.put(2, text_row + index, line, Style {}) }
 
-  prompt: Text = if app.has_started {
-    "Paused.   enter: go on   e: end the shift   q: quit"
-  } else {
+  prompt: Text = if app.screen is :opening {
     "enter: start work on street {app.street}   q: quit"
+  } else {
+    "Paused.   enter: go on   e: end the shift   q: quit"
   }
 
   put_centered(edit frame, help_row, prompt, Style { bold: true })
@@ -81,7 +92,7 @@ table briefing(day: Day) -> Str {
   :friday    => "Rain, trucks, and rush hour from the first second."
 }
 
-pub fn at_work(app: App) -> Frame {
+fn at_work(app: App) -> Frame {
   var frame = Frame.new((columns, rows))
   draw_supplies(edit frame, app.shift)
   frame.put(36, 0, "Score {score.total(app.shift)}", Style {})
@@ -106,9 +117,9 @@ pub fn at_work(app: App) -> Frame {
   frame
 }
 
-pub fn gallery(app: App) -> Frame {
+fn closing_view(app: App) -> Frame {
   outcome = Outcome.of(app.shift)
-  var frame = closing_view(app.street, outcome)
+  var frame = street_and_results(app.street, outcome)
   if app.job is some(job) {
     draw_verdict(edit frame, job, outcome)
     warn_if_unsaved(edit frame, warning_row, job)
@@ -133,11 +144,11 @@ fn draw_verdict(edit frame: Frame, job: Job, outcome: Outcome) {
   put_help(edit frame, "r: this day again   {offer}q: quit")
 }
 
-pub fn show(job: Job) -> Frame {
+fn show(job: Job) -> Frame {
   require job.is_at_show
 
   week = job.week
-  var frame = closing_view(job.street(), week.kept[Int(job.day)])
+  var frame = street_and_results(job.street(), week.kept[Int(job.day)])
   title = "The show of week {week.number}: {job.day.title}"
   put_centered(edit frame, day_row, title, Style { color: palette.orange, bold: true })
   totals = "This week's total {week.total()}   Best total {week.best_total()}"
@@ -148,8 +159,7 @@ pub fn show(job: Job) -> Frame {
 }
 
 // A question takes the bottom line of the screen that it was asked on.
-pub fn asking(app: App, question: Question) -> Frame {
-  var frame = if app.job is some(job) and job.is_at_show { show(job) } else { instructions(app) }
+fn with_question(take frame: Frame, question: Question) -> Frame {
   frame.put(0, help_row, " ".repeat(columns), Style {})
   put_centered(edit frame, help_row, question_text(question), Style { bold: true })
   frame
@@ -170,7 +180,8 @@ fn warn_if_unsaved(edit frame: Frame, row: Int, job: Job) {
   put_centered(edit frame, row, warning, Style { color: :red, bold: true })
 }
 
-fn closing_view(street: u64, outcome: Outcome) -> Frame {
+// What a closing view and the show have in common.
+fn street_and_results(street: u64, outcome: Outcome) -> Frame {
   whole = outcome.potholes.whole_pictures()
   var frame = Frame.new((columns, rows))
   put_centered(edit frame, 0, "Street {street}: {review(whole)}", Style { bold: true })

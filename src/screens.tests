@@ -74,12 +74,13 @@ test "a closing view is headed by what the street makes of its whole pictures" {
     (8, "You make the evening news."),
   )
 
-  expect closing_view(7, samples.outcome(whole, 0)).text().lines()[0].trim() == "Street 7: {words}"
+  expect street_and_results(7, samples.outcome(whole, 0)).text().lines()[0].trim()
+    == "Street 7: {words}"
 }
 
 test "a closing view counts one of each thing in the singular" {
   outcome = Outcome { ..samples.outcome(1, 100), tiles_ruined: 1, near_misses: 1 }
-  results = closing_view(7, outcome).text().lines()[21]
+  results = street_and_results(7, outcome).text().lines()[21]
   expect results.ends_with("   1 whole picture   1 tile ruined   1 dive")
 }
 
@@ -224,7 +225,7 @@ test "in rain the closing view waits for a tile that's laid in the last second" 
   expect app.shift.phase is :packed_up and app.shift.ticks > 4960
   app.tick()
   expect app.shift.phase is :over
-  Sight(gallery(app), top: street_row).expect_mosaics(app.shift.potholes.holes, [cell])
+  Sight(closing_view(app), top: street_row).expect_mosaics(app.shift.potholes.holes, [cell])
 }
 
 test "the instructions and the help line name b, with nothing cut off or overwritten" {
@@ -254,11 +255,15 @@ test "the instructions and the help line name b, with nothing cut off or overwri
 // Returns the lines of each screen that can say "Not saved.", on the day after the last kept one.
 fn screens_that_warn(job: Job) -> List<List<Text>> {
   var app = App.for_job(job)
-  var frames: List<Frame> = [instructions(app), gallery(app)]
-  app.resume()
-  app.pause()
-  frames.push(instructions(app))
-  if job.is_at_show { frames.push(show(job)) }
+  var frames: List<Frame> = [instructions(app), closing_view(app)]
+  if job.is_at_show {
+    frames.push(show(job))
+  } else {
+    app.resume()
+    app.pause()
+    frames.push(instructions(app))
+  }
+
   frames.map(frame => frame.text().lines().map(line => Text(line.trim())))
 }
 

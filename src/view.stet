@@ -1,4 +1,4 @@
-// Which screen is shown, and what each key does.
+// What each key and timer does on each screen.
 import io
 import extra/term_ui as ui
 import extra/tui { Frame, Key }
@@ -10,9 +10,9 @@ import ./week { Week }
 
 const tick_time = 1s / ticks_per_second
 
-// For this long the gallery and the show can't be left, since such a key was probably meant for
+// For this long a closing view and the show can't be left, since such a key was probably meant for
 // the screen before.
-const gallery_time = 1s
+const first_second = 1s
 
 const work_keys: List<(Key, Action)> = [
   (:up, :step(:up)),
@@ -30,7 +30,7 @@ const work_keys: List<(Key, Action)> = [
 
 // This runs again after every key or timer, so change the state only inside a handler, such as
 // `if is_pressed(…)` or `if ui.every(…)`. Single shifts have no `file` to save in.
-pub fn show(edit app: App, file: Path?) {
+pub fn draw_and_respond(edit app: App, file: Path?) {
   claim before App.mark_saved(_) { save_file.store returned _ }
 
   ui.with_size((columns, rows) => {
@@ -40,30 +40,41 @@ pub fn show(edit app: App, file: Path?) {
       ui.text(
         "Paused. Make the terminal at least {screens.columns} by {screens.rows}, or press q to quit."
       )
-    } else if app.question is some(question) {
-      ui.canvas((edit frame) => center(edit frame, screens.asking(app, question)))
-      wait_for_answer(edit app, question, file)
-    } else if app.job is some(job) and job.is_at_show {
-      ui.canvas((edit frame) => center(edit frame, screens.show(job)))
-      visit_show(edit app, file)
-    } else if app.shift.phase is :over {
-      if ui.after("gallery", gallery_time) { app.see_gallery() }
-      if app.has_seen_gallery { leave_gallery(edit app, file) }
-      ui.canvas((edit frame) => center(edit frame, screens.gallery(app)))
-    } else if app.is_paused {
-      wait_to_resume(edit app, file)
-      ui.canvas((edit frame) => center(edit frame, screens.instructions(app)))
     } else {
-      work(edit app, file)
-      ui.canvas((edit frame) => center(edit frame, screens.at_work(app)))
+      respond(edit app, file)
+      ui.canvas((edit frame) => center(edit frame, screens.draw(app)))
     }
   })
+}
+
+fn respond(edit app: App, file: Path?) {
+  match app.screen {
+    :opening => if is_start_pressed() { app.resume() } else { offer_to_quit(edit app, file) }
+    :at_work => work(edit app, file)
+    :paused => wait_to_resume(edit app)
+    :asking(question) => wait_for_answer(edit app, question, file)
+    :closing_view(:first_second) => if ui.after("closing view", first_second) {
+      app.end_first_second()
+    }
+    :closing_view(:seen) => leave_closing_view(edit app, file)
+    :show(:first_second) => {
+      offer_to_leaf(edit app)
+      if ui.after("show", first_second) { app.end_first_second() }
+    }
+    :show(:seen) => {
+      offer_to_leaf(edit app)
+      if is_pressed(:char('n')) { app.ask_to_begin_week() } else { offer_to_quit(edit app, file) }
+    }
+  }
 }
 
 // A letter counts in either case, so that Caps Lock makes no difference.
 fn is_pressed(key: Key) -> Bool {
   ui.is_pressed(key) or (key is :char(letter) and ui.is_pressed(:char(letter.upper_ascii())))
 }
+
+// Space isn't one of these, since a player who's just paused may still be tapping it.
+fn is_start_pressed() -> Bool { is_pressed(:enter) or is_pressed(:char('p')) }
 
 fn offer_to_quit(edit app: App, file: Path?) {
   if is_pressed(:char('q')) { quit(edit app, file) }
@@ -77,27 +88,37 @@ fn quit(edit app: App, file: Path?) {
 
 // No key that asks a question also answers it, so none can do harm by being held.
 fn wait_for_answer(edit app: App, question: Question, file: Path?) {
-  if is_pressed(:escape) { app.drop_question() }
-  if not is_pressed(:char('y')) { return }
-  match question {
-    :quit => quit(edit app, file)
-    :end_shift => app.pack_up()
-    :begin_week(_) => go_on(edit app, file)
+  proved require app.screen == :asking(question)
+
+  if is_pressed(:escape) {
+    app.drop_question()
+  } else if is_pressed(:char('y')) {
+    match question {
+      :quit => quit(edit app, file)
+      :end_shift => app.pack_up()
+      :begin_week(_) => {
+        app.begin_next_week()
+        save(edit app, file)
+      }
+    }
   }
 }
 
-fn wait_to_resume(edit app: App, file: Path?) {
-  // Space isn't one of these, since a player who's just paused may still be tapping it.
-  if is_pressed(:enter) or is_pressed(:char('p')) { app.resume() }
-  if app.has_started {
-    if is_pressed(:char('e')) { app.ask_to_end_shift() }
-    if is_pressed(:char('q')) { app.ask_to_quit() }
-  } else {
-    offer_to_quit(edit app, file)
+fn wait_to_resume(edit app: App) {
+  proved require app.screen is :paused
+
+  if is_start_pressed() {
+    app.resume()
+  } else if is_pressed(:char('e')) {
+    app.ask_to_end_shift()
+  } else if is_pressed(:char('q')) {
+    app.ask_to_quit()
   }
 }
 
 fn work(edit app: App, file: Path?) {
+  proved require app.screen is :at_work
+
   for (key, action) in work_keys {
     if is_pressed(key) { app.act(action) }
   }
@@ -107,29 +128,27 @@ fn work(edit app: App, file: Path?) {
 
   if ui.every("tick", tick_time) {
     app.tick()
-    if app.shift.phase is :over { save(edit app, file) }
+    if app.screen is :closing_view(_) { save(edit app, file) }
   }
 }
 
-// None of these is in `work_keys`, so a player who's still steering can't skip the gallery.
-fn leave_gallery(edit app: App, file: Path?) {
-  if is_pressed(:char('r')) { app.play_again() }
-  if is_pressed(:char('n')) { go_on(edit app, file) }
-  offer_to_quit(edit app, file)
+// None of these is in `work_keys`, so a player who's still steering can't skip the closing view.
+fn leave_closing_view(edit app: App, file: Path?) {
+  proved require app.screen is :closing_view(:seen)
+
+  if is_pressed(:char('r')) {
+    app.play_again()
+  } else if is_pressed(:char('n')) {
+    app.go_on()
+    save(edit app, file)
+  } else {
+    offer_to_quit(edit app, file)
+  }
 }
 
-fn visit_show(edit app: App, file: Path?) {
+fn offer_to_leaf(edit app: App) {
   if is_pressed(:left) or is_pressed(:char('a')) { app.leaf(-1) }
   if is_pressed(:right) or is_pressed(:char('d')) { app.leaf(1) }
-  if ui.after("show", gallery_time) { app.see_gallery() }
-  if not app.has_seen_gallery { return }
-  if is_pressed(:char('n')) { app.go_on() }
-  offer_to_quit(edit app, file)
-}
-
-fn go_on(edit app: App, file: Path?) {
-  app.go_on()
-  save(edit app, file)
 }
 
 // This runs before the next screen is drawn, so one that doesn't say "Not saved." has been saved.

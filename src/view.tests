@@ -27,7 +27,9 @@ fn Game.new() -> Game {
 }
 
 fn Game.frame(edit self) -> Frame {
-  @session.render((edit provider) => with ui.View = edit provider { show(edit @app, "save") })
+  @session.render((edit provider) => with ui.View = edit provider {
+    draw_and_respond(edit @app, "save")
+  })
 }
 
 fn Game.screen(edit self) -> Text { @frame().text() }
