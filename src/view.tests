@@ -1,58 +1,15 @@
 // A Session runs the view with no terminal.
 import system { FakeDisk }
 import ./day { Day }
+import ./game { Ending, Game, Screen }
 import ./job { Job }
 import ./outcome { Outcome }
-import ./play
 import ./road { Cell, Column, Row }
 import ./samples { week_with }
 import ./score
 import ./sight { Sight }
 
 with Fs, Disk, FileInfo, FileControl = FakeDisk.new()
-
-type Game { app: App, session: ui.Session }
-
-fn Game.opened(size: (Int, Int) = (80, 24), app: App = App.new(1)) -> Game {
-  var game = Game { app, session: ui.Session.new(size) }
-  _ = game.screen()
-  game
-}
-
-// A game that has just begun.
-fn Game.new() -> Game {
-  var game = Game.opened()
-  _ = game.press("\r")
-  game
-}
-
-fn Game.frame(edit self) -> Frame {
-  @session.render((edit provider) => with ui.View = edit provider {
-    draw_and_respond(edit @app, "save")
-  })
-}
-
-fn Game.screen(edit self) -> Text { @frame().text() }
-
-fn Game.press(edit self, keys: Str) -> Text {
-  @session.send_keys(keys)
-  @screen()
-}
-
-fn Game.wait(edit self, ticks: Int) {
-  for _ in 0..ticks {
-    @session.advance(50ms)
-    _ = @screen()
-  }
-}
-
-// Walks along the curb to the first hole in the slow lane, and up into it when no car is near.
-fn Game.walk_to_a_hole(edit self) {
-  corner = @app.shift.potholes.holes[2].corner
-  _ = @press("d".repeat(corner.x + 1 - 4))
-  while @app.shift.traffic.cars.any(car => car.is_in(2, -5, corner.x + 1)) { @wait(1) }
-  _ = @press("w".repeat(road.curb_row - corner.y - 1))
-}
 
 test "the arrows and wasd both move the artist" {
   var game = Game.new()
@@ -172,27 +129,6 @@ test "after a shift, r starts the same street and n the next" {
   expect game.app.shift.potholes.holes == App.new(street).shift.potholes.holes
 }
 
-type Ending = time_up | packed_up | packed_up_with_wet_tile | all_mended
-
-// Plays until the tick on which the closing view appears.
-fn Game.end_shift(edit self, ending: Ending) {
-  @wait(1)
-  match ending {
-    :time_up => while @app.shift.seconds_left() > 1 { @app.tick() }
-    :packed_up => _ = @press("pey")
-    :packed_up_with_wet_tile => {
-      @walk_to_a_hole()
-      _ = @press(" pey")
-    }
-    :all_mended => while @app.shift.potholes.spots.any(spot => spot.tile.needs_work()) {
-      if play.choose(@app.shift, uses_cones: true) is some(action) { @app.act(action) }
-      for _ in 0..4 { @app.tick() }
-    }
-  }
-
-  while @app.shift.phase is not :over { @wait(1) }
-}
-
 // Presses every letter on every tick of the closing view's first second, and then waits.
 fn Game.expect_view_to_stay(edit self, help: Str = "r: this street again") {
   view = @screen()
@@ -274,31 +210,6 @@ test "a shift can be played and ended with Caps Lock on" {
   expect game.press("N").contains("4:00") and game.app.street == 2
 }
 
-type Screen = opening | at_work | paused | closing | too_small | show
-
-fn Game.showing(screen: Screen) -> Game {
-  if screen is :opening { return Game.opened() }
-  if screen is :show {
-    var game = Game.of_week(week_with([100; 5]))
-    _ = game.press("dd")
-    game.wait(20)
-    return game
-  }
-
-  if screen is :too_small { return Game.opened((60, 20)) }
-
-  var game = Game.new()
-  game.wait(1)
-  _ = game.press(match screen {
-    :paused => "p"
-    :closing => "pey"
-    else => "w"
-  })
-
-  if screen is :closing { game.wait(40) }
-  game
-}
-
 test "every letter does the same in either case, on every screen" {
   screen = each(Screen.all)
   var lower = Game.showing(screen), upper = Game.showing(screen)
@@ -315,28 +226,6 @@ test "no keys can break the game" (choices: List<(u8, Bool)>) {
     game.wait(if is_slow { 3 } else { 1 })
     expect not game.app.shift.traffic.covers(game.app.shift.artist.cell)
   }
-}
-
-fn Game.of_week(week: Week = Week.first()) -> Game { Game.opened(app: App.for_job(Job.new(week))) }
-
-// Has the bot mend that many holes, at eight keys a second, or stop at the tick `until`.
-fn Game.mend(edit self, holes: Int, until: Int = 4799) {
-  while @app.shift.potholes.whole_pictures() < holes and @app.shift.ticks < until {
-    if play.has_key_due(@app.shift, 8) and play.choose(@app.shift, true, holes) is some(action) {
-      @app.act(action)
-    }
-
-    @app.tick()
-  }
-}
-
-// Ends a try by `e` with that many whole pictures, and returns its closing view a second later.
-fn Game.end_with(edit self, pictures: Int) -> Text {
-  @mend(pictures)
-  @end_shift(:packed_up)
-  @wait(20)
-  expect @screen().contains("   {pictures} whole picture")
-  @screen()
 }
 
 test "each day opens paused, on its goal and what it brings" {
@@ -509,8 +398,6 @@ test "after a week with a lower total, the show still gives the best" {
     and game.screen().contains("Street 7: ")
 }
 
-fn Game.restarted() -> Game { Game.of_week(save_file.load("save")) }
-
 test "a try that passes is saved on the tick when its closing view appears" {
   var game = Game.of_week()
   _ = game.press("\r")
@@ -595,28 +482,8 @@ test "a new week that couldn't be saved as it began is saved by its first closin
   expect not game.end_with(0).contains("Not saved.") and save_file.load("save") == week.next()
 }
 
-fn Game.on_street_7() -> Game {
-  var game = Game.opened(app: App.new(7))
-  _ = game.press("\r")
-  game
-}
-
 fn Game.cones(self) -> List<(Int, Int)> {
   @app.shift.traffic.cones.map(cone => (Int(cone.cell.x), Int(cone.cell.y)))
-}
-
-fn Game.line(edit self) -> Text { @screen().lines()[21].trim() }
-
-// Walks to that cell in the gaps of the traffic, and then presses the keys.
-fn Game.press_at(edit self, x: Column, y: Row, keys: Str) {
-  while @app.shift.artist.cell != (Cell { x, y }) {
-    expect @app.shift.phase is :working
-    stood = @app.shift.artist.cell
-    if play.walk(@app.shift, Cell { x, y }) is some(step) { @app.act(step) }
-    if @app.shift.artist.cell == stood { @app.tick() }
-  }
-
-  _ = @press(keys)
 }
 
 test "b brings a cone and its dots from afar, and the traffic follows" {
@@ -751,19 +618,6 @@ test "b does nothing once I've packed up" {
   screen = game.press(" cpey")
   expect screen.contains("The cones are packed") and game.press("b") == screen
 }
-
-// Repeats a key on every tick, as holding it down does. Like main, it reads Alt as Esc and a key.
-fn Game.hold(edit self, key: Str, ticks: Int) {
-  for _ in 0..ticks {
-    @session.send_keys(key, uses_alt: false)
-    _ = @screen()
-    @wait(1)
-  }
-}
-
-fn Game.escape(edit self) { @session.send_event(:key(:escape, :plain)) }
-
-fn Game.bottom_line(edit self) -> Text { @screen().lines()[23].trim() }
 
 test "holding n on Friday's closing view doesn't wipe the week's pictures" {
   var game = Game.of_week(week_with([100; 4]))
