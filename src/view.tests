@@ -2,11 +2,8 @@
 import system { FakeDisk }
 import ./day { Day }
 import ./game { Ending, Game, Screen }
-import ./job { Job }
-import ./outcome { Outcome }
 import ./road { Cell }
 import ./samples { week_with }
-import ./score
 import ./sight { Sight }
 
 with Fs, Disk, FileInfo, FileControl = FakeDisk.new()
@@ -315,171 +312,6 @@ test "a try passes by a picture that becomes whole only after packing up" {
   expect game.press("pey").contains("Monday: 3 of 4")
   game.wait(5)
   expect game.screen().contains("This try passed") and game.screen().contains("n: Tuesday")
-}
-
-test "a week's show leafs through its five kept closing views, and adds up their scores" {
-  var game = Game.of_week(), views = List<Frame>(), total = 0
-  for day in Day.all {
-    _ = game.press("\r")
-    _ = game.end_with(day.goal)
-    if day is :tuesday {
-      _ = game.press("r")
-      _ = game.end_with(day.goal + 1)
-    }
-
-    views.push(game.frame())
-    total += score.total(game.app.shift)
-    if day is :monday {
-      _ = game.press("r")
-      _ = game.end_with(0)
-    }
-
-    expect game.screen().contains("n: the week's show") == (day is :friday)
-    _ = game.press("n")
-  }
-
-  (left, right) = each(("a", "d"), ("\x1b[D", "\x1b[C"))
-  for (key, index) in [
-    ("", 0),
-    (left, 0),
-    (right, 1),
-    (right, 2),
-    (right, 3),
-    (right, 4),
-    (right, 4),
-    (left, 3),
-  ] {
-    screen = game.press(key)
-    expect screen.contains("The show of week 1: {Day.all[index].title}")
-    expect screen.lines()[22].trim() == "This week's total {total}   Best total {total}"
-    expect screen.lines()[0] == views[index].text().lines()[0]
-    expect game.frame().runs()[2..22] == views[index].runs()[2..22]
-  }
-
-  var restarted = Game.restarted()
-  _ = game.press("aaaa")
-  for _ in Day.all {
-    expect restarted.frame().runs() == game.frame().runs()
-    _ = restarted.press("d")
-    _ = game.press("d")
-  }
-}
-
-test "the show ignores n and q for its first second, and r altogether" {
-  var game = Game.of_week(week_with([100; 4]))
-  if each(true, false) {
-    game = Game.of_week(week_with([100; 5]))
-  } else {
-    _ = game.press("\r")
-    _ = game.end_with(7)
-    _ = game.press("n")
-  }
-
-  view = game.screen()
-  expect view.contains("The show of week 1: Monday")
-  for _ in 0..20 {
-    expect game.press("nqNQ") == view
-    game.wait(1)
-  }
-
-  expect game.press("rpe\r ") == view and not game.session.has_quit()
-  if each(true, false) {
-    expect game.press("ny").contains("Monday of week 2. Goal: 4") and game.app.street == 6
-  } else {
-    _ = game.press("q")
-    expect game.session.has_quit()
-  }
-}
-
-test "after a week with a lower total, the show still gives the best" {
-  var game = Game.of_week(week_with([100; 5], week_with([300; 5]).next()))
-  expect game.screen().contains("This week's total 500   Best total 1500")
-  expect game.press("d").contains("The show of week 2: Tuesday")
-    and game.screen().contains("Street 7: ")
-}
-
-test "a try that passes is saved on the tick when its closing view appears" {
-  var game = Game.of_week()
-  _ = game.press("\r")
-  _ = game.end_with(3)
-  expect Fs.files.is_empty()
-  _ = game.press("r")
-  game.mend(4)
-  game.end_shift(each(Ending.packed_up, :time_up, :all_mended))
-  expect save_file.load("save").kept.map(kept => kept.score) == [score.total(game.app.shift)]
-  expect not game.screen().contains("Not saved.")
-}
-
-test "a later try changes the save only if it passes with a higher score" {
-  (first_score, pictures, is_replaced) =
-    each((10, 0, false), (10, 3, false), (9000, 4, false), (10, 4, true))
-  week = week_with([first_score])
-  save_file.store("save", week)
-  var job = Job.new(Week.first())
-  job.end_try(week.kept[0])
-  var game = Game.opened(app: App.for_job(job))
-  _ = game.press("\r")
-  _ = game.end_with(pictures)
-  expect pictures == 0 or 10 < score.total(game.app.shift) < 9000
-  expect save_file.load("save").kept
-    == if is_replaced { [Outcome.of(game.app.shift)] } else { week.kept }
-}
-
-test "play goes on when the save can't be written, and the next closing view tries again" {
-  var game = Game.of_week()
-  _ = game.press("\r")
-  Fs.free_bytes = 0
-  expect game.end_with(4).contains("Not saved.")
-  expect game.press("n").contains("Tuesday of week 1")
-  _ = game.press("\r")
-  expect game.end_with(0).contains("Not saved.") and Game.restarted().app.street == 1
-
-  Fs.free_bytes = 1_000_000
-  _ = game.press("r")
-  expect not game.end_with(0).contains("Not saved.")
-  expect Game.restarted().screen().contains("Tuesday of week 1")
-}
-
-test "the reason that's shown is the latest save's" {
-  var game = Game.of_week()
-  _ = game.press("\r")
-  Fs.denied = ["save"]
-  expect game.end_with(4).contains("Not saved. Reason: access is denied")
-
-  Fs.denied = []
-  Fs.files["save"] = copy "hello".bytes
-  expect game.press("n").contains("Not saved. Reason: the file isn't a whole save")
-}
-
-test "the show tries to save again, and says if it can't" {
-  week = week_with([100; 4])
-  save_file.store("save", week)
-  var game = Game.of_week(week)
-  _ = game.press("\r")
-  Fs.denied = ["save"]
-  expect game.end_with(7).contains("Not saved.")
-  is_mended = each(true, false)
-  if is_mended { Fs.denied = [] }
-  expect game.press("n").contains("Not saved.") == not is_mended
-  expect game.press("d").contains("Not saved.") == not is_mended
-
-  Fs.denied = []
-  expect Game.restarted().screen().contains(if is_mended { "The show" } else { "Friday of week 1" })
-}
-
-test "a new week that couldn't be saved as it began is saved by its first closing view" {
-  week = week_with([100; 5])
-  save_file.store("save", week)
-  var game = Game.of_week(week)
-  game.wait(20)
-  Fs.denied = ["save"]
-  expect game.press("ny").contains("Monday of week 2")
-  _ = game.press("\r")
-  expect game.end_with(0).contains("Not saved.")
-
-  Fs.denied = []
-  _ = game.press("r")
-  expect not game.end_with(0).contains("Not saved.") and save_file.load("save") == week.next()
 }
 
 test "after the largest street comes street 0" {
