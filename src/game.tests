@@ -8,6 +8,7 @@ import ./play
 import ./road { Cell, Column, Row }
 import ./samples { week_with }
 import ./save_file
+import ./stages { Stage }
 import ./view
 import ./week { Week }
 
@@ -134,27 +135,24 @@ pub fn Game.end_with(edit self, pictures: Int) -> Text {
   @screen()
 }
 
-pub type Screen = opening | at_work | paused | closing | too_small | show
-
-pub fn Game.showing(screen: Screen) -> Game {
-  if screen is :opening { return Game.opened() }
-  if screen is :show {
-    var game = Game.of_week(week_with([100; 5]))
-    _ = game.press("dd")
-    game.wait(20)
-    return game
+// A game at that stage. It's of a single street unless it `is_week`, or the stage needs one.
+pub fn Game.at(stage: Stage, is_week: Bool) -> Game {
+  var game = if stage.is_after_friday() {
+    Game.of_week(week_with([100; 5]))
+  } else if is_week {
+    Game.of_week()
+  } else {
+    Game.opened()
   }
 
-  if screen is :too_small { return Game.opened((60, 20)) }
+  if stage is :too_small { game.session.resize((60, 20)) }
+  for (keys, ticks) in stage.route() {
+    _ = game.press(keys)
+    game.wait(ticks)
+  }
 
-  var game = Game.new()
-  game.wait(1)
-  _ = game.press(match screen {
-    :paused => "p"
-    :closing => "pey"
-    else => "w"
-  })
-
-  if screen is :closing { game.wait(40) }
+  _ = game.screen()
+  expect game.app.screen == stage.screen
+  expect game.app.shift.potholes.has_wet_tiles() == (stage is :packed_up)
   game
 }

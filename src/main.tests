@@ -8,6 +8,7 @@ import extra/tui
 import ./road { Cell }
 import ./samples { week_with }
 import ./sight { Sight }
+import ./stages { Stage }
 
 fn env_with_home() -> FakeEnv {
   var env = FakeEnv.new()
@@ -223,28 +224,22 @@ fn app_with_unsaved_day(scores: [Int]) -> App {
   App.for_job(job)
 }
 
-type Screen = opening | at_work | paused | closing | show | new_week | too_small
-
-// Returns a game with something unsaved, and types what takes it to that screen within 4 seconds.
-fn unsaved_at(screen: Screen) -> App {
-  match screen {
-    :opening | :show => {}
-    :at_work => Stdin.after(3s, "\r")
-    :paused | :closing => {
-      Stdin.after(1s, "\r")
-      Stdin.after(1200ms, if screen is :paused { "p" } else { "pey" })
-    }
-    :new_week => Stdin.after(2s, "ny")
-    :too_small => Terminal.after(1s, 60, 20)
+// Returns a game with something unsaved, and types what takes it to that stage within 3 seconds.
+fn unsaved_at(stage: Stage) -> App {
+  var time = 500ms
+  if stage is :too_small { Terminal.after(time, 60, 20) }
+  for (keys, ticks) in stage.route() {
+    if not keys.is_empty() { Stdin.after(time, keys) }
+    time += 50ms * ticks
   }
 
-  app_with_unsaved_day(List.filled(if screen is :show | :new_week { 5 } else { 1 }, 100))
+  app_with_unsaved_day(List.filled(if stage.is_after_friday() { 5 } else { 1 }, 100))
 }
 
 test "on every screen, q either saves all my work, or says which file it couldn't write and why" {
   run_as_written()
-  (screen, is_mended) = (each(Screen.all), each(false, true))
-  var app = unsaved_at(screen)
+  (stage, is_mended) = (each(Stage.all), each(false, true))
+  var app = unsaved_at(stage)
   week = (app.job else panic("it's a week")).week
   Stdin.after(4s, "qqy")
   (status, _) = tasks.all(
@@ -258,7 +253,7 @@ test "on every screen, q either saves all my work, or says which file it couldn'
   expect Terminal.mode is :normal
   if is_mended {
     expect status == 0 and Log.lines.is_empty()
-    expect save_file.load("no/s") == if screen is :new_week { week.next() } else { week }
+    expect save_file.load("no/s") == if stage is :new_week { week.next() } else { week }
   } else {
     expect status == 1 and Log.lines.size == 1
     expect Log.lines[0].contains("no/s") and Log.lines[0].contains("no such file or folder")

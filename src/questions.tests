@@ -1,10 +1,11 @@
 // The three questions, and that no one key throws away a shift or the week's pictures.
 import system { FakeDisk }
 import ./app { App }
-import ./game { Game, Screen }
+import ./game { Game }
 import ./job { Job }
 import ./samples { week_with }
 import ./save_file
+import ./stages { Stage }
 
 with Fs, Disk, FileInfo, FileControl = FakeDisk.new()
 
@@ -28,36 +29,10 @@ fn Game.repeat(edit self, key: Str) {
   }
 }
 
-type Stage = just_begun | played_again | at_work | paused | packed_up
-
-fn Game.in_a_shift(stage: Stage) -> Game {
-  var game = Game.of_week()
-  _ = game.press("\r")
-  match stage {
-    :just_begun => {}
-    :played_again => {
-      _ = game.end_with(0)
-      _ = game.press("r")
-    }
-    :at_work | :paused => {
-      game.wait(1)
-      if stage is :paused { _ = game.press("p") }
-    }
-    :packed_up => {
-      game.walk_to_a_hole()
-      _ = game.press(" ")
-      game.app.pack_up()
-    }
-  }
-
-  _ = game.screen()
-  game
-}
-
 // Returns a game on a screen where a question can be asked, and the key that asks it.
 fn Game.about_to_ask() -> (Game, Str) {
-  (screen, key) = each((Screen.paused, "q"), (:paused, "e"), (:show, "n"))
-  (Game.showing(screen), key)
+  (stage, key) = each((Stage.paused, "q"), (:paused, "e"), (:show, "n"))
+  (Game.at(stage, is_week: false), key)
 }
 
 test "holding q at work only asks, and the shift goes on from where it stopped" {
@@ -115,7 +90,7 @@ test "ending a shift again, while its last tile sets, just goes back to waiting"
 
 test "no one key, however often it's repeated, throws away or ends my shift" {
   set_time_limit(120s)
-  game = Game.in_a_shift(each(Stage.all))
+  game = Game.at(each(stages.in_a_shift), is_week: true)
   for key in all_keys() {
     var held = copy game
     held.repeat(key)
@@ -169,7 +144,7 @@ test "no one key, however often it's repeated, throws away the week's pictures" 
 }
 
 test "y does nothing where nothing has been asked" {
-  var game = Game.showing(each(Screen.all))
+  var game = Game.at(each(Stage.all), is_week: each(false, true))
   screen = game.screen()
   expect game.press("yY") == screen and not game.session.has_quit()
 }

@@ -1,8 +1,9 @@
 // Starting, working and pausing, the terminal's size, and what holds of the keys on every screen.
 import system { FakeDisk }
-import ./game { Game, Screen }
+import ./game { Game }
 import ./road { Cell }
 import ./sight { Sight }
+import ./stages { Stage }
 
 with Fs, Disk, FileInfo, FileControl = FakeDisk.new()
 
@@ -153,11 +154,12 @@ test "a shift can be played and ended with Caps Lock on" {
 }
 
 test "every letter does the same in either case, on every screen" {
-  screen = each(Screen.all)
-  var lower = Game.showing(screen), upper = Game.showing(screen)
-  letter = "{each("abcdefghijklmnopqrstuvwxyz".char_list())}"
-  expect upper.press(letter.upper_ascii()) == lower.press(letter)
-  expect upper.session.has_quit() == lower.session.has_quit()
+  game = Game.at(each(Stage.all), is_week: each(false, true))
+  for letter in "abcdefghijklmnopqrstuvwxyz".chars {
+    var lower = copy game, upper = copy game
+    expect upper.press("{letter.upper_ascii()}") == lower.press("{letter}")
+    expect upper.session.has_quit() == lower.session.has_quit()
+  }
 }
 
 test "no keys can break the game" (choices: List<(u8, Bool)>) {
