@@ -2,11 +2,11 @@
 import random { Rng }
 import ./app { App }
 import ./arrivals { Arrivals }
+import ./bot
 import ./conditions { Conditions }
 import ./darts { Dart }
 import ./day { Day }
 import ./foresight
-import ./play
 import ./road { Cell, curb_row }
 import ./shift { Action, Shift }
 import ./stopwatch { Stopwatch }
@@ -18,7 +18,7 @@ fn shift_with_cones(street: u64, cells: [Cell], conditions: Conditions = Conditi
   var shift = Shift.new(street, conditions)
   for cell in cells {
     while not shift.traffic.cones.any(cone => cone.cell == cell) {
-      if play.go_and(shift, cell, :use_cone) is some(action) { _ = shift.act(action) }
+      if bot.go_and(shift, cell, :use_cone) is some(action) { _ = shift.act(action) }
       _ = shift.tick()
     }
   }

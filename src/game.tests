@@ -3,8 +3,8 @@
 import extra/term_ui as ui
 import extra/tui { Frame }
 import ./app { App }
+import ./bot
 import ./job { Job }
-import ./play
 import ./road { Cell, Column, Row }
 import ./samples { week_with }
 import ./save_file
@@ -87,7 +87,7 @@ pub fn Game.press_at(edit self, x: Column, y: Row, keys: Str) {
   while @app.shift.artist.cell != (Cell { x, y }) {
     expect @app.shift.phase is :working
     stood = @app.shift.artist.cell
-    if play.walk(@app.shift, Cell { x, y }) is some(step) { @app.act(step) }
+    if bot.walk(@app.shift, Cell { x, y }) is some(step) { @app.act(step) }
     if @app.shift.artist.cell == stood { @app.tick() }
   }
 
@@ -97,7 +97,7 @@ pub fn Game.press_at(edit self, x: Column, y: Row, keys: Str) {
 // Has the bot mend that many holes, at eight keys a second, or stop at the tick `until`.
 pub fn Game.mend(edit self, holes: Int, until: Int = 4799) {
   while @app.shift.potholes.whole_pictures() < holes and @app.shift.ticks < until {
-    if play.has_key_due(@app.shift, 8) and play.choose(@app.shift, true, holes) is some(action) {
+    if bot.has_key_due(@app.shift, 8) and bot.choose(@app.shift, true, holes) is some(action) {
       @app.act(action)
     }
 
@@ -118,7 +118,7 @@ pub fn Game.end_shift(edit self, ending: Ending) {
       _ = @press(" pey")
     }
     :all_mended => while @app.shift.potholes.spots.any(spot => spot.tile.needs_work()) {
-      if play.choose(@app.shift, uses_cones: true) is some(action) { @app.act(action) }
+      if bot.choose(@app.shift, uses_cones: true) is some(action) { @app.act(action) }
       for _ in 0..4 { @app.tick() }
     }
   }

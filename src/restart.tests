@@ -2,8 +2,8 @@
 import tasks
 import extra/tui
 import server/scenarios { HostProcess, becomes_true, start_command }
+import ./bot
 import ./main
-import ./play
 import ./shift { Action, Shift }
 
 fn screen_of(game: HostProcess) -> Text {
@@ -39,7 +39,7 @@ fn work_on_monday(game: HostProcess, pictures: Int) {
   game.type_text("\r")
   _ = tasks.sleep(25ms)
   while shift.ticks == 0 or shift.potholes.whole_pictures() < pictures {
-    if play.has_key_due(shift, 8) and play.choose(shift, true, pictures) is some(action) {
+    if bot.has_key_due(shift, 8) and bot.choose(shift, true, pictures) is some(action) {
       _ = shift.act(action)
       game.type_text(key_for(action))
     }

@@ -1,9 +1,9 @@
 import extra/tui { Color }
 import ./app { app_with_notice }
+import ./bot
 import ./conditions { Conditions }
 import ./darts { Dart }
 import ./job { Job }
-import ./play
 import ./potholes { Hole, Potholes }
 import ./road { Cell, Column, Row }
 import ./samples { week_with }
@@ -111,7 +111,7 @@ fn App.line(self) -> Text { at_work(self).text().lines()[message_row].trim() }
 fn App.go(edit self, x: Column, y: Row, action: Action? = none) {
   goal = Cell { x, y }
   while @shift.artist.cell != goal {
-    if play.walk(@shift, goal) is some(step) { @act(step) } else { @tick() }
+    if bot.walk(@shift, goal) is some(step) { @act(step) } else { @tick() }
   }
 
   if action is some(last) { @act(last) }
