@@ -251,6 +251,7 @@ test "on every screen, q either saves all my work, or says which file it couldn'
   )
 
   expect Terminal.mode is :normal
+  expect app.screen == if stages.in_a_shift.has(stage) { :asking(:quit) } else { stage.screen }
   if is_mended {
     expect status == 0 and Log.lines.is_empty()
     expect save_file.load("no/s") == if stage is :new_week { week.next() } else { week }

@@ -27,7 +27,8 @@ pub fn Stage.route(self) -> List<(Str, Int)> {
     :just_begun => [("\r", 0)]
     :at_work => [("\r", 1), ("w", 0)]
     :paused => [("\r", 1), ("p", 0)]
-    :packed_up => [("\rdddddddwww pey", 0)]  // A wet tile keeps the closing view waiting.
+    // A wet tile keeps the closing view waiting. Streets 1 and 2 both have a gap for it just then.
+    :packed_up => [("\r", 35), ("dddddddwww pey", 0)]
     :closing_view => [("\r", 1), ("pey", 40)]
     :played_again => [("\r", 1), ("pey", 40), ("r", 0)]
     :show => [("dd", 20)]
