@@ -1,4 +1,5 @@
 // A player for tests, which picks its next key by looking at the shift.
+import ./app { App }
 import ./artist { Direction }
 import ./cone { Cone }
 import ./potholes { Hole }
@@ -29,7 +30,7 @@ fn crossing(shift: Shift, goal: Cell) -> Int {
 }
 
 // Walks along and then across, and waits on the painted lines for a gap.
-pub fn walk(shift: Shift, goal: Cell) -> Action? {
+fn walk(shift: Shift, goal: Cell) -> Action? {
   here = shift.artist.cell
   column = crossing(shift, goal)
   direction: Direction = if here.x != column {
@@ -42,6 +43,21 @@ pub fn walk(shift: Shift, goal: Cell) -> Action? {
 
   next = try shift.artist.cell_toward(direction)
   if is_dangerous(shift, next) { none } else { :step(direction) }
+}
+
+// Takes the artist to that cell, and lets time pass only while they wait for a gap.
+pub fn walk_to(edit app: App, goal: Cell) {
+  while app.shift.artist.cell != goal {
+    expect app.shift.phase is :working
+    stood = app.shift.artist.cell
+    if walk(app.shift, goal) is some(step) { app.act(step) }
+    if app.shift.artist.cell == stood { app.tick() }
+  }
+}
+
+pub fn use_cone_at(edit app: App, cell: Cell) {
+  walk_to(edit app, cell)
+  app.act(:use_cone)
 }
 
 pub fn go_and(shift: Shift, goal: Cell, action: Action) -> Action? {

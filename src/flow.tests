@@ -15,21 +15,11 @@ import ./traffic_warden { Warden }
 
 // A shift whose artist has put down these cones and gone back to the curb.
 fn shift_with_cones(street: u64, cells: [Cell], conditions: Conditions = Conditions {}) -> Shift {
-  var shift = Shift.new(street, conditions)
-  for cell in cells {
-    while not shift.traffic.cones.any(cone => cone.cell == cell) {
-      if bot.go_and(shift, cell, :use_cone) is some(action) { _ = shift.act(action) }
-      _ = shift.tick()
-    }
-  }
-
-  while shift.artist.cell.y != curb_row {
-    _ = shift.act(:step(:down))
-    _ = shift.tick()
-  }
-
-  expect shift.ticks < 200
-  shift
+  var app = App.new(street, conditions)
+  for cell in cells { bot.use_cone_at(edit app, cell) }
+  bot.walk_to(edit app, Cell { ..app.shift.artist.cell, y: curb_row })
+  expect app.shift.traffic.cones.map(cone => cone.cell) == cells and app.shift.ticks < 200
+  app.shift
 }
 
 test "cars from every lane keep passing cones that stay all shift, and none stands for 20 seconds" {

@@ -84,13 +84,7 @@ pub fn Game.walk_to_a_hole(edit self) {
 
 // Walks to that cell in the gaps of the traffic, and then presses the keys.
 pub fn Game.press_at(edit self, x: Column, y: Row, keys: Str) {
-  while @app.shift.artist.cell != (Cell { x, y }) {
-    expect @app.shift.phase is :working
-    stood = @app.shift.artist.cell
-    if bot.walk(@app.shift, Cell { x, y }) is some(step) { @app.act(step) }
-    if @app.shift.artist.cell == stood { @app.tick() }
-  }
-
+  bot.walk_to(edit @app, Cell { x, y })
   _ = @press(keys)
 }
 

@@ -107,16 +107,6 @@ const stuck_words = "Drivers are stuck behind your cones. Move one."
 
 fn App.line(self) -> Text { at_work(self).text().lines()[message_row].trim() }
 
-// Walks to that cell as quickly as is safe, and then takes any action.
-fn App.go(edit self, x: Column, y: Row, action: Action? = none) {
-  goal = Cell { x, y }
-  while @shift.artist.cell != goal {
-    if bot.walk(@shift, goal) is some(step) { @act(step) } else { @tick() }
-  }
-
-  if action is some(last) { @act(last) }
-}
-
 fn App.wait(edit self, ticks: Int) {
   for _ in 0..ticks { @tick() }
 }
@@ -128,9 +118,9 @@ fn App.is_car_at(self, lane: Int, nose: Int) -> Bool {
 // The middle lane's dots run alongside the driver who'll stop at the fast lane's cone.
 fn app_with_dead_end() -> App {
   var app = App.new(7)
-  app.go(18, 3, :use_cone)
-  app.go(7, 8, :use_cone)
-  app.go(7, 16)
+  bot.use_cone_at(edit app, Cell { x: 18, y: 3 })
+  bot.use_cone_at(edit app, Cell { x: 7, y: 8 })
+  bot.walk_to(edit app, Cell { x: 7, y: 16 })
   expect app.shift.traffic.cones.size == 2
   while not app.is_car_at(0, 13) {
     expect app.line().starts_with("Wheels run")
@@ -160,7 +150,7 @@ test "messages and the hole underfoot come before the words about stuck drivers"
   expect app.line() == stuck_words
 
   hole = app.shift.potholes.holes[2]
-  app.go(Column(hole.corner.x + 1), Row(hole.corner.y + 1))
+  bot.walk_to(edit app, Cell { x: Column(hole.corner.x + 1), y: Row(hole.corner.y + 1) })
   expect app.line().starts_with("The {hole.picture.name} (0 of") and app.is_car_at(0, 13)
 }
 
@@ -168,7 +158,7 @@ test "when the cone in their way is lifted, the words go and the stuck driver mo
   var app = app_with_dead_end()
   wait = each(0, 1200, 3700)
   app.wait(wait)
-  app.go(7, 8, :use_cone)
+  bot.use_cone_at(edit app, Cell { x: 7, y: 8 })
   expect app.shift.traffic.cones.size == 1
   expect app.line().starts_with(if wait == 0 { "Wheels run" } else { queuing_words })
 
@@ -179,9 +169,9 @@ test "when the cone in their way is lifted, the words go and the stuck driver mo
 
 test "drivers who only wait their turn aren't called stuck" {
   var app = App.new(7)
-  app.go(20, 3, :use_cone)
-  app.go(20, 8, :use_cone)
-  app.go(20, 16)
+  bot.use_cone_at(edit app, Cell { x: 20, y: 3 })
+  bot.use_cone_at(edit app, Cell { x: 20, y: 8 })
+  bot.walk_to(edit app, Cell { x: 20, y: 16 })
   expect app.shift.traffic.cones.size == 2
   for _ in 0..60 {
     app.wait(19)
@@ -192,7 +182,7 @@ test "drivers who only wait their turn aren't called stuck" {
 // Stands at the corner of the slow lane's narrow hole, and returns that cell.
 fn App.go_to_narrow_hole(edit self) -> Cell {
   holes = @shift.potholes.holes.filter(hole => hole.lane == 2 and hole.picture.is_narrow())
-  @go(holes[0].corner.x, holes[0].corner.y)
+  bot.walk_to(edit self, holes[0].corner)
   @shift.artist.cell
 }
 
@@ -217,7 +207,7 @@ test "in rain a narrow hole's tile is stated to take 200 ticks, and does" {
 test "in rain the closing view waits for a tile that's laid in the last second" {
   var app = App.new(2, Conditions { has_rain: true })
   cell = app.go_to_narrow_hole()
-  app.go(cell.x, 15)
+  bot.walk_to(edit app, Cell { x: cell.x, y: 15 })
   while app.shift.seconds_left() > 1 { app.tick() }
   for action in [Action.step(:up), :step(:up), :step(:up), :lay_tile] { app.act(action) }
   expect app.shift.artist.cell == cell
