@@ -6,7 +6,7 @@ import tasks
 import unix { FakeTerminal }
 import extra/tui
 import ./road { Cell }
-import ./samples { week_with }
+import ./samples { job_with_unsaved_day, week_with }
 import ./sight { Sight }
 import ./stages { Stage }
 
@@ -216,14 +216,6 @@ test "the save is under the home folder, unless another is named" {
   expect last_screen().text().contains(if is_named { "Wednesday of" } else { "Tuesday of" })
 }
 
-// A game whose last day of these has just been passed, and isn't in the save.
-fn app_with_unsaved_day(scores: [Int]) -> App {
-  var job = Job.new(week_with(scores[..scores.size - 1]))
-  job.end_try(week_with(scores).kept[scores.size - 1])
-  job.go_on()
-  App.for_job(job)
-}
-
 // Returns a game with something unsaved, and types what takes it to that stage within 3 seconds.
 fn unsaved_at(stage: Stage) -> App {
   var time = 500ms
@@ -233,7 +225,9 @@ fn unsaved_at(stage: Stage) -> App {
     time += 50ms * ticks
   }
 
-  app_with_unsaved_day(List.filled(if stage.is_after_friday() { 5 } else { 1 }, 100))
+  var job = job_with_unsaved_day(List.filled(if stage.is_after_friday() { 5 } else { 1 }, 100))
+  job.go_on()
+  App.for_job(job)
 }
 
 test "on every screen, q either saves all my work, or says which file it couldn't write and why" {
@@ -324,9 +318,7 @@ test "however slow the save, a held letter leaves a closing view or the show aft
   sim.set_max_delay(0ms)  // The screen is timed by counting sleeps, which mustn't run late.
   (time, works) = (each(0ms, 200ms, 1200ms, 4s), each(true, false))
   (is_show, key) = each((false, "r"), (false, "n"), (false, "q"), (true, "n"), (true, "q"))
-  var job = Job.new(week_with([100; 4]))
-  job.end_try(week_with([100; 5]).kept[4])
-  var app = App.for_job(job)
+  var app = App.for_job(job_with_unsaved_day([100; 5]))
 
   // Friday's closing view is due at 150 ms. The show saves only if that view couldn't.
   Stdin.after(100ms, "\rpey")

@@ -1,3 +1,5 @@
+import ./samples { let_set }
+
 // A hole in the middle lane that has just been tiled all over.
 fn freshly_tiled(picture: Picture, y: Row) -> Potholes {
   var potholes = Potholes.new([Hole { picture, lane: 1, corner: Cell { x: 20, y } }])
@@ -12,18 +14,14 @@ fn drive_over(edit potholes: Potholes, offset: car.Offset) -> Int {
   ruined
 }
 
-fn wait(edit potholes: Potholes, ticks: Int) {
-  for _ in 0..ticks { _ = potholes.tick([]) }
-}
-
 fn tile_at(potholes: Potholes, x: Column, y: Row) -> Tile? { potholes.spot_at(Cell { x, y })?.tile }
 
 test "a car straddles a narrow patch, which sets on time" {
   var potholes = freshly_tiled(:fish, 7)
   expect drive_over(edit potholes, 0) == 0
-  wait(edit potholes, 59)
+  let_set(edit potholes, 59)
   expect potholes.surviving(:fish) == 0
-  wait(edit potholes, 1)
+  let_set(edit potholes, 1)
   expect potholes.surviving(:fish) == 8 and potholes.is_whole(:fish)
 }
 
@@ -36,14 +34,14 @@ test "a car that's off its line ruins one row of a narrow patch" {
 test "a wide patch loses just the rows that the wheels ran over" {
   var potholes = freshly_tiled(:heart, 6)
   expect drive_over(edit potholes, 0) == 6
-  wait(edit potholes, 100)
+  let_set(edit potholes, 100)
   expect potholes.spots.all(spot => (spot.tile is :permanent) == (spot.cell.y is 7 | 8))
   expect potholes.surviving(:heart) == 8 and not potholes.is_whole(:heart)
 }
 
 test "wheels don't harm a picture that has set" {
   var potholes = freshly_tiled(:heart, 6)
-  wait(edit potholes, 140)
+  let_set(edit potholes, 140)
   expect drive_over(edit potholes, each(-2..=2)) == 0 and potholes.is_whole(:heart)
 }
 
@@ -95,7 +93,7 @@ test "a truck's front passes over a narrow patch, and its rear tires ruin each t
 
 test "a truck doesn't harm a narrow picture that has set" {
   var potholes = freshly_tiled(:fish, 7)
-  wait(edit potholes, 100)
+  let_set(edit potholes, 100)
   for tail in 0..road.length {
     expect potholes.tick([Car { model: :long_truck, tail, lane: 1 }]) == 0
   }

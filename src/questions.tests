@@ -2,8 +2,7 @@
 import system { FakeDisk }
 import ./app { App }
 import ./game { Game }
-import ./job { Job }
-import ./samples { week_with }
+import ./samples { job_with_unsaved_day, week_with }
 import ./save_file
 import ./stages { Stage }
 
@@ -129,9 +128,7 @@ test "no one key, however often it's repeated, throws away the week's pictures" 
   save_file.store("save", week)
   var game = Game.of_week(week)
   if each(false, true) {
-    var friday = Job.new(week_with([100; 4]))
-    friday.end_try(week.kept[4])
-    game = Game.opened(app: App.for_job(friday))
+    game = Game.opened(app: App.for_job(job_with_unsaved_day([100; 5])))
     _ = game.press("\r")
     game.end_shift(:packed_up)
   }

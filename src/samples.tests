@@ -1,8 +1,15 @@
-// Tries and weeks for tests, made without playing them.
+// Tries, weeks and jobs for tests, made without playing them.
 import ./day { Day }
+import ./job { Job }
 import ./outcome { Outcome }
+import ./potholes { Potholes }
 import ./shift { Shift }
 import ./week { Week }
+
+// Lets ticks pass with no car about. With no rain, 160 are enough for any tile.
+pub fn let_set(edit potholes: Potholes, ticks: Int = 160) {
+  for _ in 0..ticks { _ = potholes.tick([]) }
+}
 
 // A try on this street that mended its first `whole` holes, and nothing else.
 pub fn outcome(whole: Int, score: Int, street: u64 = 1) -> Outcome {
@@ -13,7 +20,7 @@ pub fn outcome(whole: Int, score: Int, street: u64 = 1) -> Outcome {
     if pictures.has(spot.picture) { potholes.lay(spot.cell) }
   }
 
-  for _ in 0..160 { _ = potholes.tick([]) }
+  let_set(edit potholes)
   Outcome { ..bare, potholes, score }
 }
 
@@ -26,4 +33,12 @@ pub fn week_with(scores: [Int], start: Week = Week.first()) -> Week {
   }
 
   week
+}
+
+// A job whose last day of these has just been passed. That day is still open, and isn't saved.
+pub fn job_with_unsaved_day(scores: [Int]) -> Job {
+  last = scores.size - 1
+  var job = Job.new(week_with(scores[..last]))
+  job.end_try(week_with(scores).kept[last])
+  job
 }

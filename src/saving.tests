@@ -3,12 +3,10 @@
 import system { FakeDisk }
 import ./app { App }
 import ./game { Ending, Game }
-import ./job { Job }
 import ./outcome { Outcome }
-import ./samples { week_with }
+import ./samples { job_with_unsaved_day, week_with }
 import ./save_file
 import ./score
-import ./week { Week }
 
 with Fs, Disk, FileInfo, FileControl = FakeDisk.new()
 
@@ -29,9 +27,7 @@ test "a later try changes the save only if it passes with a higher score" {
     each((10, 0, false), (10, 3, false), (9000, 4, false), (10, 4, true))
   week = week_with([first_score])
   save_file.store("save", week)
-  var job = Job.new(Week.first())
-  job.end_try(week.kept[0])
-  var game = Game.opened(app: App.for_job(job))
+  var game = Game.opened(app: App.for_job(job_with_unsaved_day([first_score])))
   _ = game.press("\r")
   _ = game.end_with(pictures)
   expect pictures == 0 or 10 < score.total(game.app.shift) < 9000

@@ -1,4 +1,5 @@
 import ./road { Cell }
+import ./samples { let_set }
 
 test "a tile scores once it has set, by its lane, and a whole picture doubles that" {
   (lane, points) = each((road.fast_lane, 30), (road.middle_lane, 20), (road.slow_lane, 10))
@@ -7,10 +8,10 @@ test "a tile scores once it has set, by its lane, and a whole picture doubles th
   cells = potholes.spots.map(spot => spot.cell)
   for cell in cells[..7] { potholes.lay(cell) }
   expect points_for(hole, potholes) == 0
-  for _ in 0..100 { _ = potholes.tick([]) }
+  let_set(edit potholes, 100)
   potholes.lay(cells[7])
   expect points_for(hole, potholes) == 7 * points
-  for _ in 0..100 { _ = potholes.tick([]) }
+  let_set(edit potholes, 100)
   expect points_for(hole, potholes) == 16 * points
 }
 

@@ -6,7 +6,7 @@ import ./darts { Dart }
 import ./job { Job }
 import ./potholes { Hole, Potholes }
 import ./road { Cell, Column, Row }
-import ./samples { week_with }
+import ./samples { job_with_unsaved_day, week_with }
 import ./shift { Action }
 import ./sight { Sight }
 import ./stopwatch { Stopwatch }
@@ -258,9 +258,7 @@ fn screens_that_warn(job: Job) -> List<List<Text>> {
 }
 
 test "the reason for an unsaved day is cut to fit a line that was blank, and nothing else changes" {
-  passed = each(1..=5)
-  var job = Job.new(week_with(List.filled(passed - 1, 100)))
-  job.end_try(week_with([100; 5]).kept[passed - 1])
+  var job = job_with_unsaved_day(List.filled(each(1..=5), 100))
   job.go_on()
   (reason, warning) = each(
     (Text("the disk is full"), Text("Not saved. Reason: the disk is full")),

@@ -1,5 +1,6 @@
 import random
 import ./car { Car }
+import ./samples { let_set }
 import ./shift { Action }
 import ./sight { Sight }
 import ./tile { Tile }
@@ -91,10 +92,6 @@ test "a merging car's indicators blink on the street" {
   }
 
   expect lit > 0 and unlit > 0
-}
-
-fn let_set(edit potholes: Potholes) {
-  for _ in 0..160 { _ = potholes.tick([]) }
 }
 
 test "the closing view shows a picture as it was drawn, but for its lost tiles" {
