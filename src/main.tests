@@ -5,6 +5,7 @@ import system { FakeDisk, FakeEnv, FakeLog, FakeStdin, FakeStdout, OpenFile }
 import tasks
 import unix { FakeTerminal }
 import extra/tui
+import ./replay { screen_after }
 import ./road { Cell }
 import ./samples { job_with_unsaved_day, week_with }
 import ./sight { Sight }
@@ -112,11 +113,8 @@ test "Esc pauses, though another key comes just after it" {
 
 // Returns what the terminal showed just before the program left it.
 fn last_screen() -> tui.Frame {
-  output = Stdout.out
   leave_screen = "\x1b[?1049l"
-  var pane = tui.Pane.new(80, 24, 0)
-  _ = pane.push(output.cut_bytes(leave_screen).0)
-  pane.frame(0)
+  screen_after(Stdout.out.cut_bytes(leave_screen).0)
 }
 
 test "the tracks, the asphalt and a cone's dots look different with few colors or none" {
@@ -301,12 +299,12 @@ SlowDisk is Disk {
 
 // Waits for the text to be on the terminal, and returns how long it stays there.
 fn time_on_screen(text: Str) -> Duration {
-  var pane = tui.Pane.new(80, 24, 0), read = 0, shown_for = 0ms
+  var replayed = 0, is_shown = false, shown_for = 0ms
   for _ in 0..1500 {
     _ = tasks.sleep(10ms)
-    _ = pane.push(Stdout.out[read..])
-    read = Stdout.out.size
-    if pane.frame(0).text().contains(text) { shown_for += 10ms } else if shown_for > 0ms { break }
+    if Stdout.out.size > replayed { is_shown = screen_after(Stdout.out).text().contains(text) }
+    replayed = Stdout.out.size
+    if is_shown { shown_for += 10ms } else if shown_for > 0ms { break }
   }
 
   shown_for

@@ -1,16 +1,12 @@
 // These tests run the real main on a simulated machine, where it's killed or runs twice at once.
 import tasks
-import extra/tui
 import server/scenarios { HostProcess, becomes_true, start_command }
 import ./bot
 import ./main
+import ./replay { screen_after }
 import ./shift { Action, Shift }
 
-fn screen_of(game: HostProcess) -> Text {
-  var pane = tui.Pane.new(80, 24, 0)
-  _ = pane.push(game.terminal_output().bytes)
-  pane.frame(0).text()
-}
+fn screen_of(game: HostProcess) -> Text { screen_after(game.terminal_output()).text() }
 
 fn expect_shown(game: HostProcess, text: Str) {
   expect becomes_true(1s, () => screen_of(game).contains(text))

@@ -5,11 +5,6 @@ import ./shift { Action }
 import ./sight { Sight }
 import ./tile { Tile }
 
-fn text_at(frame: Frame, x: Int, y: Int) -> Text {
-  chars = frame.text().lines()[y].pad_end(columns).char_list()
-  "{chars[x * 2]}{chars[x * 2 + 1]}"
-}
-
 test "each state of a tile looks different, even without color" {
   (tile, text) = each(
     (Tile.bare, "░░"),
@@ -29,7 +24,7 @@ test "each state of a tile looks different, even without color" {
     tile,
   })
 
-  expect text_at(frame, 3, 2) == text
+  expect Sight(frame).text_at(Cell { x: 3, y: 2 }) == text
 }
 
 test "every picture can be drawn, and its countdown is one digit unless it rains" {
@@ -40,14 +35,14 @@ test "every picture can be drawn, and its countdown is one digit unless it rains
 }
 
 test "the street shows the artist and their load" {
-  expect text_at(busy_street(Shift.new(1)), 4, curb_row) == "@8"
+  expect Sight(busy_street(Shift.new(1))).text_at(Cell { x: 4, y: curb_row }) == "@8"
 }
 
 test "a cone's shelter is dotted" {
-  frame = bare_street([Cone { cell: Cell { x: 10, y: 7 }, lane: 1 }])
-  expect text_at(frame, each(10, 18), each(6, 9)) == " ·"
-  expect text_at(frame, each(9, 19), 6) == "› "
-  expect text_at(frame, each(9, 19), 7) == "  "
+  sight = Sight(bare_street([Cone { cell: Cell { x: 10, y: 7 }, lane: 1 }]))
+  expect sight.text_at(Cell { x: each(10, 18), y: each(6, 9) }) == " ·"
+  expect sight.text_at(Cell { x: each(9, 19), y: 6 }) == "› "
+  expect sight.text_at(Cell { x: each(9, 19), y: 7 }) == "  "
 }
 
 test "the dark tracks are on just the rows where wheels run, and lines are painted between lanes" {
