@@ -3,7 +3,8 @@
 import ./conditions { Conditions }
 import ./job { Job }
 import ./outcome { Outcome }
-import ./shift { Action, Notice, Shift, ticks_per_second }
+import ./shift { Action, Notice, Shift }
+import ./timing { ticks_per_second }
 import ./week { loses_nothing }
 
 const notice_ticks = 2 * ticks_per_second

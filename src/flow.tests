@@ -1,4 +1,5 @@
-// Whether the traffic keeps moving around the player's cones. A Warden times every car.
+// Whether the traffic keeps moving around the player's cones, and rule 8's limit on a stop. Most of
+// these tests time the cars with a Stopwatch, and those of a whole shift have a Warden.
 import random { Rng }
 import ./app { App }
 import ./arrivals { Arrivals }
@@ -116,12 +117,12 @@ test "no car stands for 20 seconds at rush hour, while cones are brought from la
     stopwatch.see_tick(traffic.cars, traffic.cones)
   }
 
-  expect brought >= 2000 / ticks_per_move and stopwatch.longest <= 400
+  expect brought >= 2000 / ticks_per_move and stopwatch.longest_unexcused <= 400
 }
 
 test "a driver who gets one new cone after another in their way can stand a little longer" {
   cells: List<Cell> = [Cell { x: 26, y: 13 }, Cell { x: 1, y: 3 }, Cell { x: 6, y: 3 }]
-  expect time_stops(300199, cells, 120).longest == 407
+  expect time_stops(300199, cells, 120).longest_unexcused == 407
 }
 
 test "on Thursday, nobody stands for 20 seconds between two cones that are left alone" {

@@ -1,11 +1,9 @@
-// Keeps every stop within 20 seconds. Taking turns nearly always does that by itself, so this
-// looks ahead, and changes the order of the drivers only when it wouldn't.
+// Keeps every calm stop within the limit of stops.stet. Taking turns nearly always does that by
+// itself, so this looks ahead, and changes the order of the drivers only when it wouldn't.
 import ./arrivals { Arrivals, Flow }
 import ./cone { Cone }
+import ./stops
 import ./traffic { Traffic }
-
-// The ticks for which a car may stand while the cones stay as they are.
-const longest_allowed = 400
 
 // A stop that will be too long is seen 250 to 300 ticks before it is, which leaves time to clear a
 // queue out of its way.
@@ -34,15 +32,15 @@ fn choose_priority(traffic: Traffic, arrivals: Arrivals, flow_in: fn(Int) -> Flo
 
 // Rehearses the traffic with that priority, and returns by how much the longest stop is too long.
 fn overrun(traffic: Traffic, arrivals: Arrivals, priority: Cone?, flow_in: fn(Int) -> Flow) -> Int {
-  var future = copy traffic, coming = copy arrivals, longest = longest_allowed
+  var future = copy traffic, coming = copy arrivals, longest = stops.limit
   future.give_priority(priority)
   for tick in 0..=ticks_foreseen {
-    stop = future.longest_stop()
+    stop = stops.longest_calm(future)
     longest = max(longest, stop)
     if stop + ticks_foreseen - tick <= longest { break }  // No stop can grow longer in what's left.
     coming.tick(edit future, flow_in(tick))
     future.tick()
   }
 
-  longest - longest_allowed
+  longest - stops.limit
 }

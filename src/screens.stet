@@ -10,6 +10,7 @@ import ./palette
 import ./picture { Picture }
 import ./score
 import ./shift { Notice, Shift }
+import ./stops
 import ./street_art
 
 pub const columns = street_art.columns
@@ -259,7 +260,7 @@ fn advice(shift: Shift) -> Text {
 
   spot = shift.potholes.spot_at(shift.artist.cell) else {
     if shift.traffic.has_stuck_driver() { return "Drivers are stuck behind your cones. Move one." }
-    if shift.has_long_queue() {
+    if stops.has_long_queue(shift.traffic) {
       return "Drivers are queuing. Leave your cones be, and they'll clear."
     }
 

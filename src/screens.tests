@@ -345,7 +345,7 @@ test "messages, the hole underfoot and packing up come before the words about qu
   darts.run_to(edit app, Cell { x: Column(hole.corner.x + 1), y: Row(hole.corner.y + 1) })
   expect app.line().starts_with("The {hole.picture.name} (0 of")
   app.pack_up()
-  expect app.line().starts_with("The cones are packed") and app.shift.has_long_queue()
+  expect app.line().starts_with("The cones are packed") and stops.has_long_queue(app.shift.traffic)
 }
 
 test "the words about stuck drivers come first, and a long stop out of sight gets none" {

@@ -7,12 +7,12 @@ import ./conditions { Conditions }
 import ./foresight
 import ./potholes { CannotLay, Potholes, Spot, is_one_laid, is_ticked, takes_tile }
 import ./road { Cell }
+import ./timing { ticks_per_second }
 import ./traffic {
   CannotCone, Traffic, can_bring_cone, has_room_for_cone, is_a_tick_later, is_in_reach,
   is_oldest_brought, is_one_lifted, is_one_placed,
 }
 
-pub const ticks_per_second = 20
 const shift_ticks = 240 * ticks_per_second
 const rush_hour_ticks = 60 * ticks_per_second
 
@@ -85,11 +85,6 @@ pub fn Shift.seconds_to_spare(self) -> Int {
   claim if @ticks >= 4800 { result == 0 }
 
   if @potholes.are_all_mended() { max(shift_ticks - @ticks, 0) / ticks_per_second } else { 0 }
-}
-
-// Returns whether a car in sight has stood for more than 20 seconds in all.
-pub fn Shift.has_long_queue(self) -> Bool {
-  @traffic.cars.any(car => car.nose() >= 0 and car.ticks_stood > 20 * ticks_per_second)
 }
 
 pub fn Shift.flow(self) -> Flow { flow_at(@ticks, @conditions) }
@@ -275,11 +270,10 @@ pub fn Shift.tick(edit self) -> Notice? {
 
   if @phase is :over { return none }
   if @ticks + 1 == shift_ticks { @pack_up() }
-  (ticks, conditions, flow) = (@ticks, @conditions, @flow())
-  foresight.look_ahead(edit @traffic, @arrivals, later => flow_at(ticks + later, conditions))
-  @ticks += 1
-  @arrivals.tick(edit @traffic, flow)
+  foresight.look_ahead(edit @traffic, @arrivals, later => flow_at(@ticks + later, @conditions))
+  @arrivals.tick(edit @traffic, flow_at(@ticks, @conditions))
   @traffic.tick()
+  @ticks += 1
   whole_before = @potholes.whole_pictures()
   ruined = @potholes.tick(@traffic.cars)
   @tiles_ruined += ruined

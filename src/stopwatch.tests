@@ -12,10 +12,12 @@ pub data Timed {
   calm: Int = 0,
 }
 
-// Rule 8 in NOTES.md limits `longest_calm`.
+// Rule 8 in NOTES.md limits `longest_calm`. No rule limits `longest_unexcused`, which runs on while
+// cones are moved. It's kept since flow.tests holds some games to that stricter measure too, and
+// shows by it that moving cones can make a stop longer than 20 seconds.
 pub type Stopwatch {
   pub readonly cars: List<Timed>,
-  pub readonly longest: Int = 0,
+  pub readonly longest_unexcused: Int = 0,
   pub readonly longest_calm: Int = 0,
   cones: List<Cone> = [],
 }
@@ -65,7 +67,7 @@ pub fn Stopwatch.see_tick(edit self, cars: [Car], cones: [Cone]) {
     }
 
     if is_anyone_shut_in and is_excused(car, cars, cones) { (timed.unexcused, timed.calm) = (0, 0) }
-    @longest = max(@longest, timed.unexcused)
+    @longest_unexcused = max(@longest_unexcused, timed.unexcused)
     @longest_calm = max(@longest_calm, timed.calm)
   }
 

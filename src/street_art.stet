@@ -7,7 +7,8 @@ import ./palette
 import ./picture { Glaze, Picture }
 import ./potholes { Hole, Potholes, Spot }
 import ./road { Cell, Column, Row, curb_row }
-import ./shift { Shift, ticks_per_second }
+import ./shift { Shift }
+import ./timing { ticks_per_second }
 
 pub const columns = road.length * 2
 

@@ -148,23 +148,6 @@ pub fn Traffic.has_stuck_driver(self) -> Bool {
   @cars.any(car => driver.is_stuck(car, @cones))
 }
 
-// Returns the most ticks that any car has now stood with the cones as they are. It leaves out the
-// drivers who are stuck, and those who are queued behind them.
-pub fn Traffic.longest_stop(self) -> Int {
-  var longest = 0
-  for car in @cars {
-    stop = min(car.ticks_stood, @calm_ticks)
-    if stop > longest and not @is_stuck_in_queue(car) { longest = stop }
-  }
-
-  longest
-}
-
-fn Traffic.is_stuck_in_queue(self, car: Car) -> Bool {
-  driver.is_stuck(car, @cones)
-    or @cars.any(next => driver.is_queued_behind(car, next) and @is_stuck_in_queue(next))
-}
-
 pub type CannotCone =
   | none_left
   | none_out

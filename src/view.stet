@@ -5,7 +5,8 @@ import extra/tui { Frame, Key }
 import ./app { App, Question }
 import ./save_file
 import ./screens
-import ./shift { Action, ticks_per_second }
+import ./shift { Action }
+import ./timing { ticks_per_second }
 import ./week { Week }
 
 const tick_time = 1s / ticks_per_second
