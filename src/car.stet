@@ -11,6 +11,10 @@ pub table Model | length: Int | is_truck: Bool {
   long_truck    | 8           | true
 }
 
+pub const longest_car = Model.van.length
+
+claim every model: Model { model.length <= longest_car }
+
 pub type Paint = brick | teal | slate | cream | plum
 
 // Cars are followed from well before the visible street, so that queues can form out of sight.
@@ -31,7 +35,8 @@ pub data Car {
   // How many rows it is below that lane. This is 0 unless it's changing lanes.
   offset: Offset = 0,
   pace: Pace = 2,
-  ticks_waited: Int = 0,
+  // The driver acts once in `pace` ticks, by steering and then going forward or braking.
+  ticks_since_acting: Int = 0,
   // The ticks since it last moved forward.
   ticks_stood: Size = 0,
   is_braking: Bool = false,

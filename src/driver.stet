@@ -1,7 +1,7 @@
 // What one driver does in one tick, given the rest of the traffic.
 part turns
 
-import ./car { Car, Model, Pace, are_apart, is_on_road }
+import ./car { Car, Pace, are_apart, is_on_road, longest_car }
 import ./cone { Cone }
 import ./road { Lane }
 
@@ -105,8 +105,12 @@ pub fn drive(car: Car, others: [Car], cones: [Cone], priority: Cone? = none) -> 
     }
   }
 
-  if car.ticks_waited < car.pace - 1 {
-    return Car { ..car, ticks_waited: car.ticks_waited + 1, ticks_stood: car.ticks_stood + 1 }
+  if car.ticks_since_acting < car.pace - 1 {
+    return Car {
+      ..car,
+      ticks_since_acting: car.ticks_since_acting + 1,
+      ticks_stood: car.ticks_stood + 1,
+    }
   }
 
   steered = steer(car, others, cones)
@@ -127,12 +131,15 @@ pub spec fn is_one_step(before: Car, after: Car) -> Bool {
 }
 
 // A driver acts once in `pace` ticks.
-spec fn is_due(car: Car) -> Bool { car.ticks_waited + 1 >= car.pace }
+spec fn is_due(car: Car) -> Bool { car.ticks_since_acting + 1 >= car.pace }
 
 // The driver hasn't stalled: when they're due, they move on or they brake.
 pub spec fn keeps_pace(before: Car, after: Car) -> Bool {
-  if not is_due(before) { return after.ticks_waited == before.ticks_waited + 1 }
-  after.ticks_waited == 0 and (after.tail > before.tail or has_braked(after))
+  if not is_due(before) {
+    return after.ticks_since_acting == before.ticks_since_acting + 1
+  }
+
+  after.ticks_since_acting == 0 and (after.tail > before.tail or has_braked(after))
 }
 
 // A driver who's near the cone, and hasn't got out of its lane, brakes.
@@ -269,7 +276,7 @@ fn roll(car: Car, room: Int) -> Car {
     ..car,
     tail: if room > 0 { car.tail + 1 } else { car.tail },
     pace,
-    ticks_waited: 0,
+    ticks_since_acting: 0,
     ticks_stood: if room > 0 { 0 } else { car.ticks_stood + 1 },
     is_braking: braking_pace(room) > cruising_pace(car.lane),
   }

@@ -110,12 +110,12 @@ test "nobody holds back for a driver whose only way around is through a cone or 
 }
 
 test "a driver who has stood for longer than the waiting one goes first" {
-  held = Car { tail: 11, lane: 1, pace: 6, ticks_waited: 5, ticks_stood: each(99, 100) }
+  held = Car { tail: 11, lane: 1, pace: 6, ticks_since_acting: 5, ticks_stood: each(99, 100) }
   expect (drive(held, [waiting(100)], [cone(30, 0)]).tail > 11) == (held.ticks_stood == 100)
 }
 
 test "a waiting driver who has priority is let in even by one who has stood for longer" {
-  held = Car { tail: 11, lane: 1, pace: 6, ticks_waited: 5, ticks_stood: 300 }
+  held = Car { tail: 11, lane: 1, pace: 6, ticks_since_acting: 5, ticks_stood: 300 }
   cones = [cone(30, 0), cone(10, 0)]
   has_priority = each(true, false)
   priority = cones[if has_priority { 0 } else { 1 }]
@@ -123,7 +123,8 @@ test "a waiting driver who has priority is let in even by one who has stood for 
 }
 
 test "a driver doesn't hold back in the gap of one who has stood for longer" {
-  (held, cones) = (Car { tail: 11, lane: 1, pace: 6, ticks_waited: 5 }, [cone(30, 0), cone(20, 2)])
+  (held, cones) =
+    (Car { tail: 11, lane: 1, pace: 6, ticks_since_acting: 5 }, [cone(30, 0), cone(20, 2)])
   beside = Car { tail: 10, lane: 2, pace: 6, ticks_stood: each(99, 101) }
   expect (drive(held, [waiting(100), beside], cones).tail > 11) == (beside.ticks_stood == 101)
 }

@@ -247,7 +247,7 @@ pub fn Shift.tick(edit self) -> Notice? {
     }
   }
 
-  // Each car gets just one turn between two looks at the tiles, even after packing up.
+  // Each car is driven just once between two looks at the tiles, even after packing up.
   claim if old @phase is not :over {
     is_a_tick_later((old @traffic).cars, @traffic.cars, @traffic.cones)
   }

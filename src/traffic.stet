@@ -65,22 +65,23 @@ pub spec fn only_arrivals_added(before: [Car], after: [Car]) -> Bool {
     and every car in after[before.size..] { car.tail == -32 and not car.is_merging() }
 }
 
-// Drivers take turns, so each one sees what those before them have done, and no two take one gap.
+// The cars are driven one by one, so each driver sees what those before them have done, and no two
+// take one gap.
 pub fn Traffic.tick(edit self) {
   claim @cones == old @cones
 
   // No car appears, and none vanishes until it has driven off the end of the street.
   claim have_driven(staying(old @cars), @cars, @cones)
 
-  // The cars that have had their turn, as they were before it and after it.
+  // The cars that have been driven, as they were before and after.
   spec var before: [Car] = []
   spec var after: [Car] = []
-  for turn in 0..@cars.size {
-    invariant before == staying((old @cars)[..turn])
-    invariant @cars == (old @cars)[turn..] + after
+  for index in 0..@cars.size {
+    invariant before == staying((old @cars)[..index])
+    invariant @cars == (old @cars)[index..] + after
     invariant have_driven(before, after, @cones)
     invariant every i in 0..before.size {
-      every waiting in (old @cars)[turn..] { leaves_gap(before[i], after[i], waiting) }
+      every undriven in (old @cars)[index..] { leaves_gap(before[i], after[i], undriven) }
     }
 
     car = @cars.remove(0)
@@ -99,8 +100,8 @@ pub fn Traffic.give_priority(edit self, cone: Cone?) { @priority = cone }
 
 spec fn staying(cars: [Car]) -> [Car] { cars.filter(car => car.tail < road.length) }
 
-// Each car of `before` has had one turn, and has the same index in `after`. Its gap is judged by
-// where the others were at its turn.
+// Each car of `before` has been driven once, and has the same index in `after`. Its gap is judged
+// by where the others were just then.
 spec fn have_driven(before: [Car], after: [Car], cones: [Cone]) -> Bool {
   after.size == before.size and every i in 0..before.size {
     is_one_step(before[i], after[i])
@@ -113,7 +114,7 @@ spec fn have_driven(before: [Car], after: [Car], cones: [Cone]) -> Bool {
   }
 }
 
-// All that may happen to the cars in one tick: some arrive, and then each has its turn.
+// All that may happen to the cars in one tick: some arrive, and then each is driven once.
 pub spec fn is_a_tick_later(before: [Car], after: [Car], cones: [Cone]) -> Bool {
   any ready: List<Car> {
     only_arrivals_added(before, ready) and have_driven(staying(ready), after, cones)

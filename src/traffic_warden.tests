@@ -114,7 +114,7 @@ fn Warden.see_move(
   before: Car,
   after: Car,
   moved: [Car],
-  waiting: [Car],
+  unmoved: [Car],
   stop_lines: [(Int, Int)],
 ) {
   expect (after.model, after.paint) == (before.model, before.paint)
@@ -128,9 +128,9 @@ fn Warden.see_move(
 
   // A driver who's due to move stops only to let another in, or for something just ahead, which may
   // be leaving the road.
-  if before.ticks_waited + 1 >= before.pace and after.tail == before.tail {
+  if before.ticks_since_acting + 1 >= before.pace and after.tail == before.tail {
     expect after.is_braking
-    others = moved + waiting + @cars.filter(car => car.tail == 40)
+    others = moved + unmoved + @cars.filter(car => car.tail == 40)
     expect has.lanes.any(lane => {
       others.any(other => space_of(other).meets(lane, has.right + 1, has.right + 2))
         or @cones.any(cone => cone.y / 5 == lane and 1 <= cone.x - has.right <= 5)
@@ -139,7 +139,7 @@ fn Warden.see_move(
   }
 
   for lane in has.lanes.filter(each_lane => not had.lanes.has(each_lane)) {
-    for other in moved + waiting {
+    for other in moved + unmoved {
       expect not space_of(other).meets(lane, had.left - 3, had.right + 2)
     }
   }

@@ -1,4 +1,5 @@
-// How drivers take turns, so that one who's waiting at a cone gets a gap.
+// How drivers take turns, so that one who's waiting at a cone gets a gap. A *turn* is always
+// a place in that order.
 part of driver
 
 // A driver who has stood for this many ticks, which is two seconds, is let in.
@@ -165,22 +166,40 @@ fn requests_of(cars: [Car], cones: [Cone], priority: Cone?) -> List<Request> {
   var requests = List<Request>()
   for car in cars {
     lane = awaited_lane(car, cones) else continue
-    turn = turn_of(car, priority)
-    requests.push(Request { lane, line: car.tail - gap_behind, turn })
-
-    // A driver who has to cross a queue needs the open lane too, for that queue to clear into.
-    // Letting its cars out one by one, after two seconds each, can take over 20 seconds. While
-    // anyone has priority, time is short, so the open lane is held even between two of the queue's
-    // cars.
-    needs_open_lane =
-      lane == road.middle_lane and (priority is not none or is_beside_queue(car, cars))
-    if needs_open_lane and next_middle_cone(car, cones) is some(cone) {
-      line = cone.cell.x - cone_gap - Model.van.length - gap_behind
-      requests.push(Request { lane: road.slow_lane - car.lane, line, turn })
-    }
+    requests.push(Request { lane, line: car.tail - gap_behind, turn: turn_of(car, priority) })
+    if open_lane_request(car, lane, cars, cones, priority) is some(second) { requests.push(second) }
   }
 
   requests
+}
+
+// A driver in an outer lane may have to cross a queue at a cone in the middle lane. They then need
+// the open lane too, for that queue to clear into, since letting its cars out one by one, after two
+// seconds each, can take over 20 seconds.
+fn open_lane_request(
+  car: Car,
+  awaited: Lane,
+  cars: [Car],
+  cones: [Cone],
+  priority: Cone?,
+) -> Request? {
+  if awaited != road.middle_lane { return none }
+
+  // While anyone has priority, time is short, so the lane is held even between two queued cars.
+  if priority is none and not is_beside_queue(car, cars) { return none }
+
+  // The line is where the gap for the first car of the queue begins, even if that car is a van.
+  cone = try next_middle_cone(car, cones)
+  first_tail = cone.cell.x - cone_gap - longest_car
+  Request {
+    lane: other_outer_lane(car.lane),
+    line: first_tail - gap_behind,
+    turn: turn_of(car, priority),
+  }
+}
+
+fn other_outer_lane(lane: Lane) -> Lane {
+  if lane == road.fast_lane { road.slow_lane } else { road.fast_lane }
 }
 
 // Returns whether the middle lane is crawling where the driver needs a gap.
