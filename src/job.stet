@@ -3,15 +3,16 @@ import ./day { Day }
 import ./outcome { Outcome }
 import ./week { Week, loses_nothing, supersedes }
 
+// The player doesn't see this, since a save is tried before the next screen is drawn.
+const not_tried = "no save has been tried yet"
+
 pub type Job {
   pub readonly week: Week,
   // At the show, this is the day whose closing view is up.
   pub readonly day: Day,
   pub readonly is_at_show: Bool = false,
-  // Whether the save has all of this week.
-  pub readonly is_saved: Bool = true,
-  // If it hasn't, this is why the latest save failed.
-  pub readonly why_unsaved: Text = "",
+  // This is none just when the save has all of this week.
+  pub readonly why_unsaved: Text? = none,
 }
   // No day opens until those before it have been passed, and nor does the show.
   claim Int(@day) <= @week.kept.size
@@ -21,7 +22,9 @@ pub type Job {
   claim every method except [go_on] { loses_nothing(old @week, @week) }
 
   // Only a save that works clears a change to the week.
-  claim every method except [mark_saved] { not @is_saved or (old @is_saved and @week == old @week) }
+  claim every method except [mark_saved] {
+    if @why_unsaved is none { old @why_unsaved is none and @week == old @week }
+  }
 
 pub fn Job.new(take week: Week) -> Job {
   claim result.week == old week
@@ -40,10 +43,10 @@ pub fn Job.end_try(edit self, outcome: Outcome) {
     @can_go_on() and @week.kept[Int(@day)].score >= outcome.score
   }
 
-  if @week.keep(@day, outcome) { @is_saved = false }
+  if @week.keep(@day, outcome) { @why_unsaved = not_tried }
 }
 
-pub fn Job.mark_saved(edit self) { @is_saved = true }
+pub fn Job.mark_saved(edit self) { @why_unsaved = none }
 pub fn Job.note_failed_save(edit self, take reason: Text) { @why_unsaved = reason }
 
 pub fn Job.can_go_on(self) -> Bool { @week.has_passed(@day) }
@@ -62,7 +65,7 @@ pub fn Job.go_on(edit self) {
   }
 
   if @is_at_show {
-    self = Job { week: @week.next(), day: :monday, is_saved: false }
+    self = Job { week: @week.next(), day: :monday, why_unsaved: not_tried }
   } else if Day.all.get(Int(@day) + 1) is some(next) {
     @day = next
   } else {

@@ -1,4 +1,4 @@
-import ./samples { outcome, week_with }
+import ./samples { job_with_unsaved_day, outcome, week_with }
 
 test "the job starts on the first day that hasn't been passed, or on the show" {
   (passed, day) = each((0, Day.monday), (1, :tuesday), (4, :friday), (5, :monday))
@@ -32,4 +32,12 @@ test "leafing through the show stops at its ends" {
   }
 
   expect days == [0, 1, 2, 3, 4, 4, 3]
+}
+
+test "the reason that a save failed goes once one has worked" {
+  var job = job_with_unsaved_day([100])
+  job.note_failed_save("the disk is full")
+  expect job.why_unsaved == some("the disk is full")
+  job.mark_saved()
+  expect job.why_unsaved is none
 }

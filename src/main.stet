@@ -67,7 +67,7 @@ fn choose_save(option: cli.File?) -> Path {
 
 fn play(edit app: App, file: Path?) -> u8 {
   // Only Ctrl-C or a signal leaves something unsaved without a word.
-  claim if file is not none and app.job is some(job) and not job.is_saved {
+  claim if file is not none and app.job is some(job) and job.why_unsaved is not none {
     run_on_screen returned :interrupted or (result == 1 and io.report called)
   }
 
@@ -76,9 +76,8 @@ fn play(edit app: App, file: Path?) -> u8 {
   }
 
   if ending is :interrupted { return 130 }  // as a shell reports Ctrl-C
-  if file is some(path) and app.job is some(job) and not job.is_saved {
-    reason = system.unquoted_line(job.why_unsaved)
-    return io.report(1, "mosaic: can't save to {path.display()}: {reason}")
+  if file is some(path) and app.job is some(job) and job.why_unsaved is some(reason) {
+    return io.report(1, "mosaic: can't save to {path.display()}: {system.unquoted_line(reason)}")
   }
 
   0

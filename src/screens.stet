@@ -176,8 +176,8 @@ fn question_text(question: Question) -> Text {
 }
 
 fn warn_if_unsaved(edit frame: Frame, row: Int, job: Job) {
-  if job.is_saved { return }
-  warning = truncate("Not saved. Reason: {job.why_unsaved}", columns)
+  reason = job.why_unsaved else return
+  warning = truncate("Not saved. Reason: {reason}", columns)
   put_centered(edit frame, row, warning, Style { color: :red, bold: true })
 }
 

@@ -154,7 +154,7 @@ fn offer_to_leaf(edit app: App) {
 
 // This runs before the next screen is drawn, so one that doesn't say "Not saved." has been saved.
 fn save(edit app: App, file: Path?) {
-  if file is some(path) and app.job is some(job) and not job.is_saved {
+  if file is some(path) and app.job is some(job) and job.why_unsaved is not none {
     store(edit app, path, job.week)
 
     // The screen was frozen meanwhile. This keeps that time off the timers, so that the next
