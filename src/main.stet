@@ -48,13 +48,7 @@ fn main() -> u8 {
   }
 
   file = choose_save(options.save) catch e { return io.report(1, "mosaic: {e}") }
-  week = save_file.load(file) catch e {
-    return match e {
-      io.Error(reason) => io.report(1, "mosaic: can't read the save: {reason}")
-      save_file.NotASave(_) => io.report(1, "mosaic: {file.display()} isn't a whole save")
-    }
-  }
-
+  week = save_file.load(file) catch e { return io.report(1, e.load_error(file)) }
   var app = App.for_job(Job.new(week))
   play(edit app, file)
 }

@@ -167,7 +167,7 @@ test "a file that isn't a whole save is named and left alone, and the game doesn
   contents = spoiled_save(each(false, true))
   Fs.files["spoiled"] = contents
   Env.arguments = ["--save", "spoiled"]
-  expect main() == 1 and Log.lines.any(line => line.contains("spoiled"))
+  expect main() == 1 and Log.lines == ["mosaic: spoiled isn't a whole save"]
   expect Fs.files["spoiled"] == contents and Stdout.out.is_empty()
 }
 
@@ -176,7 +176,7 @@ test "a save that can't be read is named too" {
   save_file.store("locked", week_with([100]))
   Fs.denied = ["locked"]
   Env.arguments = ["--save", "locked"]
-  expect main() == 1 and Log.lines.any(line => line.contains("locked"))
+  expect main() == 1 and Log.lines == [`mosaic: can't read the save: "locked": access is denied`]
 }
 
 test "a chosen street plays whatever the save holds, and never touches a file" {

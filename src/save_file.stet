@@ -10,7 +10,24 @@ const max_bytes = 1 << 20
 // How long to wait while another game writes the same file. The screen is frozen meanwhile.
 const max_wait = 1s
 
-pub data NotASave {}
+pub type Failure = file_error(io.Error) | not_a_save
+
+// The line for standard error if the save can't be loaded. It has the program's name in it, since a
+// LogLine would put quotes around a file's name that came first.
+pub fn Failure.load_error(self, file: Path) -> LogLine {
+  match self {
+    :file_error(error) => "mosaic: can't read the save: {error}"
+    :not_a_save => "mosaic: {file.display()} isn't a whole save"
+  }
+}
+
+// The reason if it can't be stored. This leaves out the file, so as to fit on the screen.
+pub fn Failure.why_unsaved(self) -> Text {
+  match self {
+    :file_error(error) => "{error.reason}"
+    :not_a_save => "the file isn't a whole save"
+  }
+}
 
 fn encode(week: Week) -> List<u8> {
   claim decode(result) == week
@@ -27,16 +44,19 @@ fn decode(contents: [u8]) -> Week? {
 }
 
 pub fn load(file: Path) -> Week {
-  contents = io.read(file, max_bytes) catch io.Error { reason: :missing, .. } {
-    return Week.first()
+  contents = io.read(file, max_bytes) catch error {
+    if error.reason is :missing { return Week.first() }
+    fail Failure.file_error(error)
   }
 
-  decode(contents) else fail NotASave {}
+  decode(contents) else fail Failure.not_a_save
 }
 
 // The file is replaced all at once, so a kill leaves either the old save or the new.
 pub fn store(file: Path, week: Week) {
-  io.update(file, max_bytes, max_wait, contents => updated(contents, week))
+  io.update(file, max_bytes, max_wait, contents => updated(contents, week)) catch io.Error(error) {
+    fail Failure.file_error(error)
+  }
 }
 
 // Another game may have saved since this one began, so what the file has now is kept too.
@@ -49,6 +69,6 @@ fn updated(contents: [u8]?, week: Week) -> List<u8> {
   }
 
   had = contents else return encode(week)
-  saved = decode(had) else fail NotASave {}
+  saved = decode(had) else fail Failure.not_a_save
   encode(saved.merged_with(week))
 }

@@ -48,15 +48,15 @@ test "a save that's cut short, run on or changed in any byte isn't whole" {
 
 test "a file that isn't a save is neither loaded nor written over" (contents: List<u8>) {
   Fs.files["save"] = contents
-  expect load("save") fails NotASave {}
-  expect store("save", week_with([100])) fails NotASave {}
+  expect load("save") fails :not_a_save
+  expect store("save", week_with([100])) fails :not_a_save
   expect Fs.files["save"] == contents
 }
 
 test "a file that can't be read isn't taken for a missing one" {
   store("save", week_with([100]))
   Fs.denied = ["save"]
-  expect load("save") fails io.Error { reason: :denied, .. }
+  expect load("save") fails :file_error(io.Error { reason: :denied, .. })
 }
 
 test "a game that's behind the save takes nothing from it" {

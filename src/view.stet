@@ -1,13 +1,12 @@
-// What each key and timer does on each screen.
-import io
+// What each key and timer does on each screen, and which of them call for a save.
 import extra/term_ui as ui
 import extra/tui { Frame, Key }
 import ./app { App, Question }
 import ./save_file
+import ./saving
 import ./screens
 import ./shift { Action }
 import ./timing { ticks_per_second }
-import ./week { Week }
 
 const tick_time = 1s / ticks_per_second
 
@@ -83,7 +82,7 @@ fn offer_to_quit(edit app: App, file: Path?) {
 
 // If this last save fails too, main says so once the terminal has been put back.
 fn quit(edit app: App, file: Path?) {
-  save(edit app, file)
+  saving.catch_up(edit app, file)
   ui.quit()
 }
 
@@ -99,7 +98,7 @@ fn wait_for_answer(edit app: App, question: Question, file: Path?) {
       :end_shift => app.pack_up()
       :begin_week(_) => {
         app.begin_next_week()
-        save(edit app, file)
+        saving.catch_up(edit app, file)
       }
     }
   }
@@ -129,7 +128,7 @@ fn work(edit app: App, file: Path?) {
 
   if ui.every("tick", tick_time) {
     app.tick()
-    if app.screen is :closing_view(_) { save(edit app, file) }
+    if app.screen is :closing_view(_) { saving.catch_up(edit app, file) }
   }
 }
 
@@ -141,7 +140,7 @@ fn leave_closing_view(edit app: App, file: Path?) {
     app.play_again()
   } else if is_pressed(:char('n')) {
     app.go_on()
-    save(edit app, file)
+    saving.catch_up(edit app, file)
   } else {
     offer_to_quit(edit app, file)
   }
@@ -150,30 +149,6 @@ fn leave_closing_view(edit app: App, file: Path?) {
 fn offer_to_leaf(edit app: App) {
   if is_pressed(:left) or is_pressed(:char('a')) { app.leaf(-1) }
   if is_pressed(:right) or is_pressed(:char('d')) { app.leaf(1) }
-}
-
-// This runs before the next screen is drawn, so one that doesn't say "Not saved." has been saved.
-fn save(edit app: App, file: Path?) {
-  if file is some(path) and app.job is some(job) and job.why_unsaved is not none {
-    store(edit app, path, job.week)
-
-    // The screen was frozen meanwhile. This keeps that time off the timers, so that the next
-    // screen's first second starts when it's drawn.
-    ui.repaint()
-  }
-}
-
-fn store(edit app: App, file: Path, week: Week) {
-  save_file.store(file, week) catch e {
-    app.note_failed_save(match e {
-      io.Error(error) => "{error.reason}"
-      save_file.NotASave(_) => "the file isn't a whole save"
-    })
-
-    return
-  }
-
-  app.mark_saved()
 }
 
 fn center(edit frame: Frame, screen: Frame) {
