@@ -36,7 +36,7 @@ pub type App {
   // In a week, the shift is that of the day that's open.
   claim if @job is some(job) and not job.is_at_show {
     @street == (job.week.number - 1) * 5 + Int(job.day) + 1
-      and @shift.conditions == job.day.conditions()
+      and @shift.conditions == job.day.conditions
   }
 
   // The screen is always one that suits the shift and the job.
@@ -67,7 +67,7 @@ pub fn App.new(street: u64, conditions: Conditions = Conditions {}) -> App {
 
 pub fn App.for_job(take job: Job) -> App {
   screen: Screen = if job.is_at_show { :show(:first_second) } else { :opening }
-  App { ..App.new(job.street(), job.day.conditions()), job, screen }
+  App { ..App.new(job.street(), job.day.conditions), job, screen }
 }
 
 pub fn App.play_again(edit self) {

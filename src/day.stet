@@ -1,16 +1,13 @@
 // The five days of a working week, which get harder.
 import ./conditions { Conditions }
 
-// The goal is in whole pictures.
-pub table Day | title: Str | goal: Int | has_rain: Bool | has_trucks: Bool
-    | is_all_rush_hour: Bool {
-  monday    | "Monday"    | 4 | false | false | false
-  tuesday   | "Tuesday"   | 5 | true  | false | false
-  wednesday | "Wednesday" | 6 | false | true  | false
-  thursday  | "Thursday"  | 6 | false | false | true
-  friday    | "Friday"    | 7 | true  | true  | true
-}
+const all_three = Conditions { has_rain: true, has_trucks: true, is_all_rush_hour: true }
 
-pub fn Day.conditions(self) -> Conditions {
-  Conditions { has_rain: @has_rain, has_trucks: @has_trucks, is_all_rush_hour: @is_all_rush_hour }
+// The goal is in whole pictures.
+pub table Day | title: Str  | goal: Int | conditions: Conditions {
+  monday      | "Monday"    | 4         | Conditions {}
+  tuesday     | "Tuesday"   | 5         | Conditions { has_rain: true }
+  wednesday   | "Wednesday" | 6         | Conditions { has_trucks: true }
+  thursday    | "Thursday"  | 6         | Conditions { is_all_rush_hour: true }
+  friday      | "Friday"    | 7         | all_three
 }

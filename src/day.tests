@@ -4,7 +4,7 @@ expect Day.all.map(day => day.goal) == [4, 5, 6, 6, 7]
 
 test "each day brings its own trouble, and no other" {
   day = each(Day.all)
-  var shift = Shift.new(u64(Int(day) + 1), day.conditions()), has_seen_truck = false
+  var shift = Shift.new(u64(Int(day) + 1), day.conditions), has_seen_truck = false
   expect shift.conditions.setting_ticks(:fish) == if day is :tuesday | :friday { 200 } else { 100 }
   while shift.phase is :working {
     expect (shift.flow() is :rush_hour) == (day is :thursday | :friday or shift.ticks >= 3600)

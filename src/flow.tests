@@ -44,7 +44,7 @@ test "cars from every lane keep passing cones that stay all shift, and none stan
 
 test "on Friday, with two lanes closed all shift, no vehicle stands for 20 seconds" {
   cells = [Cell { x: 20, y: 3 }, Cell { x: 20, y: 8 }]
-  var shift = shift_with_cones(5, cells, Day.friday.conditions())
+  var shift = shift_with_cones(5, cells, Day.friday.conditions)
   var warden = Warden(shift)
   while shift.phase is :working {
     _ = shift.tick()
@@ -126,7 +126,7 @@ test "a driver who gets one new cone after another in their way can stand a litt
 }
 
 test "on Thursday, nobody stands for 20 seconds between two cones that are left alone" {
-  var app = App.new(4, Day.thursday.conditions())
+  var app = App.new(4, Day.thursday.conditions)
   while app.shift.ticks < 1300 {
     darts.tick(edit app, [(20, :use_cone, 38, 8), (228, :use_cone, 39, 3), (696, :use_cone, 28, 3)])
     expect not app.shift.traffic.has_stuck_driver()
@@ -209,7 +209,7 @@ const hard_games: List<(u64, List<Dart>)> = [
 
 test "no car stands for 20 seconds in the hardest games that are known" {
   (street, moves) = each(hard_games)
-  var app = App.new(street, Day.all[Int(street - 1) % 5].conditions())
+  var app = App.new(street, Day.all[Int(street - 1) % 5].conditions)
   var stopwatch = Stopwatch(app.shift.traffic.cars)
   while app.shift.ticks < moves[moves.size - 1].0 + 700 {
     darts.tick(edit app, moves)

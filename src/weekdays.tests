@@ -58,7 +58,7 @@ test "r keeps the day's rain, trucks and rush hour" {
   var game = Game.of_week(week_with([100; 4]))
   start = game.press("\r")
   _ = game.end_with(0)
-  expect game.press("r") == start and game.app.shift.conditions == Day.friday.conditions()
+  expect game.press("r") == start and game.app.shift.conditions == Day.friday.conditions
 }
 
 test "once a try has passed, n opens the next day, even after a worse one" {

@@ -98,7 +98,7 @@ test "a player at eight keys a second can reach each goal of week 1" {
   shift = play(
     Int(day) + 1,
     now => bot.choose(now, uses_cones: true),
-    conditions: day.conditions(),
+    conditions: day.conditions,
     keys_per_second: 8,
   )
   expect shift.potholes.whole_pictures() >= day.goal
@@ -173,7 +173,7 @@ test "the rules hold on each day for a player who presses b at random as they wo
       3 => :step(Direction.all[rng.below(4)])
       else => bot.choose(now, uses_cones: false)
     },
-    conditions: day.conditions(),
+    conditions: day.conditions,
   )
 
   expect shift.tiles_ruined > 0
