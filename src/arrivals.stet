@@ -11,26 +11,25 @@ pub table Flow | shortest_wait: Int | longest_wait: Int {
   rush_hour    | 35                 | 85
 }
 
-const usual_models: [Model; 8] = [:compact, :compact, :sedan, :sedan, :sedan, :taxi, :taxi, :van]
+// Each car is drawn from these, so a model that's here twice comes twice as often.
+const models: [Model; 8] = [:compact, :compact, :sedan, :sedan, :sedan, :taxi, :taxi, :van]
+
+// What comes in place of each model on a day with trucks.
+table with_trucks(model: Model) -> Model {
+  :taxi => :short_truck
+  :van  => :long_truck
+  else  => model
+}
 
 // A truck is as long as the car that it replaces, so the traffic moves just as it would have.
-const models_with_trucks: [Model; 8] = [
-  :compact,
-  :compact,
-  :sedan,
-  :sedan,
-  :sedan,
-  :short_truck,
-  :short_truck,
-  :long_truck,
-]
+claim every model: Model { with_trucks(model).length == model.length }
 
 // `waits` has the ticks until each lane's next car.
-pub type Arrivals { rng: Rng, waits: [Int; 3], models: [Model; 8] }
+pub type Arrivals { rng: Rng, waits: [Int; 3], has_trucks: Bool }
 
 pub fn Arrivals.new(take rng: Rng, has_trucks: Bool = false) -> Arrivals {
   waits = [rng.below(60), rng.below(60), rng.below(60)]
-  Arrivals { rng, waits, models: if has_trucks { models_with_trucks } else { usual_models } }
+  Arrivals { rng, waits, has_trucks }
 }
 
 pub fn Arrivals.tick(edit self, edit traffic: Traffic, flow: Flow) {
@@ -40,8 +39,13 @@ pub fn Arrivals.tick(edit self, edit traffic: Traffic, flow: Flow) {
   for lane in road.lanes {
     if @waits[lane] > 0 {
       @waits[lane] -= 1
-    } else if traffic.admit(@models[@rng.below(8)], Paint.all[@rng.below(Paint.all.size)], lane) {
+    } else if traffic.admit(@next_model(), Paint.all[@rng.below(Paint.all.size)], lane) {
       @waits[lane] = @rng.between(flow.shortest_wait, flow.longest_wait)
     }
   }
+}
+
+fn Arrivals.next_model(edit self) -> Model {
+  model = models[@rng.below(models.size)]
+  if @has_trucks { with_trucks(model) } else { model }
 }
