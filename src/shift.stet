@@ -154,14 +154,16 @@ pub fn Shift.act(edit self, action: Action) -> Notice? {
     is_one_laid(spots, @potholes.spots, stood)
   }
 
-  // A cone goes down underfoot, comes up from within reach or is brought, and only when the player
-  // asks.
+  // Only the two cone keys touch the cones.
   spec cones = (old @traffic).cones
-  claim @traffic.cones == cones
-    or (action is :use_cone
-      and (is_one_placed(cones, @traffic.cones, @artist.cell)
-        or is_one_lifted(cones, @traffic.cones, @artist.cell)))
-    or (action is :bring_cone and is_oldest_brought(cones, @traffic.cones, @artist.cell))
+  claim if action is :step(_) | :lay_tile { @traffic.cones == cones }
+
+  // A cone goes down only underfoot, and comes up only from within reach.
+  claim if action is :use_cone {
+    @traffic.cones == cones
+      or is_one_placed(cones, @traffic.cones, @artist.cell)
+      or is_one_lifted(cones, @traffic.cones, @artist.cell)
+  }
 
   // The cone key lifts one if it can, and otherwise puts one down if the rules allow.
   claim if can_act and action is :use_cone {
@@ -172,22 +174,17 @@ pub fn Shift.act(edit self, action: Action) -> Notice? {
     }
   }
 
-  // The oldest cone is brought just when the rules allow, and otherwise the player is told.
+  // The oldest cone is brought just when the rules allow, and otherwise the player is told. Nothing
+  // else changes.
   claim if action is :bring_cone {
-    if can_act and can_bring_cone(old @traffic, stood) {
-      is_oldest_brought(cones, @traffic.cones, stood) and result is none
-    } else {
-      @traffic.cones == cones
-        and if can_act { result is some(:cannot_cone(_)) } else { result is none }
-    }
-  }
-
-  // Brought or not, no cone is gained or lost, only the oldest may move, and nothing else changes.
-  claim if action is :bring_cone {
-    @traffic.cones.size == cones.size
-      and (every i in 1..cones.size { @traffic.cones.has(cones[i]) })
-      and @artist == old @artist
+    @artist == old @artist
       and @potholes == old @potholes
+      and if can_act and can_bring_cone(old @traffic, stood) {
+        is_oldest_brought(cones, @traffic.cones, stood) and result is none
+      } else {
+        @traffic.cones == cones
+          and if can_act { result is some(:cannot_cone(_)) } else { result is none }
+      }
   }
 
   if @phase is not :working or @artist.is_dazed() { return none }

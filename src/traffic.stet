@@ -214,6 +214,13 @@ pub spec fn is_oldest_brought(before: [Cone], after: [Cone], cell: Cell) -> Bool
   before.size > 0 and is_one_placed(before[1..], after, cell)
 }
 
+// So no cone is gained or lost, and only the oldest moves.
+pub proof fn only_the_oldest_moves(before: [Cone], after: [Cone], cell: Cell) {
+  require is_oldest_brought(before, after, cell)
+
+  claim after.size == before.size and every i in 1..before.size { after.has(before[i]) }
+}
+
 // A cone is out, none is in reach, and one could go down here if the oldest were gone.
 pub spec fn can_bring_cone(traffic: Traffic, cell: Cell) -> Bool {
   traffic.cones.size > 0
