@@ -27,7 +27,7 @@ claim every model: Model { with_trucks(model).length == model.length }
 // `waits` has the ticks until each lane's next car.
 pub type Arrivals { rng: Rng, waits: [Int; 3], has_trucks: Bool }
 
-pub fn Arrivals.new(take rng: Rng, has_trucks: Bool = false) -> Arrivals {
+pub fn Arrivals.new(take rng: Rng, has_trucks: Bool) -> Arrivals {
   waits = [rng.below(60), rng.below(60), rng.below(60)]
   Arrivals { rng, waits, has_trucks }
 }

@@ -2,7 +2,9 @@ import ./road { Cell }
 
 // Counts the cars that leave the street in 2,000 ticks.
 fn cars_through(seed: u64, flow: Flow, cones: [Cell]) -> Int {
-  var arrivals = Arrivals.new(random.new(seed)), traffic = Traffic.new(), count = 0
+  var arrivals = Arrivals.new(random.new(seed), has_trucks: false)
+  var traffic = Traffic.new()
+  var count = 0
   for cell in cones {
     traffic.place_cone(cell) catch _ {}
   }

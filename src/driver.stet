@@ -36,7 +36,7 @@ table braking_pace(room: Int) -> Pace {
 }
 
 // Returns the car as it is a tick later. A driver who's waiting at the `priority` cone goes first.
-pub fn drive(car: Car, others: [Car], cones: [Cone], priority: Cone? = none) -> Car {
+pub fn drive(car: Car, others: [Car], cones: [Cone], priority: Cone?) -> Car {
   require car.tail < road.length
 
   claim is_one_step(car, result)

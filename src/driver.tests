@@ -1,7 +1,7 @@
 // Drives one car among others that stand still.
 fn after(ticks: Int, start: Car, others: [Car], cones: [Cone] = []) -> Car {
   var car = start
-  for _ in 0..ticks { car = drive(car, others, cones) }
+  for _ in 0..ticks { car = drive(car, others, cones, priority: none) }
   car
 }
 
@@ -46,7 +46,7 @@ fn route(start: Car, others: [Car], cones: [Cone]) -> List<(Lane, Int)> {
   var car = start, changes = List<(Lane, Int)>()
   for _ in 0..400 {
     if car.tail == road.length { break }
-    next = drive(car, others, cones)
+    next = drive(car, others, cones, priority: none)
     if next.lane != car.lane { changes.push((next.lane, car.nose())) }
     car = next
   }
@@ -111,7 +111,8 @@ test "nobody holds back for a driver whose only way around is through a cone or 
 
 test "a driver who has stood for longer than the waiting one goes first" {
   held = Car { tail: 11, lane: 1, pace: 6, ticks_since_acting: 5, ticks_stood: each(99, 100) }
-  expect (drive(held, [waiting(100)], [cone(30, 0)]).tail > 11) == (held.ticks_stood == 100)
+  expect (drive(held, [waiting(100)], [cone(30, 0)], priority: none).tail > 11)
+    == (held.ticks_stood == 100)
 }
 
 test "a waiting driver who has priority is let in even by one who has stood for longer" {
@@ -126,7 +127,8 @@ test "a driver doesn't hold back in the gap of one who has stood for longer" {
   (held, cones) =
     (Car { tail: 11, lane: 1, pace: 6, ticks_since_acting: 5 }, [cone(30, 0), cone(20, 2)])
   beside = Car { tail: 10, lane: 2, pace: 6, ticks_stood: each(99, 101) }
-  expect (drive(held, [waiting(100), beside], cones).tail > 11) == (beside.ticks_stood == 101)
+  expect (drive(held, [waiting(100), beside], cones, priority: none).tail > 11)
+    == (beside.ticks_stood == 101)
 }
 
 test "nobody cuts into a gap that's being made for a waiting driver" {

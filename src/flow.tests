@@ -66,7 +66,7 @@ fn rush_hour_tick(edit traffic: Traffic, edit arrivals: Arrivals, looks_ahead: B
 // Runs rush hour for two minutes. Each cone goes down as soon as it can, and every `ticks_per_move`
 // the oldest is moved.
 fn time_stops(seed: u64, cells: List<Cell>, ticks_per_move: Int) -> Stopwatch {
-  var rng = random.new(seed), arrivals = Arrivals.new(random.new(seed +% 1))
+  var rng = random.new(seed), arrivals = Arrivals.new(random.new(seed +% 1), has_trucks: false)
   var traffic = Traffic.new(), stopwatch = Stopwatch([]), to_place = copy cells
   for tick in 1..=2400 {
     if tick % ticks_per_move == 0 {
@@ -102,7 +102,8 @@ test "wherever the cones are, no car stands for 20 seconds between two moves" (s
 
 test "no car stands for 20 seconds at rush hour, while cones are brought from lane to lane" {
   (cones, ticks_per_move) = (each(1..=3), each(10, 45, 120, 500))
-  var rng = random.new(ticks_per_move), arrivals = Arrivals.new(random.new(cones))
+  var rng = random.new(ticks_per_move)
+  var arrivals = Arrivals.new(random.new(cones), has_trucks: false)
   var traffic = Traffic.new(), stopwatch = Stopwatch([]), brought = 0
   for tick in 1..=2400 {
     cell = cell_in(rng.below(3), edit rng)
@@ -137,7 +138,7 @@ test "on Thursday, nobody stands for 20 seconds between two cones that are left 
 // Nearly all of the longest stops are of this kind. The driver between the fast lane's two cones
 // has to cross the middle lane's queue, and so does the one behind them.
 fn split_queue(seed: u64, looks_ahead: Bool = true) -> Stopwatch {
-  var rng = random.new(seed), arrivals = Arrivals.new(random.new(seed +% 1))
+  var rng = random.new(seed), arrivals = Arrivals.new(random.new(seed +% 1), has_trucks: false)
   var traffic = Traffic.new(), stopwatch = Stopwatch([])
   (middle, split_at) = (rng.between(20, 39), rng.between(400, 800))
   front = middle - rng.below(4)
@@ -170,7 +171,7 @@ test "drivers take just their usual turns, unless that would make a stop too lon
 }
 
 test "a driver who's stuck doesn't change how the others drive" {
-  var usual = Traffic.new(), arrivals = Arrivals.new(random.new(7))
+  var usual = Traffic.new(), arrivals = Arrivals.new(random.new(7), has_trucks: false)
   usual.place_cone(Cell { x: 18, y: 3 })
   usual.place_cone(Cell { x: 7, y: 8 })
   var actual = copy usual, same_arrivals = copy arrivals

@@ -10,7 +10,6 @@ pub const concrete = Color.numbered(248)
 pub const pit = Color.numbered(233)
 pub const black = Color.numbered(16)
 pub const white = Color.numbered(231)
-pub const gray = Color.numbered(245)
 pub const red = Color.numbered(196)
 pub const orange = Color.numbered(208)
 pub const yellow = Color.numbered(226)

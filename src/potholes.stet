@@ -68,7 +68,7 @@ pub fn Potholes.spot_at(self, cell: Cell) -> Spot? { @spots.first_where(spot => 
 
 pub type CannotLay = no_hole | already_tiled
 
-pub fn Potholes.lay(edit self, cell: Cell, conditions: Conditions = Conditions {}) {
+pub fn Potholes.lay(edit self, cell: Cell, conditions: Conditions) {
   claim @spots.size == (old @spots).size
   claim if takes_tile(old @spots, cell) { succeeds }
   claim if fails { @spots == old @spots } else { is_one_laid(old @spots, @spots, cell) }

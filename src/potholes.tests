@@ -3,7 +3,7 @@ import ./samples { let_set }
 // A hole in the middle lane that has just been tiled all over.
 fn freshly_tiled(picture: Picture, y: Row) -> Potholes {
   var potholes = Potholes.new([Hole { picture, lane: 1, corner: Cell { x: 20, y } }])
-  for spot in copy potholes.spots { potholes.lay(spot.cell) }
+  for spot in copy potholes.spots { potholes.lay(spot.cell, Conditions {}) }
   potholes
 }
 
@@ -48,10 +48,10 @@ test "wheels don't harm a picture that has set" {
 test "a ruined cell takes a fresh tile, and other cells don't" {
   var potholes = freshly_tiled(:heart, 6)
   _ = drive_over(edit potholes, 0)
-  potholes.lay(Cell { x: 20, y: 6 })
+  potholes.lay(Cell { x: 20, y: 6 }, Conditions {})
   expect tile_at(potholes, 20, 6) == some(:wet(140))
-  expect potholes.lay(Cell { x: 20, y: 7 }) fails :already_tiled
-  expect potholes.lay(Cell { x: 20, y: 9 }) fails :no_hole
+  expect potholes.lay(Cell { x: 20, y: 7 }, Conditions {}) fails :already_tiled
+  expect potholes.lay(Cell { x: 20, y: 9 }, Conditions {}) fails :no_hole
 }
 
 test "any street has nine different pictures, apart, bare and inside their lanes" (seed: u64) {

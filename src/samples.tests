@@ -1,4 +1,5 @@
 // Tries, weeks and jobs for tests, made without playing them.
+import ./conditions { Conditions }
 import ./day { Day }
 import ./job { Job }
 import ./outcome { Outcome }
@@ -17,7 +18,7 @@ pub fn outcome(whole: Int, score: Int, street: u64 = 1) -> Outcome {
   var potholes = copy bare.potholes
   pictures = bare.potholes.holes[..whole].map(hole => hole.picture)
   for spot in bare.potholes.spots {
-    if pictures.has(spot.picture) { potholes.lay(spot.cell) }
+    if pictures.has(spot.picture) { potholes.lay(spot.cell, Conditions {}) }
   }
 
   let_set(edit potholes)

@@ -1,3 +1,4 @@
+import ./conditions { Conditions }
 import ./road { Cell }
 import ./samples { let_set }
 
@@ -6,10 +7,10 @@ test "a tile scores once it has set, by its lane, and a whole picture doubles th
   hole = Hole { picture: :fish, lane, corner: Cell { x: 9, y: road.top_row(lane) + 1 } }
   var potholes = Potholes.new([hole])
   cells = potholes.spots.map(spot => spot.cell)
-  for cell in cells[..7] { potholes.lay(cell) }
+  for cell in cells[..7] { potholes.lay(cell, Conditions {}) }
   expect points_for(hole, potholes) == 0
   let_set(edit potholes, 100)
-  potholes.lay(cells[7])
+  potholes.lay(cells[7], Conditions {})
   expect points_for(hole, potholes) == 7 * points
   let_set(edit potholes, 100)
   expect points_for(hole, potholes) == 16 * points

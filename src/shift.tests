@@ -7,7 +7,7 @@ fn heart_shift() -> Shift {
   Shift {
     potholes: Potholes.new([Hole { picture: :heart, lane: 2, corner: Cell { x: 20, y: 11 } }]),
     traffic: Traffic.new(),
-    arrivals: Arrivals.new(random.new(1)),
+    arrivals: Arrivals.new(random.new(1), has_trucks: false),
   }
 }
 

@@ -1,5 +1,6 @@
 import random
 import ./car { Car }
+import ./conditions { Conditions }
 import ./samples { let_set }
 import ./shift { Action }
 import ./sight { Sight }
@@ -91,7 +92,7 @@ test "a merging car's indicators blink on the street" {
 
 test "the closing view shows a picture as it was drawn, but for its lost tiles" {
   var potholes = Potholes.new([Hole { picture: :boat, lane: 1, corner: Cell { x: 20, y: 6 } }])
-  for spot in copy potholes.spots { potholes.lay(spot.cell) }
+  for spot in copy potholes.spots { potholes.lay(spot.cell, Conditions {}) }
   expect potholes.tick([Car { tail: 19, lane: 1 }]) == 2
   let_set(edit potholes)
 
@@ -129,7 +130,7 @@ fn worked_street(seed: u64) -> Potholes {
   for hole in copy potholes.holes {
     effort = rng.below(3)
     for spot in potholes.spots.filter(each_spot => each_spot.picture == hole.picture) {
-      if rng.below(2) < effort { potholes.lay(spot.cell) }
+      if rng.below(2) < effort { potholes.lay(spot.cell, Conditions {}) }
     }
   }
 

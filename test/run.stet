@@ -4,6 +4,7 @@ import settings
 import system { Setting }
 import tasks
 import extra/tui
+import /src/conditions { Conditions }
 import /src/outcome { Outcome }
 import /src/save_file
 import /src/shift { Shift }
@@ -63,7 +64,7 @@ fn perfect_week() -> Week {
   while week.day_to_pass() is some(day) {
     bare = Outcome.of(Shift.new(week.street(day)))
     var potholes = copy bare.potholes
-    for spot in bare.potholes.spots { potholes.lay(spot.cell) }
+    for spot in bare.potholes.spots { potholes.lay(spot.cell, Conditions {}) }
     while potholes.has_wet_tiles() { _ = potholes.tick([]) }
     _ = week.keep(day, Outcome { ..bare, potholes, score: 4000 })
   }
