@@ -52,8 +52,8 @@ These are the ones that neither SPEC.md nor README.md gives.
   - a message, such as why a key was refused, for two seconds of play
   - that the cones are packed
   - the hole underfoot
-  - that drivers are stuck
-  - that they're queuing, while a car in sight has stood for more than 20 seconds in all, whether or not cones were moved meanwhile
+  - "Drivers are stuck behind your cones. Move one."
+  - "Drivers are queuing. Leave your cones be, and they'll clear.", while a car in sight has stood for more than 20 seconds in all, whether or not cones were moved meanwhile
   - the usual advice
 - The message about a whole picture is green, and the others are red. The clock turns red in rush hour. A day's verdict is green if the try passed, and red if it didn't.
 - A wet tile with more than nine seconds to go shows just two digits.

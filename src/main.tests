@@ -78,6 +78,20 @@ test "the game opens on Monday of week 1 unless a street is chosen" {
   expect main() == 0 and last_screen().text().contains("Monday of week 1. Goal: 4")
 }
 
+test "the keys in README.md lay a first tile, after any of the first cars has passed" {
+  run_as_written()
+  crossing = 1s + 50ms * each(40, 120, 215)
+  Stdin.after(1s, "\rddddddd")
+  Stdin.after(crossing, "www ")
+  Stdin.after(crossing + 500ms, "sss")
+  Stdin.after(crossing + 600ms, "\x03")
+  _ = main()
+
+  sight = Sight(last_screen(), top: 2)
+  expect sight.text_at(Cell { x: 11, y: 13 }) == "~7"
+  expect sight.text_at(Cell { x: 11, y: 16 }) == "@8"
+}
+
 test "a shift on a chosen street runs to its end by itself" {
   run_as_written()
   set_time_limit(120s)
